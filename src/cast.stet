@@ -1,0 +1,15 @@
+// Who is in the house, and what it has in it.
+
+// They act in this order each turn, so Robin is always the last to get a word in.
+pub table Person | title: Str  | they: Str | their: Str {
+  you            | "you"       | "you"     | "your"
+  lodger         | "Mr Pym"    | "he"      | "his"
+  widow          | "Mrs Tibbs" | "she"     | "her"
+  goat           | "the goat"  | "she"     | "her"
+  sweetheart     | "Robin"     | "they"    | "their"
+}
+
+// Each room has a door to both of the others.
+pub type Room = kitchen | parlour | scullery
+
+pub type Lamp = lamp | lantern
