@@ -12,4 +12,7 @@ pub table Person | title: Str  | they: Str | their: Str {
 // Each room has a door to both of the others.
 pub type Room = kitchen | parlour | scullery
 
-pub type Lamp = lamp | lantern
+pub table Lamp | title: Str {
+  brass        | "lamp"
+  tin          | "lantern"
+}

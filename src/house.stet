@@ -38,6 +38,10 @@ pub fn House.room_of_lamp(self, lamp: Lamp) -> Room {
   }
 }
 
+pub fn House.holder_of(self, lamp: Lamp) -> Person? {
+  if @place_of(lamp) is :held(holder) { holder } else { none }
+}
+
 pub fn House.is_holding(self, person: Person, lamp: Lamp) -> Bool {
   @place_of(lamp) == :held(person)
 }
@@ -78,7 +82,7 @@ pub spec fn is_beside_pan(house: House, lamp: Lamp) -> Bool {
 pub fn House.sight(self) -> Sight {
   // The heart shows exactly when the milk is still and a single lamp is beside it.
   claim (result is :heart(_))
-    == (@is_milk_still() and is_beside_pan(self, :lamp) != is_beside_pan(self, :lantern))
+    == (@is_milk_still() and is_beside_pan(self, :brass) != is_beside_pan(self, :tin))
 
   // It is put down to the holder of that lamp, and never to anyone else.
   claim if result is :heart(holder) {
@@ -88,15 +92,12 @@ pub fn House.sight(self) -> Sight {
   }
 
   if not @is_milk_still() { return :moving_milk }
-  lamp: Lamp = match (@room_of_lamp(:lamp), @room_of_lamp(:lantern)) {
+  lamp: Lamp = match (@room_of_lamp(:brass), @room_of_lamp(:tin)) {
     (:kitchen, :kitchen) => return :glare
-    (:kitchen, _) => :lamp
-    (_, :kitchen) => :lantern
+    (:kitchen, _) => :brass
+    (_, :kitchen) => :tin
     else => return :darkness
   }
 
-  match @place_of(lamp) {
-    :held(holder) => :heart(holder)
-    :standing(_) => :heart(none)
-  }
+  :heart(@holder_of(lamp))
 }

@@ -2,13 +2,13 @@ test "one lamp makes a heart, and none or two don't" {
   var house = House.new()
   expect house.sight() == :heart(Person.you)
 
-  house.move_lamp(:lantern, :standing(:kitchen))
+  house.move_lamp(:tin, :standing(:kitchen))
   expect house.sight() == :glare
 
   house.move_person(:you, :parlour)
   expect house.sight() == :heart(none)
 
-  house.move_lamp(:lantern, :held(:goat))
+  house.move_lamp(:tin, :held(:goat))
   expect house.sight() == :darkness
 
   house.move_person(:goat, :kitchen)

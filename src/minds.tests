@@ -22,7 +22,7 @@ test "everyone but the holder takes the heart personally" {
 
 test "a heart that nobody holds is from nobody" {
   var house = full_kitchen(), minds = Minds.new()
-  house.move_lamp(:lamp, :standing(:kitchen))
+  house.move_lamp(:brass, :standing(:kitchen))
   expect minds.look_in_pan(house, :lodger) == :heart(none)
   expect minds == Minds.new()
 }

@@ -1,0 +1,148 @@
+// An evening in progress, and what you can do in a turn of it.
+import ./cast { Lamp, Person, Room }
+import ./events { Deed, Event }
+import ./house { House }
+import ./minds { Minds }
+
+pub type Action =
+  | go(Room)
+  | pick_up(Lamp)
+  | put_down(Lamp)
+  | give(Lamp, to: Person)
+  | stir
+  | peer
+  | propose
+  | ask(Person, to: Room)
+  | explain(to: Person)
+  | wait
+
+pub type Refusal =
+  | evening_is_over
+  | already_there(Person, Room)
+  | already_holding(Lamp)
+  | lamp_is_elsewhere(Lamp)
+  | not_holding(Lamp)
+  | person_is_elsewhere(Person)
+  | only_yourself
+  | pan_is_elsewhere
+  | no_audience
+
+pub type Evening {
+  pub readonly house: House,
+  pub readonly minds: Minds,
+  // What happened in the latest turn.
+  pub readonly events: List<Event> = [],
+}
+
+pub fn Evening.new() -> Evening { Evening { house: House.new(), minds: Minds.new() } }
+
+pub fn Evening.is_over(self) -> Bool { @house.has_boiled() }
+
+// Returns the reason that you can't do this now, if there is one.
+pub fn Evening.refusal(self, action: Action) -> Refusal? {
+  claim if @house.has_boiled() { result is not none }
+  claim if action == :wait and not @is_over() { result is none }
+
+  if @is_over() { return :evening_is_over }
+  here = @house.room_of(:you)
+  match action {
+    :go(room) if room == here => :already_there(:you, room)
+    :pick_up(lamp) if @house.is_holding(:you, lamp) => :already_holding(lamp)
+    :pick_up(lamp) if @house.room_of_lamp(lamp) != here => :lamp_is_elsewhere(lamp)
+    :put_down(lamp) | :give(lamp, _) if not @house.is_holding(:you, lamp) => :not_holding(lamp)
+    :give(_, :you) | :ask(:you, _) | :explain(:you) => :only_yourself
+    :give(_, person) | :explain(person) if @house.room_of(person) != here =>
+      :person_is_elsewhere(person)
+    :ask(person, room) if @house.room_of(person) == room => :already_there(person, room)
+    :stir | :peer | :propose if here != :kitchen => :pan_is_elsewhere
+    :propose if @company_of(:you).is_empty() => :no_audience
+    else => none
+  }
+}
+
+pub fn Evening.play_turn(edit self, action: Action) {
+  claim fails == (old @refusal(action) is not none)
+
+  // Every turn the milk creeps nearer the boil, and a refused action changes nothing.
+  claim if succeeds { @house.heat == old @house.heat + 1 } else { identical(self, old self) }
+
+  if @refusal(action) is some(refusal) { fail refusal }
+  @events.clear()
+  @perform(action)
+  @house.warm_milk()
+}
+
+fn Evening.perform(edit self, action: Action) {
+  proved require @refusal(action) is none
+
+  match action {
+    :go(room) => @walk(:you, room)
+    :pick_up(lamp) => @pick_up(:you, lamp)
+    :put_down(lamp) => @put_down(:you, lamp)
+    :give(lamp, person) => {
+      @house.move_lamp(lamp, :held(person))
+      @record(:you, :gave(lamp, person))
+    }
+    :stir => @disturb_milk(:you)
+    // Nobody in this house can watch you look in a pan without looking too.
+    :peer => {
+      @look_in_pan(:you)
+      @crowd_round_pan()
+    }
+    :propose => {
+      @record(:you, :pointed_at_pan)
+      @crowd_round_pan()
+    }
+    :ask(person, room) => {
+      @record(:you, :asked(person, room))
+      @walk(person, room)
+    }
+    :explain(person) => {
+      @minds.explain(@house, person)
+      @record(:you, :explained(person))
+    }
+    :wait => @record(:you, :waited)
+  }
+}
+
+// Returns the others who are in the same room.
+pub fn Evening.company_of(self, person: Person) -> List<Person> {
+  Person.all.filter(other => other != person and @house.are_together(person, other))
+}
+
+fn Evening.record(edit self, actor: Person, deed: Deed) {
+  @events.push(Event { actor, deed, room: @house.room_of(actor) })
+}
+
+fn Evening.walk(edit self, person: Person, room: Room) {
+  @record(person, :went(@house.room_of(person), room))
+  @house.move_person(person, room)
+}
+
+fn Evening.pick_up(edit self, person: Person, lamp: Lamp) {
+  @record(person, :took(lamp, @house.holder_of(lamp)))
+  @house.move_lamp(lamp, :held(person))
+}
+
+fn Evening.put_down(edit self, person: Person, lamp: Lamp) {
+  @house.move_lamp(lamp, :standing(@house.room_of(person)))
+  @record(person, :put_down(lamp))
+}
+
+fn Evening.disturb_milk(edit self, person: Person) {
+  @house.disturb_milk()
+  @record(person, :disturbed_milk)
+}
+
+fn Evening.look_in_pan(edit self, viewer: Person) {
+  proved require @house.room_of(viewer) == :kitchen
+
+  sight = @minds.look_in_pan(@house, viewer)
+  @record(viewer, :looked(sight))
+}
+
+fn Evening.crowd_round_pan(edit self) {
+  for person in Person.all {
+    if person != :you and @house.room_of(person) == :kitchen { @look_in_pan(person) }
+  }
+}

@@ -1,0 +1,18 @@
+// What can happen in a turn. The rules record these, and the story puts them into words.
+import ./cast { Lamp, Person, Room }
+import ./house { Sight }
+
+pub type Deed =
+  | went(from: Room, to: Room)
+  | took(Lamp, from: Person?)
+  | put_down(Lamp)
+  | gave(Lamp, to: Person)
+  | disturbed_milk
+  | pointed_at_pan
+  | looked(Sight)
+  | asked(Person, to: Room)
+  | explained(to: Person)
+  | waited
+
+// `room` is where the actor was when the deed was done.
+pub data Event { actor: Person, deed: Deed, room: Room }
