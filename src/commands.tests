@@ -1,0 +1,48 @@
+fn read_at_start(line: Str) -> Command { parse(line, House.new()) }
+
+test read_at_start {
+  "go parlour"                          => :act(:go(:parlour))
+  "  Scullery! "                        => :act(:go(:scullery))
+  "go to Robin"                         => :act(:go(:parlour))
+  "pick up the lantern"                 => :act(:pick_up(:tin))
+  "drop"                                => :act(:put_down(:brass))
+  "put the lamp down by the pan"        => :act(:put_down(:brass))
+  "give Mr. Pym the lamp"               => :act(:give(:brass, :lodger))
+  "lend it to the widow"                => :act(:give(:brass, :widow))
+  "stir the milk"                       => :act(:stir)
+  "look in the pan"                     => :act(:peer)
+  "propose"                             => :act(:propose)
+  "call robin"                          => :act(:ask(:sweetheart, :kitchen))
+  "ask sweetheart to come to the stove" => :act(:ask(:sweetheart, :kitchen))
+  "send goat to parlor"                 => :act(:ask(:goat, :parlour))
+  "shoo pym"                            => :act(:ask(:lodger, :scullery))
+  "shoo goat"                           => :act(:ask(:goat, :parlour))
+  "explain to Mrs Tibbs"                => :act(:explain(:widow))
+  "z"                                   => :act(:wait)
+  "look"                                => :look
+  "x goat"                              => :look_at(:goat)
+  "?"                                   => :help
+}
+
+test "a line that makes no sense says why" {
+  expect read_at_start(" ") fails :blank
+  expect read_at_start("dance") fails :unknown_word("dance")
+  expect read_at_start("take spoon") fails :unknown_word("spoon")
+  expect read_at_start("robin kitchen") fails :no_verb
+  expect read_at_start("call") fails :needs_person
+  expect read_at_start("go") fails :needs_room
+  expect read_at_start("take") fails :needs_lamp
+  expect read_at_start("call pym robin") fails :too_many_things
+  expect read_at_start("take the pan") fails :pan_stays_put
+  expect read_at_start("propose to robin") fails :absent(:sweetheart)
+}
+
+test "a bare take means the lamp within reach" {
+  var house = House.new()
+  house.move_person(:you, :scullery)
+  expect parse("take", house) == :act(:pick_up(:tin))
+
+  house.move_lamp(:brass, :held(:goat))
+  house.move_lamp(:tin, :held(:widow))
+  expect parse("take it from the widow", house) == :act(:pick_up(:tin))
+}
