@@ -1,0 +1,103 @@
+// One sitting: takes each typed line, and answers with the paragraphs to print.
+import printf
+import ./commands { Command, Confusion }
+import ./evening { Action, Evening, Refusal }
+import ./story { capitalized }
+import ./view
+
+const prologue: List<Text> = [
+  "THE HEART IN THE PAN",
+  "",
+  "A lamp held beside the milk pan throws a bright heart on the milk, and tonight you mean to "
+    + "propose to Robin with it. It wants still milk and just one lamp. The snag is that anyone "
+    + "who sees it takes it as a declaration from whoever is holding the lamp, and Mr Pym the "
+    + "lodger is in, and Mrs Tibbs has come from next door with her lantern and her goat.",
+  "",
+  "Get Robin to the stove and PROPOSE, before the milk simmers. Type HELP for the rest.",
+  "",
+]
+
+const help: List<Text> = [
+  "Each of these takes a turn:",
+  "  kitchen, parlour, scullery    go there",
+  "  take lamp, drop lamp          there's a lantern too",
+  "  give lamp to pym              or to tibbs, robin or the goat",
+  "  call robin                    to the room that you're in",
+  "  send pym to parlour           or just: shoo pym",
+  "  stir                          no heart this turn or the next",
+  "  propose                       everyone else in the kitchen looks in the pan",
+  "  peer                          so do you",
+  "  explain to pym                that it was all a trick of the light",
+  "  wait",
+  "These are free: look, look at pym, who (expects to marry whom), help, quit.",
+]
+
+pub type Game { evening: Evening, pub readonly is_finished: Bool = false }
+
+pub fn Game.new() -> Game { Game { evening: Evening.new() } }
+
+pub fn Game.opening(self) -> List<Text> { prologue + view.status(@evening.house) }
+
+pub fn Game.answer(edit self, line: Str) -> List<Text> {
+  command = commands.parse(line, @evening.house) catch confusion { return [puzzled(confusion)] }
+  match command {
+    :act(action) => @play(action)
+    :look | :look_at(_) => @look()
+    :who => view.engagements(@evening.minds)
+    :help => help
+    :quit => @finish()
+  }
+}
+
+fn Game.look(self) -> List<Text> {
+  [view.describe_room(@evening.house.room_of(:you))] + view.status(@evening.house)
+}
+
+fn Game.play(edit self, action: Action) -> List<Text> {
+  first_room = @evening.house.room_of(:you)
+  @evening.play_turn(action) catch refusal { return [objection(refusal)] }
+  lines = story.tell_turn(@evening.events, first_room)
+  if @evening.is_over() { lines + [""] + @finish() } else { lines + view.status(@evening.house) }
+}
+
+// Ends the sitting, whether or not the evening is over, and returns the closing lines.
+pub fn Game.finish(edit self) -> List<Text> {
+  @is_finished = true
+  curtain = if @evening.house.has_boiled() {
+    "The milk rises, hesitates, and goes over the side. So much for tonight."
+  } else {
+    "You take the pan off the stove. There will be other evenings."
+  }
+
+  [curtain, ""] + view.engagements(@evening.minds)
+}
+
+fn puzzled(confusion: Confusion) -> Text {
+  match confusion {
+    :blank => "The milk waits for you to type something. HELP lists the commands."
+    :unknown_word(word) =>
+      "Nobody here knows the word \"{printf.replace_control_chars(word)}\". Try HELP."
+    :no_verb => "Start with what to do, as in CALL ROBIN."
+    :needs_person => "Say who: Robin, Pym, Tibbs or the goat."
+    :needs_room => "Say where: the kitchen, the parlour or the scullery."
+    :needs_lamp => "There's no lamp to hand for that."
+    :too_many_things => "One at a time, please."
+    :pan_stays_put => "The pan stays on the stove. It's the only plan you have."
+    :absent(person) => objection(:person_is_elsewhere(person))
+  }
+}
+
+fn objection(refusal: Refusal) -> Text {
+  match refusal {
+    :evening_is_over => "The evening is over."
+    :already_there(:you, room) => "You are already in the {room}."
+    :already_there(person, room) => "{capitalized(person.title)} is already in the {room}."
+    :already_holding(lamp) => "You already have the {lamp.title}."
+    :lamp_is_elsewhere(lamp) => "The {lamp.title} isn't in this room."
+    :not_holding(lamp) => "You haven't got the {lamp.title}."
+    :person_is_elsewhere(person) => "{capitalized(person.title)} isn't in this room."
+    :only_yourself => "You have been talking to yourself quite enough."
+    :pan_is_elsewhere => "The pan is in the kitchen, and you aren't."
+    :no_audience => "It goes beautifully, but there's nobody here."
+  }
+}

@@ -1,0 +1,34 @@
+// These run the real main on a simulated machine.
+import server/scenarios { run_command }
+
+// Returns what the game printed, as one long line.
+fn transcript(input: [u8]) -> Text {
+  result = run_command("", input: input)
+  expect result.exit_code == 0 and result.stderr == ""
+  expect result.stdout.ends_with("\n")
+  result.stdout.replace("\n", " ")
+}
+
+test "the closing lines come when the input ends, or you quit" with scenarios {
+  scenarios.run(main, autostart: false, () => {
+    printed = transcript("call pym\npropose\n" + each("", "quit\nexplain to pym\n"))
+    expect printed.contains("Mr Pym expects to marry you, having seen it in the milk.")
+    expect printed.contains("Robin expects to marry nobody.")
+  })
+}
+
+test "the milk boils over after twenty turns" with scenarios {
+  scenarios.run(main, autostart: false, () => {
+    expect not transcript("stir\n".repeat(19)).contains("goes over the side")
+    expect transcript("stir\n".repeat(20)).contains("goes over the side")
+  })
+}
+
+test "nonsense, refusals and questions cost no turn" with scenarios {
+  scenarios.run(main, autostart: false, () => {
+    input = concat(["\nfrolic\nkitchen\ntake lantern\nhelp\nwho\nlook\n", [0xff, 0x1b], "\nwait\n"])
+    printed = transcript(input)
+    expect printed.contains("19 turns to the boil") and not printed.contains("18 turns")
+    expect not printed.has(0x1b)
+  })
+}

@@ -1,0 +1,118 @@
+// Puts a turn's events into words.
+import ./cast { Lamp, Person, Room }
+import ./events { Event }
+import ./house { Sight }
+
+// Returns a line for each event worth telling. You began the turn in `first_room`.
+pub fn tell_turn(events: [Event], first_room: Room) -> List<Text> {
+  var lines = List<Text>(), here = first_room
+  for event in events {
+    if event.deed is :went(from, to) {
+      if event.actor == :you { here = to }
+      if from == here or to == here { lines.push(tell(event, here)) }
+    } else if event.room == here {
+      lines.push(tell(event, here))
+    } else {
+      lines.push("(In the {event.room}: {tell(event, here)})")
+    }
+  }
+
+  lines
+}
+
+fn tell(event: Event, here: Room) -> Text {
+  actor = event.actor
+  match event.deed {
+    :went(_, to) => tell_walk(actor, to == here, to)
+    :took(lamp, from) => tell_taking(actor, lamp, from)
+    :put_down(lamp) => {
+      where_to = if event.room == :kitchen { "beside the pan" } else { "down" }
+      "{does(actor, "set")} the {lamp.title} {where_to}."
+    }
+    :gave(lamp, :goat) => "You hang the {lamp.title} on the goat's horn. It suits her."
+    :gave(lamp, person) =>
+      "\"Hold this a moment,\" you say, and {person.title} has the {lamp.title}."
+    :disturbed_milk => tell_stirring(actor)
+    :pointed_at_pan => "You clear your throat. \"Would you just look in the pan?\""
+    :looked(sight) => tell_looking(actor, sight)
+    :asked(person, room) if room == here => "You call {person.title}."
+    :asked(:goat, room) => "You set your shoulder to the goat, and aim her at the {room}."
+    :asked(person, room) => "You tell {person.title} that something is wanted in the {room}."
+    :explained(person) => explanation_for(person)
+    :waited => "You stand about, looking like someone with no plans."
+  }
+}
+
+pub fn capitalized(text: Str) -> Text { text[..1].upper_ascii() + text[1..] }
+
+// Starts a sentence with a person and a regular verb, as in "You take" or "The goat takes".
+pub fn does(person: Person, verb: Str) -> Text {
+  "{capitalized(person.title)} {verb}{if person == :you { "" } else { "s" }}"
+}
+
+table tell_walk(actor: Person, is_arriving: Bool, to: Room) -> Text {
+  :you        | _     | _ => "You go into the {to}."
+  :lodger     | true  | _ => "Mr Pym sidles in."
+  :lodger     | false | _ => "Mr Pym pads off to the {to}."
+  :widow      | true  | _ => "Mrs Tibbs sails in."
+  :widow      | false | _ => "Mrs Tibbs sweeps out to the {to}."
+  :goat       | true  | _ => "The goat clatters in."
+  :goat       | false | _ => "The goat clatters off to the {to}."
+  :sweetheart | true  | _ => "Robin comes in. You forget what hands are for."
+  :sweetheart | false | _ => "Robin slips out to the {to}."
+}
+
+fn tell_taking(actor: Person, lamp: Lamp, from: Person?) -> Text {
+  holder = from else return match actor {
+    :goat => "The goat takes the {lamp.title} in her teeth."
+    else => "{does(actor, "pick")} up the {lamp.title}."
+  }
+
+  match actor {
+    :you if holder == :goat => "After a short, undignified contest, you have the {lamp.title}."
+    :you => "You ease the {lamp.title} away from {holder.title}."
+    :goat => "The goat hooks the {lamp.title} off {holder.title} with one horn."
+    :widow => "\"I'll have that,\" says Mrs Tibbs, and relieves {holder.title} of the {lamp.title}."
+    :lodger | :sweetheart => "\"May I?\" says {actor.title}, who has already borrowed the {lamp.title} from {holder.title}."
+  }
+}
+
+table tell_stirring(actor: Person) -> Str {
+  :you        => "You stir the milk. It will take another turn to settle."
+  :widow      => "\"It'll catch,\" says Mrs Tibbs, and gives the milk a thrashing."
+  :goat       => "The goat laps at the milk, in the spirit of one checking her own work."
+  :lodger     => "Mr Pym pokes the milk with a spoon."
+  :sweetheart => "Robin helpfully stirs the milk."
+}
+
+fn tell_looking(viewer: Person, sight: Sight) -> Text {
+  peers = "{does(viewer, "peer")} into the pan"
+  match sight {
+    :heart(some(holder)) if holder == viewer => "{peers}, at a heart of {viewer.their} own making."
+    :heart(some(holder)) => "{peers}. A heart! And from {holder.title}! {swoon(viewer)}"
+    :heart(none) => "{peers}. A heart! But nobody is holding the light, so it's only optics."
+    :moving_milk => "{peers}, but the milk is moving and shows nothing."
+    :darkness => "{peers}, but it's too dark to see anything."
+    :glare => "{peers}, where two lights make only a smear."
+  }
+}
+
+table swoon(viewer: Person) -> Str {
+  :you        => "You know exactly how it's done, and it makes no difference."
+  :lodger     => "His spectacles mist over."
+  :widow      => "She takes off her second cardigan."
+  :goat       => "She stops chewing."
+  :sweetheart => "Robin goes slowly pink."
+}
+
+fn explanation_for(listener: Person) -> Text {
+  reply = match listener {
+    :lodger => "\"Quite,\" he says bravely. \"I never supposed otherwise.\""
+    :widow => "\"Mr Tibbs tried that one,\" she says, but she takes the point."
+    :goat => "You feel better for it. She eats your diagram."
+    :sweetheart => "\"So you're not marrying anyone else,\" says Robin, carelessly."
+    :you => panic("explaining to yourself is refused")
+  }
+
+  "You take {listener.title} aside and explain about reflected light. {reply}"
+}
