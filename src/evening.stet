@@ -1,6 +1,10 @@
 // An evening in progress, and what you can do in a turn of it.
+part company
+
+import arrays
 import ./cast { Lamp, Person, Room }
-import ./events { Deed, Event }
+import ./events { Deed, Event, Excuse, Mood }
+import ./habits { Habit, Routine, Setup, Task }
 import ./house { House }
 import ./minds { Minds }
 
@@ -30,11 +34,20 @@ pub type Refusal =
 pub type Evening {
   pub readonly house: House,
   pub readonly minds: Minds,
+  // Everyone has one but you.
+  roles: [Role; 4],
   // What happened in the latest turn.
   pub readonly events: List<Event> = [],
 }
 
-pub fn Evening.new() -> Evening { Evening { house: House.new(), minds: Minds.new() } }
+pub fn Evening.new(setup: Setup) -> Evening {
+  roles = arrays.map(setup, casting => Role {
+    routine: Routine.new(casting.habit),
+    first_turn: casting.delay,
+  })
+
+  Evening { house: House.new(), minds: Minds.new(), roles }
+}
 
 pub fn Evening.is_over(self) -> Bool { @house.has_boiled() }
 
@@ -69,6 +82,10 @@ pub fn Evening.play_turn(edit self, action: Action) {
   if @refusal(action) is some(refusal) { fail refusal }
   @events.clear()
   @perform(action)
+  for person in Person.all {
+    if person != :you { @take_turn(person) }
+  }
+
   @house.warm_milk()
 }
 
@@ -95,7 +112,7 @@ fn Evening.perform(edit self, action: Action) {
     }
     :ask(person, room) => {
       @record(:you, :asked(person, room))
-      @walk(person, room)
+      @answer_request(person, room)
     }
     :explain(person) => {
       @minds.explain(@house, person)

@@ -1,5 +1,16 @@
-fn after(actions: [Action]) -> Evening {
-  var evening = Evening.new()
+import ./habits { Casting }
+
+// Plays an evening on which only the owners of these habits do anything unasked, and Robin is free.
+fn after(actions: [Action], active: [Habit] = []) -> Evening {
+  var setup: Setup = [
+    Casting { habit: :cocoa, delay: 99 },
+    Casting { habit: :stirring, delay: 99 },
+    Casting { habit: :thirst, delay: 99 },
+    Casting { habit: :crossword, delay: 0 },
+  ]
+  for habit in active { setup[Int(habit.owner) - 1] = Casting { habit, delay: 0 } }
+
+  var evening = Evening.new(setup)
   for action in actions { evening.play_turn(action) }
   evening
 }
@@ -40,4 +51,41 @@ test "a proposal in stirred milk is seen by nobody" {
 test "you aren't immune to somebody else's heart" {
   evening = after([:ask(:lodger, :kitchen), :give(:brass, :lodger), :peer])
   expect evening.minds.intended(:you) == :lodger
+}
+
+test "the lodger comes and peers into the pan by himself" {
+  expect after([Action.wait; 2], [:cocoa]).minds.intended(:lodger) is none
+  expect after([Action.wait; 3], [:cocoa]).minds.intended(:lodger) == :you
+}
+
+test "the goat steals the lamp, and leaves it in the scullery" {
+  expect after([Action.wait; 4], [:theft]).house.place_of(:brass) == :held(:goat)
+  expect after([Action.wait; 7], [:theft]).house.place_of(:brass) == :standing(:scullery)
+}
+
+test "the widow's lantern spoils the heart" {
+  expect after([Action.wait; 3], [:more_light]).house.sight() == :glare
+}
+
+test "being butted parts you from your lamp" {
+  house = after([:wait, :wait, :wait, :stir, :wait], [:butting]).house
+  expect house.room_of(:you) == :scullery and house.place_of(:brass) == :standing(:kitchen)
+}
+
+test "shooing the lodger buys one turn" {
+  expect after([:wait, :ask(:lodger, :scullery)], [:cocoa]).house.room_of(:lodger) == :scullery
+  expect after([:wait, :ask(:lodger, :scullery), :wait], [:cocoa]).house.room_of(:lodger)
+    == :kitchen
+}
+
+test "Robin stays for two more of your turns" {
+  expect after([:ask(:sweetheart, :kitchen), :wait]).house.room_of(:sweetheart) == :kitchen
+  expect after([:ask(:sweetheart, :kitchen), :wait, :wait]).house.room_of(:sweetheart) == :parlour
+}
+
+test "a busy Robin and a distant goat don't come when called" {
+  person = each(Person.goat, :sweetheart)
+  var evening = Evening.new(habits.setup_numbered(0))
+  evening.play_turn(:ask(person, :kitchen))
+  expect evening.house.room_of(person) != :kitchen
 }

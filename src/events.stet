@@ -1,6 +1,11 @@
 // What can happen in a turn. The rules record these, and the story puts them into words.
 import ./cast { Lamp, Person, Room }
+import ./habits { Habit }
 import ./house { Sight }
+
+pub type Mood = pottering(Habit) | obliging
+
+pub type Excuse = busy | is_a_goat
 
 pub type Deed =
   | went(from: Room, to: Room)
@@ -11,6 +16,11 @@ pub type Deed =
   | pointed_at_pan
   | looked(Sight)
   | asked(Person, to: Room)
+  | declined(Excuse)
+  | butted(Person)
+  | dropped(Lamp)
+  | landed(Room)
+  | idled(Mood)
   | explained(to: Person)
   | waited
 

@@ -2,6 +2,7 @@
 import printf
 import ./commands { Command, Confusion }
 import ./evening { Action, Evening, Refusal }
+import ./habits
 import ./story { capitalized }
 import ./view
 
@@ -34,7 +35,7 @@ const help: List<Text> = [
 
 pub type Game { evening: Evening, pub readonly is_finished: Bool = false }
 
-pub fn Game.new() -> Game { Game { evening: Evening.new() } }
+pub fn Game.new() -> Game { Game { evening: Evening.new(habits.setup_numbered(0)) } }
 
 pub fn Game.opening(self) -> List<Text> { prologue + view.status(@evening.house) }
 
@@ -42,7 +43,8 @@ pub fn Game.answer(edit self, line: Str) -> List<Text> {
   command = commands.parse(line, @evening.house) catch confusion { return [puzzled(confusion)] }
   match command {
     :act(action) => @play(action)
-    :look | :look_at(_) => @look()
+    :look => @look()
+    :look_at(person) => [@evening.habit_of(person).description]
     :who => view.engagements(@evening.minds)
     :help => help
     :quit => @finish()
@@ -56,7 +58,7 @@ fn Game.look(self) -> List<Text> {
 fn Game.play(edit self, action: Action) -> List<Text> {
   first_room = @evening.house.room_of(:you)
   @evening.play_turn(action) catch refusal { return [objection(refusal)] }
-  lines = story.tell_turn(@evening.events, first_room)
+  lines = story.tell_turn(@evening.events, first_room, @evening.house.heat)
   if @evening.is_over() { lines + [""] + @finish() } else { lines + view.status(@evening.house) }
 }
 

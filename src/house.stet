@@ -46,6 +46,10 @@ pub fn House.is_holding(self, person: Person, lamp: Lamp) -> Bool {
   @place_of(lamp) == :held(person)
 }
 
+pub fn House.lamp_held_by(self, person: Person) -> Lamp? {
+  Lamp.all.first_where(lamp => @is_holding(person, lamp))
+}
+
 pub fn House.move_person(edit self, person: Person, room: Room) { @rooms[Int(person)] = room }
 
 pub fn House.move_lamp(edit self, lamp: Lamp, place: Place) { @lamps[Int(lamp)] = place }

@@ -1,26 +1,30 @@
 // Puts a turn's events into words.
+import ./business
 import ./cast { Lamp, Person, Room }
-import ./events { Event }
+import ./events { Event, Excuse, Mood }
 import ./house { Sight }
 
-// Returns a line for each event worth telling. You began the turn in `first_room`.
-pub fn tell_turn(events: [Event], first_room: Room) -> List<Text> {
+// Returns a line for each event worth telling. You began the turn in `first_room`. The audience of
+// a farce sees every room, so what matters elsewhere is told too, in brackets.
+pub fn tell_turn(events: [Event], first_room: Room, turn: Size) -> List<Text> {
   var lines = List<Text>(), here = first_room
   for event in events {
-    if event.deed is :went(from, to) {
-      if event.actor == :you { here = to }
-      if from == here or to == here { lines.push(tell(event, here)) }
-    } else if event.room == here {
-      lines.push(tell(event, here))
-    } else {
-      lines.push("(In the {event.room}: {tell(event, here)})")
+    is_on_stage = event.room == here
+    if event.actor == :you and event.deed is :went(_, to) | :landed(to) { here = to }
+    line = tell(event, here, turn) else continue
+    match event.deed {
+      :went(_, to) => if is_on_stage or to == here { lines.push(line) }
+      // Idling is told only every other turn, to keep a full room readable.
+      :idled(_) => if is_on_stage and (turn + Int(event.actor)) % 2 == 0 { lines.push(line) }
+      :declined(_) => lines.push(line)
+      else => lines.push(if is_on_stage { line } else { "(In the {event.room}: {line})" })
     }
   }
 
   lines
 }
 
-fn tell(event: Event, here: Room) -> Text {
+fn tell(event: Event, here: Room, turn: Size) -> Text? {
   actor = event.actor
   match event.deed {
     :went(_, to) => tell_walk(actor, to == here, to)
@@ -36,8 +40,15 @@ fn tell(event: Event, here: Room) -> Text {
     :pointed_at_pan => "You clear your throat. \"Would you just look in the pan?\""
     :looked(sight) => tell_looking(actor, sight)
     :asked(person, room) if room == here => "You call {person.title}."
-    :asked(:goat, room) => "You set your shoulder to the goat, and aim her at the {room}."
+    :asked(:goat, room) => "You urge the goat to consider the {room}."
     :asked(person, room) => "You tell {person.title} that something is wanted in the {room}."
+    :declined(excuse) => tell_excuse(excuse)
+    :butted(victim) =>
+      "The goat takes a short run, and catches {victim.title} squarely from behind."
+    :dropped(lamp) =>
+      "The {lamp.title} turns over twice in the air and lands upright beside the pan."
+    :landed(room) => "{does(actor, "arrive")} in the {room}, among the buckets."
+    :idled(mood) => tell_idling(mood, turn)
     :explained(person) => explanation_for(person)
     :waited => "You stand about, looking like someone with no plans."
   }
@@ -115,4 +126,19 @@ fn explanation_for(listener: Person) -> Text {
   }
 
   "You take {listener.title} aside and explain about reflected light. {reply}"
+}
+
+table tell_excuse(excuse: Excuse) -> Str {
+  :busy      => "\"In a minute!\" says Robin, who hasn't finished."
+  :is_a_goat => "The goat has never yet done anything for someone in another room."
+}
+
+fn tell_idling(mood: Mood, turn: Size) -> Text? {
+  match mood {
+    :pottering(habit) => {
+      lines = business.of(habit)
+      lines[turn / 2 % lines.size]
+    }
+    :obliging => none
+  }
 }
