@@ -1,4 +1,5 @@
 // Stage business: what people are seen doing when they aren't doing anything.
+import ./cast { Person }
 import ./habits { Habit }
 
 pub table of(habit: Habit) -> List<Text> {
@@ -62,4 +63,20 @@ pub table of(habit: Habit) -> List<Text> {
     "Robin asks why you have your good boots on.",
     "Robin hums something that might be the Wedding March.",
   ]
+}
+
+pub table doting(admirer: Person, beloved: Person) -> List<Text> {
+  :lodger | _ => [
+    "Mr Pym gazes at {beloved.title} like a man reading a kind review.",
+    "Mr Pym asks {beloved.title} for views on Bognor, as a honeymoon.",
+  ]
+  :widow  | _ => [
+    "Mrs Tibbs measures {beloved.title} for something knitted.",
+    "Mrs Tibbs tells {beloved.title} which habits will have to go.",
+  ]
+  :goat   | _ => [
+    "The goat leans against {beloved.title} with her whole heart.",
+    "The goat offers {beloved.title} something that she has already chewed.",
+  ]
+  _       | _ => ["Robin keeps smiling at {beloved.title}.", "Robin tries out a new signature."]
 }

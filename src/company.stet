@@ -13,9 +13,11 @@ type Role {
   first_turn: Size,
   // The number of turns for which they'll stay where they've been put.
   pause: Size = 0,
+  // Who has been told of their engagement, since they last saw the heart.
+  has_told: [Bool; 5] = [false; 5],
 }
 
-pub type Intention = walk(Room) | chore(Task) | idle(Mood)
+pub type Intention = walk(Room) | chore(Task) | announce(Person) | pass_on(News) | idle(Mood)
 
 fn Evening.role(self, person: Person) -> edit Role {
   require person != :you
@@ -33,8 +35,13 @@ pub fn Evening.habit_of(self, person: Person) -> Habit {
 pub fn Evening.intention(self, person: Person) -> Intention {
   require person != :you
 
+  if @minds.intended(person) is some(partner) and @has_news_to_break(person) {
+    return :announce(partner)
+  }
+
   role = @role(person)
   if role.pause > 0 { return :idle(:obliging) }
+  if @preoccupation(person) is some(intention) { return intention }
   if @house.heat < role.first_turn { return :idle(:pottering(role.routine.habit)) }
   chore = role.routine.chore()
   @in_room(person, chore.room, :chore(chore.task))
@@ -48,6 +55,8 @@ fn Evening.in_room(self, person: Person, room: Room, intention: Intention) -> In
 fn Evening.take_turn(edit self, person: Person) {
   match @intention(person) {
     :walk(room) => @walk(person, room)
+    :announce(partner) => @announce(person, partner)
+    :pass_on(news) => @pass_on_gossip(news)
     :idle(mood) => @record(person, :idled(mood))
     :chore(task) => {
       @do_chore(person, task)
@@ -94,6 +103,8 @@ fn Evening.butt(edit self, attacker: Person, victim: Person) {
 // Returns why this person won't go where you ask, if they won't.
 fn Evening.excuse(self, person: Person) -> Excuse? {
   if person == :goat and not @house.are_together(:you, :goat) { return :is_a_goat }
+  if @is_courting(person) { return :courting }
+  if person == :sweetheart and @is_robin_sulking() { return :sulking }
   if person == :sweetheart and @house.heat < @role(person).first_turn { return :busy }
   none
 }

@@ -1,12 +1,12 @@
 // An evening in progress, and what you can do in a turn of it.
-part company
+part company, talk
 
 import arrays
 import ./cast { Lamp, Person, Room }
 import ./events { Deed, Event, Excuse, Mood }
 import ./habits { Habit, Routine, Setup, Task }
 import ./house { House }
-import ./minds { Minds }
+import ./minds { Minds, News }
 
 pub type Action =
   | go(Room)
@@ -36,6 +36,8 @@ pub type Evening {
   pub readonly minds: Minds,
   // Everyone has one but you.
   roles: [Role; 4],
+  // What the widow has heard about you, and feels that Robin ought to know.
+  gossip: News? = none,
   // What happened in the latest turn.
   pub readonly events: List<Event> = [],
 }
@@ -49,7 +51,16 @@ pub fn Evening.new(setup: Setup) -> Evening {
   Evening { house: House.new(), minds: Minds.new(), roles }
 }
 
-pub fn Evening.is_over(self) -> Bool { @house.has_boiled() }
+// You and Robin are agreed, and nobody who could make a scene in church has a claim on either.
+pub fn Evening.is_happy(self) -> Bool {
+  @minds.intended(:you) == :sweetheart
+    and @minds.intended(:sweetheart) == :you
+    and [Person.lodger, :widow].all(
+      bystander => @minds.intended(bystander) != :you and @minds.intended(bystander) != :sweetheart
+    )
+}
+
+pub fn Evening.is_over(self) -> Bool { @house.has_boiled() or @is_happy() }
 
 // Returns the reason that you can't do this now, if there is one.
 pub fn Evening.refusal(self, action: Action) -> Refusal? {
@@ -81,11 +92,14 @@ pub fn Evening.play_turn(edit self, action: Action) {
 
   if @refusal(action) is some(refusal) { fail refusal }
   @events.clear()
+  is_smitten = action == :peer and @house.sight().declarer_for(:you) is not none
   @perform(action)
   for person in Person.all {
     if person != :you { @take_turn(person) }
   }
 
+  // You find your voice only when everyone else has had their say.
+  if is_smitten and @minds.intended(:you) is some(partner) { @announce(:you, partner) }
   @house.warm_milk()
 }
 
@@ -156,10 +170,17 @@ fn Evening.look_in_pan(edit self, viewer: Person) {
 
   sight = @minds.look_in_pan(@house, viewer)
   @record(viewer, :looked(sight))
+  if viewer != :you and sight.declarer_for(viewer) is not none {
+    @role(viewer).has_told = [false; 5]
+  }
 }
 
 fn Evening.crowd_round_pan(edit self) {
   for person in Person.all {
-    if person != :you and @house.room_of(person) == :kitchen { @look_in_pan(person) }
+    if person == :you or @house.room_of(person) != :kitchen { continue }
+    @look_in_pan(person)
+
+    // Looking takes up their turn, though not their tongue.
+    @role(person).pause = max(@role(person).pause, 1)
   }
 }

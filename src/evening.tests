@@ -1,4 +1,5 @@
 import ./habits { Casting }
+import ./minds { Engagement }
 
 // Plays an evening on which only the owners of these habits do anything unasked, and Robin is free.
 fn after(actions: [Action], active: [Habit] = []) -> Evening {
@@ -50,7 +51,7 @@ test "a proposal in stirred milk is seen by nobody" {
 
 test "you aren't immune to somebody else's heart" {
   evening = after([:ask(:lodger, :kitchen), :give(:brass, :lodger), :peer])
-  expect evening.minds.intended(:you) == :lodger
+  expect evening.minds.of(:you).engagement == Engagement { partner: :lodger, source: :heart }
 }
 
 test "the lodger comes and peers into the pan by himself" {
@@ -88,4 +89,59 @@ test "a busy Robin and a distant goat don't come when called" {
   var evening = Evening.new(habits.setup_numbered(0))
   evening.play_turn(:ask(person, :kitchen))
   expect evening.house.room_of(person) != :kitchen
+}
+
+test "stand about with the lamp, and you're engaged to the lodger, who follows you" {
+  var evening = after([Action.wait; 4], [:cocoa])
+  expect evening.minds.intended(:you) == :lodger
+
+  evening.play_turn(:go(:scullery))
+  expect evening.house.are_together(:you, :lodger)
+}
+
+test "pairing off the bystanders clears the kitchen for good" {
+  pairing: List<Action> = [:ask(:widow, :kitchen), :give(:brass, :widow), :propose]
+  evening = after(pairing + [Action.wait, :wait, :ask(:lodger, :kitchen), :wait], [:cocoa])
+  expect evening.minds.intended(:lodger) == :widow and evening.minds.intended(:widow) == :lodger
+  expect evening.company_of(:you).is_empty()
+}
+
+test "a proposal to Robin alone ends the evening happily" {
+  evening = after([:ask(:sweetheart, :kitchen), :propose])
+  expect evening.is_happy() and evening.is_over()
+}
+
+test "so does letting Robin hold the lamp" {
+  expect after([:ask(:sweetheart, :kitchen), :give(:brass, :sweetheart), :peer]).is_happy()
+}
+
+test "in company the lodger accepts first, and Robin sulks until you explain" {
+  var evening = after([:ask(:sweetheart, :kitchen), :propose], [:cocoa])
+  expect evening.minds.intended(:you) == :lodger and evening.is_robin_sulking()
+
+  // You take the lamp with you, or he'd see the heart again.
+  for action in [Action.explain(:lodger), :go(:parlour), :ask(:sweetheart, :kitchen)] {
+    evening.play_turn(action)
+  }
+
+  expect evening.house.room_of(:sweetheart) == :parlour
+
+  evening.play_turn(:explain(:sweetheart))
+  expect not evening.is_robin_sulking()
+}
+
+test "the widow carries the news to Robin, even once it's stale" {
+  var evening = after([:ask(:widow, :kitchen), :wait, :wait, :wait], [:cocoa])
+  expect not evening.is_robin_sulking()
+
+  for action in [Action.explain(:lodger), :stir] { evening.play_turn(action) }
+  expect evening.minds.intended(:lodger) is none and evening.is_robin_sulking()
+}
+
+test "the ending is happy despite the goat, but not despite the lodger" {
+  suitor = each(Person.goat, :lodger)
+  var evening = after([:ask(:sweetheart, :kitchen), :propose])
+  evening.house.move_person(suitor, :kitchen)
+  _ = evening.minds.look_in_pan(evening.house, suitor)
+  expect evening.is_happy() == (suitor == :goat)
 }

@@ -2,10 +2,11 @@
 import ./cast { Lamp, Person, Room }
 import ./habits { Habit }
 import ./house { Sight }
+import ./minds { News }
 
-pub type Mood = pottering(Habit) | obliging
+pub type Mood = pottering(Habit) | obliging | doting(Person) | courting | sulking
 
-pub type Excuse = busy | is_a_goat
+pub type Excuse = busy | is_a_goat | courting | sulking
 
 pub type Deed =
   | went(from: Room, to: Room)
@@ -21,6 +22,11 @@ pub type Deed =
   | dropped(Lamp)
   | landed(Room)
   | idled(Mood)
+  | announced(partner: Person, to_their_face: Bool)
+  | agreed(Person)
+  | gave_up(Person)
+  | gossiped(News)
+  | took_offence
   | explained(to: Person)
   | waited
 

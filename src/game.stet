@@ -65,7 +65,10 @@ fn Game.play(edit self, action: Action) -> List<Text> {
 // Ends the sitting, whether or not the evening is over, and returns the closing lines.
 pub fn Game.finish(edit self) -> List<Text> {
   @is_finished = true
-  curtain = if @evening.house.has_boiled() {
+  curtain = if @evening.is_happy() {
+    "You and Robin are engaged, on purpose. Behind you, in its own good time, the milk boils over, "
+      + "and nobody minds but the stove."
+  } else if @evening.house.has_boiled() {
     "The milk rises, hesitates, and goes over the side. So much for tonight."
   } else {
     "You take the pan off the stove. There will be other evenings."

@@ -77,6 +77,11 @@ pub fn House.warm_milk(edit self) {
 // What there is to see in the pan. A heart's holder is none if its lamp stands by itself.
 pub type Sight = heart(holder: Person?) | moving_milk | darkness | glare
 
+// Returns whose declaration this viewer takes the sight for, if anyone's.
+pub fn Sight.declarer_for(self, viewer: Person) -> Person? {
+  if self is :heart(some(holder)) and holder != viewer { holder } else { none }
+}
+
 // The kitchen is so small that any lamp in it is beside the pan.
 pub spec fn is_beside_pan(house: House, lamp: Lamp) -> Bool {
   house.place_of(lamp) == :standing(:kitchen)

@@ -51,7 +51,7 @@ pub fn Minds.look_in_pan(edit self, house: House, viewer: Person) -> Sight {
   }
 
   sight = house.sight()
-  if sight is :heart(some(holder)) and holder != viewer {
+  if sight.declarer_for(viewer) is some(holder) {
     @minds[Int(viewer)].engagement = Engagement { partner: holder, source: :heart }
   }
 

@@ -48,7 +48,15 @@ fn tell(event: Event, here: Room, turn: Size) -> Text? {
     :dropped(lamp) =>
       "The {lamp.title} turns over twice in the air and lands upright beside the pan."
     :landed(room) => "{does(actor, "arrive")} in the {room}, among the buckets."
-    :idled(mood) => tell_idling(mood, turn)
+    :idled(mood) => tell_idling(actor, mood, turn)
+    :announced(partner, true) => tell_acceptance(actor, partner)
+    :announced(partner, false) =>
+      "\"I am going to marry {partner.title},\" {actor.title} {conjugated(actor, "announce")}."
+    :agreed(partner) => tell_agreement(actor, partner)
+    :gave_up(partner) => tell_giving_up(actor, partner)
+    :gossiped(news) => "\"It's not my place to say,\" Mrs Tibbs tells Robin, and says who {news.who.title} is marrying."
+    :took_offence =>
+      "\"I hope you'll both be very happy,\" says Robin, icily. This will need explaining."
     :explained(person) => explanation_for(person)
     :waited => "You stand about, looking like someone with no plans."
   }
@@ -58,7 +66,11 @@ pub fn capitalized(text: Str) -> Text { text[..1].upper_ascii() + text[1..] }
 
 // Starts a sentence with a person and a regular verb, as in "You take" or "The goat takes".
 pub fn does(person: Person, verb: Str) -> Text {
-  "{capitalized(person.title)} {verb}{if person == :you { "" } else { "s" }}"
+  "{capitalized(person.title)} {conjugated(person, verb)}"
+}
+
+fn conjugated(person: Person, verb: Str) -> Text {
+  if person == :you { verb } else { "{verb}s" }
 }
 
 table tell_walk(actor: Person, is_arriving: Bool, to: Room) -> Text {
@@ -130,15 +142,45 @@ fn explanation_for(listener: Person) -> Text {
 
 table tell_excuse(excuse: Excuse) -> Str {
   :busy      => "\"In a minute!\" says Robin, who hasn't finished."
+  :courting  => "There is no answer but a murmur about banns."
+  :sulking   => "\"Ask your intended,\" says Robin. You had better go and explain."
   :is_a_goat => "The goat has never yet done anything for someone in another room."
 }
 
-fn tell_idling(mood: Mood, turn: Size) -> Text? {
+fn tell_idling(actor: Person, mood: Mood, turn: Size) -> Text? {
   match mood {
     :pottering(habit) => {
       lines = business.of(habit)
       lines[turn / 2 % lines.size]
     }
     :obliging => none
+    :doting(partner) => business.doting(actor, partner)[turn / 2 % 2]
+    :courting => "{actor.title} is deep in the question of linen."
+    :sulking => "Robin is not looking at you, very hard."
   }
+}
+
+table tell_acceptance(speaker: Person, partner: Person) -> Text {
+  :you    | _     => "\"Yes!\" you cry, to {partner.title}. \"Oh, yes!\""
+  _       | :goat => "{speaker.title} tells the goat that it's all very sudden, but yes."
+  :lodger | _     => "Mr Pym turns to {partner.title}. \"I had no idea. I accept. I must wire Mother.\""
+  :widow  | _     => "Mrs Tibbs turns to {partner.title}. \"Well, it's about time. June, I think.\""
+  _       | :you  => "\"Oh, you idiot,\" says Robin. \"Yes. Of course, yes.\""
+  _       | _     => "Robin turns to {partner.title}. \"Nobody ever did that for me before. Yes.\""
+}
+
+table tell_agreement(actor: Person, partner: Person) -> Text {
+  :you    | :sweetheart => "You had a speech ready. What you say is \"Oh, good.\""
+  :you    | _           => "\"Splendid,\" you hear yourself say. You are engaged to {partner.title}."
+  :lodger | _           => "Mr Pym, who was only holding it, is too well brought up to say so."
+  :widow  | _           => "Mrs Tibbs doesn't recall asking, but she isn't one to waste a yes."
+  _       | :you        => "\"I was only holding it,\" says Robin. \"But I would have, if you hadn't.\""
+  _       | _           => "Robin can't think of a kind way out, and is engaged to {partner.title}."
+}
+
+table tell_giving_up(actor: Person, partner: Person) -> Text {
+  :you    | _ => "You gather that you aren't marrying {partner.title} after all."
+  :lodger | _ => "Mr Pym gives up {partner.title}, and blows his nose."
+  :widow  | _ => "Mrs Tibbs gives up {partner.title}, and puts a cardigan back on."
+  _       | _ => "Robin sees that the heart was meant for someone else."
 }

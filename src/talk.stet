@@ -1,0 +1,81 @@
+// How an engagement gets about, and what people do about it.
+part of evening
+
+// Whoever has just seen the heart tells everyone they meet, once.
+fn Evening.has_news_to_break(self, person: Person) -> Bool {
+  minds.can_follow_speech(person)
+    and @company_of(person)
+      .any(other => minds.can_follow_speech(other) and not @role(person).has_told[Int(other)])
+}
+
+// A couple who have had it from each other's lips want only the scullery. You have milk on.
+fn Evening.is_courting(self, person: Person) -> Bool {
+  partner = @minds.intended(person) else return false
+  partner != :you and @minds.has_heard(person, News { who: partner, partner: person })
+}
+
+// Robin sulks from hearing that you are marrying someone else, until you explain.
+pub fn Evening.is_robin_sulking(self) -> Bool {
+  @minds.intended(:sweetheart) is none
+    and [Person.lodger, :widow, :goat].any(
+      rival => @minds.has_heard(:sweetheart, News { who: rival, partner: :you })
+        or @minds.has_heard(:sweetheart, News { who: :you, partner: rival })
+    )
+}
+
+// Returns what this person's conclusions drive them to do, which comes before any habit.
+fn Evening.preoccupation(self, person: Person) -> Intention? {
+  if @minds.intended(person) is some(partner) {
+    if @is_courting(person) { return @in_room(person, :scullery, :idle(:courting)) }
+    return @in_room(person, @house.room_of(partner), :idle(:doting(partner)))
+  }
+
+  if person == :sweetheart and @is_robin_sulking() {
+    return @in_room(person, :parlour, :idle(:sulking))
+  }
+
+  if person == :widow and @gossip is some(news) {
+    return @in_room(person, @house.room_of(:sweetheart), :pass_on(news))
+  }
+
+  none
+}
+
+fn Evening.announce(edit self, speaker: Person, partner: Person) {
+  news = News { who: speaker, partner }
+  @record(speaker, :announced(partner, to_their_face: @house.are_together(speaker, partner)))
+  if @tell_room(speaker, news) {
+    @record(partner, :agreed(speaker))
+    _ = @tell_room(partner, News { who: partner, partner: speaker })
+  }
+}
+
+fn Evening.pass_on_gossip(edit self, news: News) {
+  @record(:widow, :gossiped(news))
+  _ = @tell_room(:widow, news)
+  @gossip = none
+}
+
+// Returns true if the news was an acceptance, and its victim went along with it.
+fn Evening.tell_room(edit self, speaker: Person, news: News) -> Bool {
+  var has_agreed = false
+  for listener in Person.all {
+    if listener == speaker or not @house.are_together(speaker, listener) { continue }
+    was_sulking = @is_robin_sulking()
+    match @minds.hear(@house, speaker, listener, news) {
+      :unmoved => {}
+      :agrees => has_agreed = true
+      :gives_up(partner) => @record(listener, :gave_up(partner))
+    }
+
+    if @is_robin_sulking() and not was_sulking { @record(listener, :took_offence) }
+    if speaker == news.who and speaker != :you { @role(speaker).has_told[Int(listener)] = true }
+    if listener == :widow
+        and news.partner == :you
+        and not @house.are_together(:widow, :sweetheart) {
+      @gossip = news
+    }
+  }
+
+  has_agreed
+}
