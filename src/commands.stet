@@ -3,7 +3,7 @@ import ./cast { Lamp, Person, Room }
 import ./evening { Action }
 import ./house { House }
 
-pub type Command = act(Action) | look | look_at(Person) | who | help | quit
+pub type Command = act(Action) | look | look_at(Person) | who | hint | help | quit
 
 pub type Confusion =
   | blank
@@ -30,6 +30,7 @@ table Verb | words: Str {
   wait     | "wait z"
   look     | "look l examine x watch"
   who      | "who score"
+  hint     | "hint"
   help     | "help h ?"
   quit     | "quit q exit"
 }
@@ -39,6 +40,7 @@ type Word = person(Person) | room(Room) | lamp(Lamp) | pan | filler
 table meaning_of(word: Str) -> Word? {
   "pym" or "lodger" or "mr"    => :person(:lodger)
   "tibbs" or "widow" or "mrs"  => :person(:widow)
+  "you" or "me" or "myself"    => :person(:you)
   "goat"                       => :person(:goat)
   "robin" or "sweetheart"      => :person(:sweetheart)
   "kitchen" or "stove" or "k"  => :room(:kitchen)
@@ -153,6 +155,7 @@ fn command_for(verb: Verb, mentions: Mentions, house: House) -> Command {
       if mentions.person is some(person) { :look_at(person) } else { :look }
     }
     :who => :who
+    :hint => :hint
     :help => :help
     :quit => :quit
   }
@@ -166,4 +169,19 @@ fn destination(mentions: Mentions, house: House) -> Room {
 
 fn out_of_the_way(person: Person, house: House) -> Room {
   if house.room_of(person) == :scullery { :parlour } else { :scullery }
+}
+
+// Returns a line that `parse` reads as this action, wherever you are.
+pub table wording(action: Action) -> Text {
+  :go(room)              => "go to {room}"
+  :pick_up(lamp)         => "take {lamp.title}"
+  :put_down(lamp)        => "drop {lamp.title}"
+  :give(lamp, person)    => "give {lamp.title} to {person.title}"
+  :stir                  => "stir"
+  :peer                  => "peer"
+  :propose               => "propose"
+  :ask(person, :kitchen) => "call {person.title} to kitchen"
+  :ask(person, room)     => "send {person.title} to {room}"
+  :explain(person)       => "explain to {person.title}"
+  :wait                  => "wait"
 }

@@ -46,3 +46,7 @@ test "a bare take means the lamp within reach" {
   house.move_lamp(:tin, :held(:widow))
   expect parse("take it from the widow", house) == :act(:pick_up(:tin))
 }
+
+test "every action's wording reads back as that action" (action: Action, house: House) {
+  expect parse(wording(action).upper_ascii(), house) == :act(action)
+}

@@ -180,7 +180,15 @@ fn Evening.crowd_round_pan(edit self) {
     if person == :you or @house.room_of(person) != :kitchen { continue }
     @look_in_pan(person)
 
-    // Looking takes up their turn, though not their tongue.
-    @role(person).pause = max(@role(person).pause, 1)
+    // A heart holds them for the rest of the turn. Plain milk doesn't, or it would hold them all
+    // night.
+    if @house.sight() is :heart(_) { @role(person).pause = max(@role(person).pause, 1) }
   }
+}
+
+// All that decides how an evening can go on from here.
+pub type Position { house: House, minds: Minds, roles: [Role; 4], gossip: News? }
+
+pub fn Evening.position(self) -> Position {
+  Position { house: @house, minds: @minds, roles: @roles, gossip: @gossip }
 }

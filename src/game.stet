@@ -2,7 +2,8 @@
 import printf
 import ./commands { Command, Confusion }
 import ./evening { Action, Evening, Refusal }
-import ./habits
+import ./habits { Setup }
+import ./solver
 import ./story { capitalized }
 import ./view
 
@@ -30,12 +31,18 @@ const help: List<Text> = [
   "  peer                          so do you",
   "  explain to pym                that it was all a trick of the light",
   "  wait",
-  "These are free: look, look at pym, who (expects to marry whom), help, quit.",
+  "These are free: look, look at pym, who (expects to marry whom), hint, help, quit.",
 ]
 
-pub type Game { evening: Evening, pub readonly is_finished: Bool = false }
+pub type Game {
+  evening: Evening,
+  // What's left of the last hint's plan, for as long as you follow it. A fresh search might not
+  // find the same way again.
+  plan: List<Action> = [],
+  pub readonly is_finished: Bool = false,
+}
 
-pub fn Game.new() -> Game { Game { evening: Evening.new(habits.setup_numbered(0)) } }
+pub fn Game.new(setup: Setup) -> Game { Game { evening: Evening.new(setup) } }
 
 pub fn Game.opening(self) -> List<Text> { prologue + view.status(@evening.house) }
 
@@ -44,8 +51,10 @@ pub fn Game.answer(edit self, line: Str) -> List<Text> {
   match command {
     :act(action) => @play(action)
     :look => @look()
+    :look_at(:you) => ["You have your good boots on."]
     :look_at(person) => [@evening.habit_of(person).description]
     :who => view.engagements(@evening.minds)
+    :hint => [@hint()]
     :help => help
     :quit => @finish()
   }
@@ -55,9 +64,19 @@ fn Game.look(self) -> List<Text> {
   [view.describe_room(@evening.house.room_of(:you))] + view.status(@evening.house)
 }
 
+fn Game.hint(edit self) -> Text {
+  if @plan.is_empty() {
+    @plan = solver.find_plan(@evening)
+      else return "The stuffed pike can't see a way out of this one. You might still find one."
+  }
+
+  "The stuffed pike seems to suggest: {commands.wording(@plan[0]).upper_ascii()}"
+}
+
 fn Game.play(edit self, action: Action) -> List<Text> {
   first_room = @evening.house.room_of(:you)
   @evening.play_turn(action) catch refusal { return [objection(refusal)] }
+  if @plan.first() == action { _ = @plan.remove(0) } else { @plan.clear() }
   lines = story.tell_turn(@evening.events, first_room, @evening.house.heat)
   if @evening.is_over() { lines + [""] + @finish() } else { lines + view.status(@evening.house) }
 }

@@ -67,7 +67,7 @@ pub type Setup = [Casting; 4]
 const habits_each = 3
 const delays_each = 3
 const castings_each = habits_each * delays_each
-const shortest_delay_for_robin = 7
+const shortest_delay_for_robin = 5
 
 pub const setup_count = castings_each * castings_each * castings_each * castings_each
 

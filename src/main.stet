@@ -1,11 +1,12 @@
 import io
 import unicode/wrapping
 import ./game { Game }
+import ./habits
 
 const page_width = 79
 
 fn main() {
-  var game = Game.new(), input = io.stdin()
+  var game = Game.new(habits.setup_numbered(0)), input = io.stdin()
   print(game.opening())
   while not game.is_finished {
     Console.print("")
