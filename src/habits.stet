@@ -1,5 +1,6 @@
 // How everyone but you spends the evening, until something comes up.
 import arrays
+import random
 import ./cast { Person, Room }
 
 pub type Task = potter | peer | stir | borrow_lamp | leave_lamp | butt
@@ -81,4 +82,10 @@ pub fn setup_numbered(number: SetupNumber) -> Setup {
     shortest_delay = if person == :sweetheart { shortest_delay_for_robin } else { 0 }
     Casting { habit: habits[digit % habits_each], delay: shortest_delay + digit / habits_each }
   })
+}
+
+// test/every_evening.stet wins every numbered setup, and so every seed's.
+pub fn setup_for_seed(seed: Int) -> Setup {
+  var rng = random.new(seed)
+  setup_numbered(rng.below(setup_count))
 }

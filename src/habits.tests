@@ -18,3 +18,12 @@ test "a routine comes round again" {
 
   expect tasks == [Task.peer, :potter, :borrow_lamp, :leave_lamp, :peer]
 }
+
+test "a few seeds show every habit" {
+  var seen = Set<Habit>()
+  for seed in 1..=20 {
+    seen.extend(setup_for_seed(seed).map(casting => casting.habit))
+  }
+
+  expect seen.size == Habit.all.size
+}

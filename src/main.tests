@@ -3,7 +3,7 @@ import server/scenarios { run_command }
 
 // Returns what the game printed, as one long line.
 fn transcript(input: [u8]) -> Text {
-  result = run_command("", input: input)
+  result = run_command("--seed 1", input: input)
   expect result.exit_code == 0 and result.stderr == ""
   expect result.stdout.ends_with("\n")
   result.stdout.replace("\n", " ")
@@ -19,8 +19,8 @@ test "the closing lines come when the input ends, or you quit" with scenarios {
 
 test "the milk boils over after twenty turns" with scenarios {
   scenarios.run(main, autostart: false, () => {
-    expect not transcript("stir\n".repeat(19)).contains("goes over the side")
-    expect transcript("stir\n".repeat(20)).contains("goes over the side")
+    expect not transcript("wait\n".repeat(19)).contains("goes over the side")
+    expect transcript("wait\n".repeat(20)).contains("goes over the side")
   })
 }
 
@@ -30,5 +30,24 @@ test "nonsense, refusals and questions cost no turn" with scenarios {
     printed = transcript(input)
     expect printed.contains("19 turns to the boil") and not printed.contains("18 turns")
     expect not printed.has(0x1b)
+  })
+}
+
+test "an evening picked at random names the seed that replays it" with scenarios {
+  scenarios.run(main, autostart: false, () => {
+    input = "wait\n".repeat(20)
+    first = run_command("", input: input).stdout
+    seed = first.words().last() else panic("nothing was printed")
+    expect run_command("--seed {seed.trim_suffix(".")}", input: input).stdout == first
+  })
+}
+
+test "any whole number is a seed, and nothing else is" with scenarios {
+  scenarios.run(main, autostart: false, () => {
+    for seed in [0, -1, Int.min_value(), Int.max_value()] {
+      expect run_command("--seed {seed}").exit_code == 0
+    }
+
+    expect run_command("--seed tuesday").exit_code == 2
   })
 }
