@@ -1,12 +1,12 @@
 // Who is in the house, and what it has in it.
 
 // They act in this order each turn, so Robin is always the last to get a word in.
-pub table Person | title: Str  | they: Str | their: Str {
-  you            | "you"       | "you"     | "your"
-  lodger         | "Mr Pym"    | "he"      | "his"
-  widow          | "Mrs Tibbs" | "she"     | "her"
-  goat           | "the goat"  | "she"     | "her"
-  sweetheart     | "Robin"     | "they"    | "their"
+pub table Person | title: Str  | their: Str {
+  you            | "you"       | "your"
+  lodger         | "Mr Pym"    | "his"
+  widow          | "Mrs Tibbs" | "her"
+  goat           | "the goat"  | "her"
+  sweetheart     | "Robin"     | "their"
 }
 
 // Each room has a door to both of the others.

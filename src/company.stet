@@ -68,7 +68,7 @@ fn Evening.take_turn(edit self, person: Person) {
   if role.pause > 0 { role.pause -= 1 }
 }
 
-// Someone who finds that there's no lamp to borrow, or nobody to butt, just potters.
+// Someone who finds no pan to hand, no lamp to borrow or nobody to butt just potters.
 fn Evening.do_chore(edit self, person: Person, task: Task) {
   is_at_stove = @house.room_of(person) == :kitchen
   match task {
@@ -101,7 +101,7 @@ fn Evening.butt(edit self, attacker: Person, victim: Person) {
 }
 
 // Returns why this person won't go where you ask, if they won't.
-fn Evening.excuse(self, person: Person) -> Excuse? {
+pub fn Evening.excuse(self, person: Person) -> Excuse? {
   if person == :goat and not @house.are_together(:you, :goat) { return :is_a_goat }
   if @is_courting(person) { return :courting }
   if person == :sweetheart and @is_robin_sulking() { return :sulking }

@@ -51,10 +51,13 @@ pub fn Evening.new(setup: Setup) -> Evening {
   Evening { house: House.new(), minds: Minds.new(), roles }
 }
 
+pub fn Evening.are_sweethearts_agreed(self) -> Bool {
+  @minds.intended(:you) == :sweetheart and @minds.intended(:sweetheart) == :you
+}
+
 // You and Robin are agreed, and nobody who could make a scene in church has a claim on either.
 pub fn Evening.is_happy(self) -> Bool {
-  @minds.intended(:you) == :sweetheart
-    and @minds.intended(:sweetheart) == :you
+  @are_sweethearts_agreed()
     and [Person.lodger, :widow].all(
       bystander => @minds.intended(bystander) != :you and @minds.intended(bystander) != :sweetheart
     )

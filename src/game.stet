@@ -15,8 +15,9 @@ const prologue: List<Text> = [
     + "who sees it takes it as a declaration from whoever is holding the lamp, and Mr Pym the "
     + "lodger is in, and Mrs Tibbs has come from next door with her lantern and her goat.",
   "",
-  "Get Robin to the stove and PROPOSE, before the milk simmers. Type HELP for the rest.",
-  "",
+  "Get Robin to the stove and PROPOSE, before the milk simmers, and "
+    + "leave nobody else expecting to marry either of you. (The goat may think what "
+    + "she likes.) Type HELP for the rest.",
 ]
 
 const help: List<Text> = [
@@ -44,7 +45,7 @@ pub type Game {
 
 pub fn Game.new(setup: Setup) -> Game { Game { evening: Evening.new(setup) } }
 
-pub fn Game.opening(self) -> List<Text> { prologue + view.status(@evening.house) }
+pub fn Game.opening(self) -> List<Text> { prologue + view.status(@evening) }
 
 pub fn Game.answer(edit self, line: Str) -> List<Text> {
   command = commands.parse(line, @evening.house) catch confusion { return [puzzled(confusion)] }
@@ -61,7 +62,7 @@ pub fn Game.answer(edit self, line: Str) -> List<Text> {
 }
 
 fn Game.look(self) -> List<Text> {
-  [view.describe_room(@evening.house.room_of(:you))] + view.status(@evening.house)
+  [view.describe_room(@evening.house.room_of(:you))] + view.status(@evening)
 }
 
 fn Game.hint(edit self) -> Text {
@@ -78,7 +79,7 @@ fn Game.play(edit self, action: Action) -> List<Text> {
   @evening.play_turn(action) catch refusal { return [objection(refusal)] }
   if @plan.first() == action { _ = @plan.remove(0) } else { @plan.clear() }
   lines = story.tell_turn(@evening.events, first_room, @evening.house.heat)
-  if @evening.is_over() { lines + [""] + @finish() } else { lines + view.status(@evening.house) }
+  if @evening.is_over() { lines + [""] + @finish() } else { lines + view.status(@evening) }
 }
 
 // Ends the sitting, whether or not the evening is over, and returns the closing lines.
@@ -87,6 +88,8 @@ pub fn Game.finish(edit self) -> List<Text> {
   curtain = if @evening.is_happy() {
     "You and Robin are engaged, on purpose. Behind you, in its own good time, the milk boils over, "
       + "and nobody minds but the stove."
+  } else if @evening.are_sweethearts_agreed() {
+    "Robin has said yes. Unfortunately, so has somebody else. It will be a crowded church."
   } else if @evening.house.has_boiled() {
     "The milk rises, hesitates, and goes over the side. So much for tonight."
   } else {

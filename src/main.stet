@@ -1,11 +1,9 @@
 import cli
 import io
 import printf
-import unicode/wrapping
 import ./game { Game }
 import ./habits
-
-const page_width = 79
+import ./page
 
 // A seed that's picked for you is short, so that it's easy to pass on.
 const highest_random_seed = 99_999
@@ -40,14 +38,5 @@ fn play(take game: Game) {
 }
 
 fn print(paragraphs: [Text]) {
-  for paragraph in paragraphs {
-    // A line that fits is printed as it is, which keeps the columns of the help.
-    if paragraph.size <= page_width {
-      Console.print(paragraph)
-    } else {
-      for row in wrapping.at_spaces(paragraph, F64(page_width), word => F64(word.size)) {
-        Console.print(row)
-      }
-    }
-  }
+  for line in paragraphs.flat_map(paragraph => page.lines_of(paragraph)) { Console.print(line) }
 }

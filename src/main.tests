@@ -28,7 +28,7 @@ test "nonsense, refusals and questions cost no turn" with scenarios {
   scenarios.run(main, autostart: false, () => {
     input = concat(["\nfrolic\nkitchen\ntake lantern\nhelp\nwho\nlook\n", [0xff, 0x1b], "\nwait\n"])
     printed = transcript(input)
-    expect printed.contains("19 turns to the boil") and not printed.contains("18 turns")
+    expect printed.contains("boils in 19 turns") and not printed.contains("18 turns")
     expect not printed.has(0x1b)
   })
 }

@@ -51,7 +51,7 @@ fn tell(event: Event, here: Room, turn: Size) -> Text? {
     :idled(mood) => tell_idling(actor, mood, turn)
     :announced(partner, true) => tell_acceptance(actor, partner)
     :announced(partner, false) =>
-      "\"I am going to marry {partner.title},\" {actor.title} {conjugated(actor, "announce")}."
+      "{does(actor, "announce")} {actor.their} engagement to {partner.title}."
     :agreed(partner) => tell_agreement(actor, partner)
     :gave_up(partner) => tell_giving_up(actor, partner)
     :gossiped(news) => "\"It's not my place to say,\" Mrs Tibbs tells Robin, and says who {news.who.title} is marrying."
@@ -101,7 +101,7 @@ fn tell_taking(actor: Person, lamp: Lamp, from: Person?) -> Text {
 }
 
 table tell_stirring(actor: Person) -> Str {
-  :you        => "You stir the milk. It will take another turn to settle."
+  :you        => "You stir the milk, and set it rocking."
   :widow      => "\"It'll catch,\" says Mrs Tibbs, and gives the milk a thrashing."
   :goat       => "The goat laps at the milk, in the spirit of one checking her own work."
   :lodger     => "Mr Pym pokes the milk with a spoon."
@@ -123,7 +123,7 @@ fn tell_looking(viewer: Person, sight: Sight) -> Text {
 table swoon(viewer: Person) -> Str {
   :you        => "You know exactly how it's done, and it makes no difference."
   :lodger     => "His spectacles mist over."
-  :widow      => "She takes off her second cardigan."
+  :widow      => "She takes off a cardigan."
   :goat       => "She stops chewing."
   :sweetheart => "Robin goes slowly pink."
 }
@@ -180,7 +180,7 @@ table tell_agreement(actor: Person, partner: Person) -> Text {
 
 table tell_giving_up(actor: Person, partner: Person) -> Text {
   :you    | _ => "You gather that you aren't marrying {partner.title} after all."
-  :lodger | _ => "Mr Pym gives up {partner.title}, and blows his nose."
-  :widow  | _ => "Mrs Tibbs gives up {partner.title}, and puts a cardigan back on."
+  :lodger | _ => "Mr Pym gives {partner.title} up, and blows his nose."
+  :widow  | _ => "Mrs Tibbs gives {partner.title} up, and puts a cardigan back on."
   _       | _ => "Robin sees that the heart was meant for someone else."
 }

@@ -45,7 +45,6 @@ fn Evening.announce(edit self, speaker: Person, partner: Person) {
   news = News { who: speaker, partner }
   @record(speaker, :announced(partner, to_their_face: @house.are_together(speaker, partner)))
   if @tell_room(speaker, news) {
-    @record(partner, :agreed(speaker))
     _ = @tell_room(partner, News { who: partner, partner: speaker })
   }
 }
@@ -64,7 +63,10 @@ fn Evening.tell_room(edit self, speaker: Person, news: News) -> Bool {
     was_sulking = @is_robin_sulking()
     match @minds.hear(@house, speaker, listener, news) {
       :unmoved => {}
-      :agrees => has_agreed = true
+      :agrees => {
+        @record(listener, :agreed(speaker))
+        has_agreed = true
+      }
       :gives_up(partner) => @record(listener, :gave_up(partner))
     }
 

@@ -1,40 +1,82 @@
 // Describes how things stand: the rooms, the milk, and who thinks they are marrying whom.
 import ./cast { Lamp, Person, Room }
-import ./house { House, boiling_heat }
+import ./evening { Evening }
+import ./house { Heat, House, boiling_heat, simmering_heat }
 import ./minds { Minds }
-import ./story { does }
+import ./page { labeled_row }
+import ./story { capitalized, does }
 
-// The two lines that follow every turn.
-pub fn status(house: House) -> List<Text> {
-  [
-    "[{Room.all.map(room => "{room}: {contents(house, room)}").join(" | ")}]",
-    "[{(boiling_heat - house.heat).with_noun("turn", "turns")} to the boil. {pan(house)}]",
-  ]
+// What follows every turn: what's about to happen, and then a line for each room and the pan.
+pub fn status(evening: Evening) -> List<Text> {
+  warnings(evening)
+    + [""]
+    + Room.all.flat_map(room => labeled_row(room.name, contents(evening, room)))
+    + labeled_row("milk", milk(evening.house))
+    + labeled_row("pan", pan(evening.house))
 }
 
-fn contents(house: House, room: Room) -> Text {
-  var names = List<Text>()
-  for person in Person.all {
-    if house.room_of(person) != room { continue }
-    lamps = Lamp.all.filter(lamp => house.is_holding(person, lamp))
-    names.push(person.title.trim_prefix("the ") + lamps.map(lamp => "+{lamp.title}").join(""))
+// Pratfalls are fairer when they can be seen coming.
+fn warnings(evening: Evening) -> List<Text> {
+  var lines = List<Text>()
+  for person in evening.company_of(:you) {
+    :chore(task) = evening.intention(person) else continue
+    name = capitalized(person.title)
+    match task {
+      :peer => lines.push("{name} is edging towards the pan.")
+      :borrow_lamp => if evening.lamp_to_borrow(person) is some(lamp) {
+        lines.push("{name} has an eye on the {lamp.title}.")
+      }
+      :butt => lines.push("{name} lowers her head.")
+      :potter | :stir | :leave_lamp => {}
+    }
   }
 
-  for lamp in Lamp.all {
-    if house.place_of(lamp) == :standing(room) { names.push(lamp.title) }
+  if evening.are_sweethearts_agreed() {
+    lines.push("Robin is yours, but somebody else still has the wrong idea. WHO will say who.")
   }
 
-  if names.is_empty() { "empty" } else { names.join(", ") }
+  lines
+}
+
+fn contents(evening: Evening, room: Room) -> Text {
+  house = evening.house
+  people = Person.all.filter(person => house.room_of(person) == room)
+  lamps = Lamp.all.filter(lamp => house.place_of(lamp) == :standing(room))
+  names =
+    people.map(person => name_with_notes(evening, person)) + lamps.map(lamp => "the {lamp.title}")
+  if names.is_empty() { "-" } else { names.join(", ") }
+}
+
+fn name_with_notes(evening: Evening, person: Person) -> Text {
+  held = Lamp.all.filter(lamp => evening.house.is_holding(person, lamp))
+  var notes = held.map(lamp => "{lamp.title}")
+  if person != :you and evening.excuse(person) is some(excuse) and excuse != :is_a_goat {
+    notes.push(excuse.name)
+  }
+
+  if notes.is_empty() { person.title } else { "{person.title} ({notes.join(", ")})" }
+}
+
+fn milk(house: House) -> Text {
+  boils = "boils in {(boiling_heat - house.heat).with_noun("turn", "turns")}"
+  if house.is_simmering() { return "simmering; {boils}" }
+  "{warmth(house.heat)}; simmers in {simmering_heat - house.heat}, {boils}"
+}
+
+table warmth(heat: Heat) -> Str {
+  0..=3  => "cold"
+  4..=8  => "lukewarm"
+  9..=13 => "steaming"
+  else   => "muttering at the edges"
 }
 
 fn pan(house: House) -> Text {
   match house.sight() {
-    :heart(some(holder)) => "The heart is showing, from {holder.title}."
-    :heart(none) => "The heart is showing, from nobody."
-    :moving_milk if house.is_simmering() => "No heart: the milk is simmering."
-    :moving_milk => "No heart: the milk is moving."
-    :darkness => "No heart: there's no lamp by the pan."
-    :glare => "No heart: there are two lamps by the pan."
+    :heart(some(holder)) => "a heart, from {holder.title}"
+    :heart(none) => "a heart, from nobody"
+    :moving_milk => "no heart: the milk is moving"
+    :darkness => "no heart: no lamp in the kitchen"
+    :glare => "no heart: two lamps in the kitchen"
   }
 }
 

@@ -10,9 +10,7 @@ fn closing_lines(setup: Setup, is_following_hints: Bool) -> Text {
     (_, some(line)) = hint.cut_text("suggest: ") else return hint
     answer = game.answer(line)
     if game.is_finished { return answer.join("\n") }
-    if not answer.any(paragraph => paragraph.contains("to the boil")) {
-      return "{line} was refused"
-    }
+    if not answer.any(paragraph => paragraph.contains("boils in")) { return "{line} was refused" }
   }
 }
 
