@@ -18,17 +18,17 @@ pub type Confusion =
 
 table Verb | words: Str {
   go       | "go walk enter run"
-  pick_up  | "take get grab pick hold fetch borrow"
-  put_down | "drop put leave set"
+  pick_up  | "take grab pick hold borrow"
+  put_down | "drop put set"
   give     | "give lend hand pass"
   stir     | "stir blow jog"
   peer     | "peer peek"
   propose  | "propose show point marry"
-  call     | "call ask invite bring"
+  call     | "call ask invite bring get fetch"
   send     | "send shoo push"
   explain  | "explain tell apologise apologize jilt"
   wait     | "wait z"
-  look     | "look l examine x watch"
+  look     | "look l examine x watch talk inventory i"
   who      | "who score"
   hint     | "hint"
   help     | "help h ?"
@@ -40,7 +40,7 @@ type Word = person(Person) | room(Room) | lamp(Lamp) | pan | filler
 table meaning_of(word: Str) -> Word? {
   "pym" or "lodger" or "mr"    => :person(:lodger)
   "tibbs" or "widow" or "mrs"  => :person(:widow)
-  "you" or "me" or "myself"    => :person(:you)
+  "you" or "myself"            => :person(:you)
   "goat"                       => :person(:goat)
   "robin" or "sweetheart"      => :person(:sweetheart)
   "kitchen" or "stove" or "k"  => :room(:kitchen)
@@ -51,7 +51,7 @@ table meaning_of(word: Str) -> Word? {
   "pan" or "milk" or "heart"   => :pan
   "the" or "a" or "my" or "it" or "to" or "at" or "in" or "into" or "on" or "from" => :filler
   "up" or "down" or "back" or "out" or "away" or "here" or "over" or "around" => :filler
-  "by" or "beside" or "with" or "come" or "go" or "please" => :filler
+  "by" or "beside" or "with" or "come" or "go" or "for" or "me" or "please" => :filler
   else                         => none
 }
 
@@ -67,6 +67,16 @@ pub fn parse(line: Str, house: House) -> Command {
   lowered = line.lower_ascii()
   words = lowered.words().map(word => word.trim_chars(punctuation)).filter(word => word != "")
   first = words.first() else fail Confusion.blank
+
+  // "Ask Robin to marry me" and "tell Robin to look in the pan" are both proposals.
+  if first is "ask" | "tell" and words.any(is_invitation) {
+    return command_for(
+      :propose,
+      mentions_in(words[1..].filter(word => not is_invitation(word))),
+      house,
+    )
+  }
+
   if Verb.all.first_where(verb => verb.words.words().has(first)) is some(verb) {
     return command_for(verb, mentions_in(words[1..]), house)
   }
@@ -77,6 +87,8 @@ pub fn parse(line: Str, house: House) -> Command {
   if mentions != (Mentions { room }) { fail Confusion.no_verb }
   :act(:go(room))
 }
+
+fn is_invitation(word: Str) -> Bool { word is "marry" | "look" | "peer" }
 
 const punctuation = ascii_set(".,!\"'")
 
@@ -143,11 +155,13 @@ fn command_for(verb: Verb, mentions: Mentions, house: House) -> Command {
 
       :act(:propose)
     }
+    :call if mentions.lamp is some(lamp) => :act(:pick_up(lamp))
     :call => :act(:ask(mentions.named_person(), mentions.room else here))
     :send => {
       person = mentions.named_person()
       :act(:ask(person, mentions.room else out_of_the_way(person, house)))
     }
+    :explain if mentions.room is some(room) => :act(:ask(mentions.named_person(), room))
     :explain => :act(:explain(mentions.named_person()))
     :wait => :act(:wait)
     :look => {

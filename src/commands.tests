@@ -50,3 +50,15 @@ test "a bare take means the lamp within reach" {
 test "every action's wording reads back as that action" (action: Action, house: House) {
   expect parse(wording(action).upper_ascii(), house) == :act(action)
 }
+
+test "what a newcomer types means what they'd expect" {
+  var house = House.new()
+  house.move_person(:sweetheart, :kitchen)
+  expect parse("ask Robin to marry me", house) == :act(:propose)
+  expect parse("tell Robin to look in the pan", house) == :act(:propose)
+  expect parse("show Robin the heart", house) == :act(:propose)
+  expect read_at_start("get Robin to the stove") == :act(:ask(:sweetheart, :kitchen))
+  expect read_at_start("tell Pym to go to the scullery") == :act(:ask(:lodger, :scullery))
+  expect read_at_start("ask Pym for the lamp") == :act(:pick_up(:brass))
+  expect read_at_start("leave the kitchen") fails :unknown_word("leave")
+}
