@@ -22,7 +22,7 @@ pub type Deed =
   | dropped(Lamp)
   | landed(Room)
   | idled(Mood)
-  | announced(partner: Person, to_their_face: Bool)
+  | announced(partner: Person, is_acceptance: Bool)
   | agreed(Person)
   | gave_up(Person)
   | gossiped(News)

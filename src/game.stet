@@ -32,7 +32,10 @@ const help: List<Text> = [
   "  peer                          so do you",
   "  explain to pym                that it was all a trick of the light",
   "  wait",
-  "These are free: look, look at pym, who (expects to marry whom), hint, help, quit.",
+  "These are free:",
+  "  look, look at pym             everybody has a habit",
+  "  who                           expects to marry whom",
+  "  hint, help, quit",
 ]
 
 pub type Game {

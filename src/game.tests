@@ -174,3 +174,10 @@ test "a hint admits when it has nothing" {
   for _ in 0..17 { _ = game.answer("stir") }
   expect game.answer("hint")[0].contains("can't see a way")
 }
+
+test "the lodger accepts you once, and after that he only announces it" {
+  var game = Game.new(habits.setup_numbered(0))
+  printed = ["wait", "wait", "wait", "wait", "parlour", "wait"].flat_map(line => game.answer(line))
+  expect printed.count(line => line.contains("I must wire Mother")) == 1
+  expect printed.has("Mr Pym announces his engagement to you.")
+}

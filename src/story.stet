@@ -54,7 +54,8 @@ fn tell(event: Event, here: Room, turn: Size) -> Text? {
       "{does(actor, "announce")} {actor.their} engagement to {partner.title}."
     :agreed(partner) => tell_agreement(actor, partner)
     :gave_up(partner) => tell_giving_up(actor, partner)
-    :gossiped(news) => "\"It's not my place to say,\" Mrs Tibbs tells Robin, and says who {news.who.title} is marrying."
+    :gossiped(news) => "\"It's not my place to say,\" Mrs Tibbs tells Robin, "
+      + "and says that {news.who.title} is marrying {news.partner.title}."
     :took_offence =>
       "\"I hope you'll both be very happy,\" says Robin, icily. This will need explaining."
     :explained(person) => explanation_for(person)

@@ -43,7 +43,9 @@ fn Evening.preoccupation(self, person: Person) -> Intention? {
 
 fn Evening.announce(edit self, speaker: Person, partner: Person) {
   news = News { who: speaker, partner }
-  @record(speaker, :announced(partner, to_their_face: @house.are_together(speaker, partner)))
+  is_old_news = speaker != :you and @role(speaker).has_told[Int(partner)]
+  is_acceptance = @house.are_together(speaker, partner) and not is_old_news
+  @record(speaker, :announced(partner, is_acceptance))
   if @tell_room(speaker, news) {
     _ = @tell_room(partner, News { who: partner, partner: speaker })
   }
