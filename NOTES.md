@@ -16,3 +16,27 @@
 4. Every turn the milk creeps nearer the boil, and a command that makes no sense costs no turn.
 5. Every seeded evening can end happily, and the same seed is always the same evening.
 6. The closing lines report truly who now thinks they are marrying whom.
+
+## Other rules that a player would notice
+- You act first in a turn, then the lodger, the widow, the goat and Robin. Only the seed is random.
+- Stirred or lapped milk isn't still for the rest of that turn and all of the next.
+- You are told what matters in all three rooms, as an audience is. Only looking in the pan counts as
+  seeing the heart.
+- `propose` has everyone else in the kitchen look in the pan, and `peer` has you look as well.
+- A new heart replaces an old engagement.
+- Whoever sees a heart says so to each person they meet, and follows their intended about. You say
+  so just once, at the end of the turn.
+- Anyone who is accepted while free goes along with it. You always accept Robin, and never give
+  Robin up, short of seeing another's heart.
+- People give up an engagement on hearing that their intended is marrying someone else.
+- Two who have agreed to marry retire to the scullery, with any lamp they hold, and won't be called
+  away. That never includes you.
+- Robin is busy for the first five to seven turns. On hearing that you're marrying someone else, a
+  free Robin sulks in the parlour until you explain, or better news comes.
+- If Robin is out of the room when the widow hears that someone is marrying you, she carries the
+  news, even if it has stopped being true.
+- An explanation is private. It ends the listener's engagement, unless that is Robin's to you, and
+  yours to the listener, unless that is Robin.
+- The goat understands no speech, and does as she's asked only when you're in the room with her.
+- A bystander who is asked into a room stays for your next turn, and Robin for your next two.
+- Quitting, or the end of the input, prints the closing lines. Every ending exits with 0.

@@ -1,0 +1,19 @@
+#!/bin/sh
+# Plays the built program: the README's evening, and then some very large input.
+set -e
+
+printf '%s\n' wait 'call tibbs' 'give lamp to tibbs' propose 'take lamp' wait wait 'call robin' \
+  propose | "$PROGRAM" --seed 7 > won.txt
+grep -q 'engaged, on purpose' won.txt
+grep -q '^Robin expects to marry you' won.txt
+grep -q '^Mr Pym expects to marry Mrs Tibbs' won.txt
+test "$(awk 'length > 79' won.txt)" = ""
+
+# Neither a line of a million words nor 100,000 lines of nonsense takes a turn.
+{
+  yes the | head -n 1000000 | tr '\n' ' '
+  echo
+  yes frolic | head -n 100000
+  echo wait
+} | "$PROGRAM" --seed 7 | tail -n 20 > nonsense.txt
+grep -q 'boils in 19 turns' nonsense.txt
