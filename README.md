@@ -24,9 +24,9 @@ Pairing off the bystanders is one way to clear the kitchen. This wins evening 7:
   or simmering milk counts as still is only tested.
 - Someone who looks in the pan while another holds that lamp thinks they are marrying the holder.
   A look changes no other mind, and nobody looks from another room.
-- Speech changes only the mind of a listener in the same room, and tells them nothing about the
-  others but what was said. It can engage them only to a speaker who says they're marrying them.
-  An explanation gives nobody a new belief.
+- Hearing news changes only the mind of the listener, who is in the speaker's room, and tells them
+  nothing about the others but what was said. It can engage them only to a speaker who says they're
+  marrying them. An explanation gives nobody a new belief.
 - Every turn brings the milk one step nearer the boil, and a refused action changes nothing.
 
 **Tested**

@@ -17,6 +17,10 @@ type Role {
   has_told: [Bool; 5] = [false; 5],
 }
 
+fn Role.new(casting: Casting) -> Role {
+  Role { routine: Routine.new(casting.habit), first_turn: casting.delay }
+}
+
 pub type Intention = walk(Room) | chore(Task) | announce(Person) | pass_on(News) | idle(Mood)
 
 fn Evening.role(self, person: Person) -> edit Role {

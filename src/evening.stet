@@ -1,10 +1,9 @@
 // An evening in progress, and what you can do in a turn of it.
 part company, talk
 
-import arrays
 import ./cast { Lamp, Person, Room }
 import ./events { Deed, Event, Excuse, Mood }
-import ./habits { Habit, Routine, Setup, Task }
+import ./habits { Casting, Habit, Routine, Setup, Task }
 import ./house { House }
 import ./minds { Minds, News }
 
@@ -43,11 +42,7 @@ pub type Evening {
 }
 
 pub fn Evening.new(setup: Setup) -> Evening {
-  roles = arrays.map(setup, casting => Role {
-    routine: Routine.new(casting.habit),
-    first_turn: casting.delay,
-  })
-
+  roles = [Role.new(setup[0]), Role.new(setup[1]), Role.new(setup[2]), Role.new(setup[3])]
   Evening { house: House.new(), minds: Minds.new(), roles }
 }
 

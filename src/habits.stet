@@ -1,5 +1,4 @@
 // How everyone but you spends the evening, until something comes up.
-import arrays
 import random
 import ./cast { Person, Room }
 
@@ -76,12 +75,20 @@ pub type SetupNumber = Int where 0 <= it < setup_count
 
 // Every possible setup has a number.
 pub fn setup_numbered(number: SetupNumber) -> Setup {
-  arrays.map([Person.lodger, :widow, :goat, :sweetheart], person => {
-    digit = number / castings_each.pow(Int(person) - 1) % castings_each
-    habits = Habit.all.filter(habit => habit.owner == person)
-    shortest_delay = if person == :sweetheart { shortest_delay_for_robin } else { 0 }
-    Casting { habit: habits[digit % habits_each], delay: shortest_delay + digit / habits_each }
-  })
+  [
+    casting_of(:lodger, number),
+    casting_of(:widow, number),
+    casting_of(:goat, number),
+    casting_of(:sweetheart, number),
+  ]
+}
+
+// Each of the cast takes one digit of the number, in base `castings_each`.
+fn casting_of(person: Person, number: SetupNumber) -> Casting {
+  digit = number / castings_each.pow(Int(person) - 1) % castings_each
+  habits = Habit.all.filter(habit => habit.owner == person)
+  shortest_delay = if person == :sweetheart { shortest_delay_for_robin } else { 0 }
+  Casting { habit: habits[digit % habits_each], delay: shortest_delay + digit / habits_each }
 }
 
 // test/every_evening.stet wins every numbered setup, and so every seed's.

@@ -1,6 +1,5 @@
 // What everyone believes. The minds are private to this module, which changes one only when its
 // owner looks in the pan or is spoken to.
-import arrays
 import ./cast { Person }
 import ./house { House, Sight }
 
@@ -137,6 +136,9 @@ pub fn Minds.explain(edit self, house: House, listener: Person) {
   is_true_love = listener == :sweetheart and @intended(listener) == :you
   edit mind = @minds[Int(listener)]
   if not is_true_love { mind.engagement = none }
-  mind.heard = arrays.map(mind.heard, partner => if partner == :you { none } else { partner })
+  for edit partner in mind.heard {
+    if partner == :you { partner = none }
+  }
+
   mind.heard[Int(Person.you)] = none
 }
