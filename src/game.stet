@@ -39,7 +39,7 @@ const help: List<Text> = [
 ]
 
 pub type Game {
-  evening: Evening,
+  pub readonly evening: Evening,
   // What's left of the last hint's plan, for as long as you follow it. A fresh search might not
   // find the same way again.
   plan: List<Action> = [],
