@@ -1,0 +1,176 @@
+// Makes up sentences, and checks that any turn which one takes did all that the sentence says.
+// This goes by the turn's events, and knows nothing of how a line is read.
+import random
+import ./cast { Lamp, Person, Room }
+import ./events { Deed }
+import ./game { Game }
+import ./habits
+import ./house { House }
+
+type Noun = person(Person) | room(Room) | lamp(Lamp)
+
+const nouns: List<(Text, Noun)> = [
+  ("pym", :person(:lodger)),
+  ("mrs tibbs", :person(:widow)),
+  ("the goat", :person(:goat)),
+  ("robin", :person(:sweetheart)),
+  ("the kitchen", :room(:kitchen)),
+  ("the stove", :room(:kitchen)),
+  ("parlour", :room(:parlour)),
+  ("the scullery", :room(:scullery)),
+  ("the lamp", :lamp(:brass)),
+  ("the tin lantern", :lamp(:tin)),
+]
+
+const prepositions: List<Text> = ["to", "into", "at", "on", "beside", "with", "for"]
+
+const verbs: List<Text> = [
+  "go", "run", "take", "grab", "drop", "put", "give", "pass", "stir", "blow", "peek", "look",
+  "propose", "marry", "show", "point", "call", "ask", "get", "fetch", "send", "shoo", "tell",
+  "apologise", "wait",
+]
+
+// What you did with a turn, and how the house stood when you began it.
+data Turn { house: House, deed: Deed }
+
+// Whoever the turn is meant to move, and otherwise you.
+fn Turn.mover(self) -> Person {
+  if @deed is :asked(person, _) { person } else { :you }
+}
+
+// Where the mover is meant to end up.
+fn Turn.scene(self) -> Room {
+  if @deed is :went(_, room) | :asked(_, room) { room } else { @house.room_of(:you) }
+}
+
+fn Turn.is_journey(self) -> Bool { @deed is :went(_, _) | :asked(_, _) }
+
+fn Turn.lamp_moved(self) -> Lamp? {
+  if @deed is :took(lamp, _) | :put_down(lamp) | :gave(lamp, _) { lamp } else { none }
+}
+
+fn Turn.addresses(self, person: Person) -> Bool {
+  match @deed {
+    :gave(_, other) | :asked(other, _) | :explained(other) => other == person
+    :pointed_at_pan => @house.room_of(person) == :kitchen
+    else => false
+  }
+}
+
+fn Turn.goes_to(self, room: Room) -> Bool { @deed is :went(_, to) and to == room }
+
+fn Turn.bears_out(self, preposition: Str, noun: Noun) -> Bool {
+  match noun {
+    :person(person) => @bears_out_person(preposition, person)
+    :room(room) => @bears_out_room(preposition, room)
+    :lamp(lamp) => @bears_out_lamp(preposition, lamp)
+  }
+}
+
+fn Turn.bears_out_person(self, preposition: Str, person: Person) -> Bool {
+  room = @house.room_of(person)
+  is_taken_from = @deed is :took(_, holder) and holder == person
+  match preposition {
+    "" => @addresses(person) or @goes_to(room) or is_taken_from or @deed == :waited
+    "to" => @addresses(person) or @goes_to(room)
+    "for" => @goes_to(room) or @deed == :waited or @mover() == person
+    "with" => room == @scene() and not @is_journey()
+    "beside" => room == @scene()
+    else => @goes_to(room)
+  }
+}
+
+fn Turn.bears_out_room(self, preposition: Str, room: Room) -> Bool {
+  preposition != "with" and room == @scene()
+}
+
+fn Turn.bears_out_lamp(self, preposition: Str, lamp: Lamp) -> Bool {
+  is_approached = @goes_to(@house.room_of_lamp(lamp))
+  match preposition {
+    "" => @lamp_moved() == lamp
+    "with" => @house.is_holding(@mover(), lamp) and @lamp_moved() != lamp
+    "for" => is_approached or @deed == :waited or (@deed is :took(taken, _) and taken == lamp)
+    else => is_approached
+  }
+}
+
+fn Turn.suits_verb(self, verb: Str) -> Bool {
+  match @deed {
+    :went(_, _) => verb is "go" | "run"
+    :took(_, _) => verb is "take" | "grab" | "call" | "ask" | "get" | "fetch"
+    :put_down(_) => verb is "drop" | "put"
+    :gave(_, _) => verb is "give" | "pass"
+    :disturbed_milk => verb is "stir" | "blow"
+    :looked(_) => verb is "peek" | "look"
+    :pointed_at_pan => verb is "propose" | "marry" | "show" | "point"
+    :asked(_, _) => verb is "call" | "ask" | "get" | "fetch" | "send" | "shoo" | "tell"
+    :explained(_) => verb is "tell" | "apologise"
+    :waited => verb == "wait"
+    else => false
+  }
+}
+
+data Phrase { preposition: Text, words: Text, noun: Noun }
+
+fn draw<T: Copy>(edit rng: random.Rng, choices: [T]) -> T { copy choices[rng.below(choices.size)] }
+
+// Only the first phrase can do without a preposition, since two names in a row may be one name.
+fn draw_phrase(edit rng: random.Rng, is_first: Bool) -> Phrase {
+  (words, noun) = draw(edit rng, nouns)
+  if is_first and rng.below(2) == 0 { return Phrase { preposition: "", words, noun } }
+  Phrase { preposition: draw(edit rng, prepositions), words, noun }
+}
+
+// Returns true if the sentence took a turn.
+fn try_sentence(start: Game, edit rng: random.Rng) -> Bool {
+  verb = draw(edit rng, verbs)
+  var line = copy verb, phrases = List<Phrase>()
+  for index in 0..=rng.below(3) {
+    phrase = draw_phrase(edit rng, index == 0)
+    line.add(" {phrase.preposition} {phrase.words}")
+    phrases.push(phrase)
+  }
+
+  var game = copy start
+  _ = game.answer(line)
+  if game.evening.house.heat == start.evening.house.heat {
+    expect game == start
+    return false
+  }
+
+  turn = Turn { house: start.evening.house, deed: game.evening.events[0].deed }
+  is_as_typed =
+    turn.suits_verb(verb) and phrases.all(phrase => turn.bears_out(phrase.preposition, phrase.noun))
+  if not is_as_typed { panic("\"{line}\" was taken for {turn.deed}") }
+  true
+}
+
+const plain_lines: List<Text> = [
+  "kitchen", "kitchen", "parlour", "scullery", "take lamp", "take lantern", "drop", "give pym",
+  "give tibbs", "call pym", "call tibbs", "call robin", "wait",
+]
+
+// Tries sentences at each stage of a random evening, and returns how many of them took a turn.
+fn try_evening(seed: Int) -> Int {
+  var game = Game.new(habits.setup_for_seed(seed)), rng = random.new(seed), turns = 0
+  while not game.is_finished {
+    for _ in 0..30 {
+      if try_sentence(game, edit rng) { turns += 1 }
+    }
+
+    _ = game.answer(draw(edit rng, plain_lines))
+  }
+
+  turns
+}
+
+test "a line takes a turn only if that turn does what the line says" (seed: Int) {
+  _ = try_evening(seed)
+}
+
+test "and that holds on a hundred fixed evenings, where plenty of lines do take one" {
+  set_time_limit(120s)
+  var turns = 0
+  for seed in 0..100 { turns += try_evening(seed) }
+  expect turns > 3000
+}
