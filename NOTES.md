@@ -8,6 +8,9 @@
   kitchen. There are two lamps, so that "a single lamp" can fail both ways.
 - **Whose declaration is a heart when nobody holds the lamp?** Nobody's. It shows, and is admired.
 - **Does "anyone" include the player and the goat?** Yes. Only the lamp's holder is immune.
+- **Which refusal is printed when two apply?** A line that doesn't fit its action, where that action
+  couldn't be done anyway, gets the older and more exact one. So `take lamp to parlour`, while you
+  hold it, says that you already have it.
 
 ## Rules that must always hold
 1. The heart shows exactly when the milk is still and a single lamp is beside it.
@@ -16,6 +19,7 @@
 4. Every turn the milk creeps nearer the boil, and a command that makes no sense costs no turn.
 5. Every seeded evening can end happily, and the same seed is always the same evening.
 6. The closing lines report truly who now thinks they are marrying whom.
+7. A line takes a turn only if that turn does what the line says, and a refused line changes nothing.
 
 ## Other rules that a player would notice
 - You act first in a turn, then the lodger, the widow, the goat and Robin. Only the seed is random.

@@ -1,4 +1,6 @@
 // Reads a typed line. A command is a verb, and then the people and things it's about, in any order.
+part fit, mentions
+
 import ./cast { Lamp, Person, Room }
 import ./evening { Action }
 import ./house { House }
@@ -15,6 +17,8 @@ pub type Confusion =
   | too_many_things
   | pan_stays_put
   | absent(Person)
+  // The line says something that `guess`, the action that its verb suggests, wouldn't do.
+  | unclear(guess: Action?)
 
 table Verb | words: Str {
   go       | "go walk enter run"
@@ -23,10 +27,15 @@ table Verb | words: Str {
   give     | "give lend hand pass"
   stir     | "stir blow jog"
   peer     | "peer peek"
-  propose  | "propose show point marry"
-  call     | "call ask invite bring get fetch"
+  propose  | "propose show"
+  point    | "point"
+  marry    | "marry"
+  call     | "call invite"
+  fetch    | "fetch bring get"
+  ask      | "ask"
   send     | "send shoo push"
-  explain  | "explain tell apologise apologize jilt"
+  tell     | "tell"
+  explain  | "explain apologise apologize jilt"
   wait     | "wait z"
   look     | "look l examine x watch talk inventory i"
   who      | "who score"
@@ -35,93 +44,44 @@ table Verb | words: Str {
   quit     | "quit q exit"
 }
 
-type Word = person(Person) | room(Room) | lamp(Lamp) | pan | filler
-
-table meaning_of(word: Str) -> Word? {
-  "pym" or "lodger" or "mr"    => :person(:lodger)
-  "tibbs" or "widow" or "mrs"  => :person(:widow)
-  "you" or "myself"            => :person(:you)
-  "goat"                       => :person(:goat)
-  "robin" or "sweetheart"      => :person(:sweetheart)
-  "kitchen" or "stove" or "k"  => :room(:kitchen)
-  "parlour" or "parlor" or "p" => :room(:parlour)
-  "scullery" or "s"            => :room(:scullery)
-  "lamp" or "brass"            => :lamp(:brass)
-  "lantern" or "tin"           => :lamp(:tin)
-  "pan" or "milk" or "heart"   => :pan
-  "the" or "a" or "my" or "it" or "to" or "at" or "in" or "into" or "on" or "from" => :filler
-  "up" or "down" or "back" or "out" or "away" or "here" or "over" or "around" => :filler
-  "by" or "beside" or "with" or "come" or "go" or "for" or "me" or "please" => :filler
-  else                         => none
-}
-
-data Mentions {
-  person: Person? = none,
-  room: Room? = none,
-  lamp: Lamp? = none,
-  has_pan: Bool = false,
-}
-
 // The house settles what the line leaves unsaid, such as which lamp "drop" means.
 pub fn parse(line: Str, house: House) -> Command {
   lowered = line.lower_ascii()
   words = lowered.words().map(word => word.trim_chars(punctuation)).filter(word => word != "")
+  (verb, mentions) = split_verb(words)
+  command = command_for(verb, mentions, house)
+  if command is :act(action) and not (Reading { verb, mentions, house, action }).fits() {
+    fail Confusion.unclear(action)
+  }
+
+  command
+}
+
+fn split_verb(words: [Str]) -> (Verb, Mentions) {
   first = words.first() else fail Confusion.blank
 
   // "Ask Robin to marry me" and "tell Robin to look in the pan" are both proposals.
   if first is "ask" | "tell" and words.any(is_invitation) {
-    return command_for(
-      :propose,
-      mentions_in(words[1..].filter(word => not is_invitation(word))),
-      house,
-    )
+    return (:marry, mentions_in(words[1..].filter(word => not is_invitation(word))))
   }
 
   if Verb.all.first_where(verb => verb.words.words().has(first)) is some(verb) {
-    return command_for(verb, mentions_in(words[1..]), house)
+    return (verb, mentions_in(words[1..]))
   }
 
   // A room's name is a command by itself.
   mentions = mentions_in(words)
-  room = mentions.room else fail Confusion.no_verb
-  if mentions != (Mentions { room }) { fail Confusion.no_verb }
-  :act(:go(room))
+  is_place = mentions.room is not none and not mentions.has_pan
+  if not is_place or mentions.person is not none or mentions.lamp is not none {
+    fail Confusion.no_verb
+  }
+
+  (:go, mentions)
 }
 
 fn is_invitation(word: Str) -> Bool { word is "marry" | "look" | "peer" }
 
 const punctuation = ascii_set(".,!\"'")
-
-fn mentions_in(words: [Str]) -> Mentions {
-  var mentions = Mentions {}
-  for word in words {
-    match meaning_of(word) else fail Confusion.unknown_word(word) {
-      :person(person) => mention(edit mentions.person, person)
-      :room(room) => mention(edit mentions.room, room)
-      :lamp(lamp) => mention(edit mentions.lamp, lamp)
-      :pan => mentions.has_pan = true
-      :filler => {}
-    }
-  }
-
-  mentions
-}
-
-fn mention<T: Equal + Copy>(edit slot: T?, thing: T) {
-  from thing
-
-  if slot is some(earlier) and earlier != thing { fail Confusion.too_many_things }
-  slot = thing
-}
-
-fn Mentions.named_person(self) -> Person { @person else fail Confusion.needs_person }
-
-// Returns the lamp that was named, or else the first that `is_likely`.
-fn Mentions.lamp_or_guess(self, is_likely: fn(Lamp) -> Bool) -> Lamp {
-  if @lamp is some(lamp) { return lamp }
-  if @has_pan { fail Confusion.pan_stays_put }
-  Lamp.all.first_where(is_likely) else fail Confusion.needs_lamp
-}
 
 fn command_for(verb: Verb, mentions: Mentions, house: House) -> Command {
   here = house.room_of(:you)
@@ -148,21 +108,21 @@ fn command_for(verb: Verb, mentions: Mentions, house: House) -> Command {
     :stir => :act(:stir)
     :peer => :act(:peer)
     // A proposal goes to the whole kitchen, so don't make one that would miss the person named.
-    :propose => {
+    :propose | :point | :marry => {
       if mentions.person is some(person) and house.room_of(person) != here {
         fail Confusion.absent(person)
       }
 
       :act(:propose)
     }
-    :call if mentions.lamp is some(lamp) => :act(:pick_up(lamp))
-    :call => :act(:ask(mentions.named_person(), mentions.room else here))
+    :call | :fetch | :ask if mentions.lamp is some(lamp) => :act(:pick_up(lamp))
+    :call | :fetch | :ask => :act(:ask(mentions.named_person(), mentions.room else here))
     :send => {
       person = mentions.named_person()
       :act(:ask(person, mentions.room else out_of_the_way(person, house)))
     }
-    :explain if mentions.room is some(room) => :act(:ask(mentions.named_person(), room))
-    :explain => :act(:explain(mentions.named_person()))
+    :tell | :explain if mentions.room is some(room) => :act(:ask(mentions.named_person(), room))
+    :tell | :explain => :act(:explain(mentions.named_person()))
     :wait => :act(:wait)
     :look => {
       if mentions.has_pan { return :act(:peer) }
@@ -177,7 +137,11 @@ fn command_for(verb: Verb, mentions: Mentions, house: House) -> Command {
 
 fn destination(mentions: Mentions, house: House) -> Room {
   if mentions.room is some(room) { return room }
-  if mentions.person is some(person) { return house.room_of(person) }
+  if mentions.person is some(person) {
+    if mentions.has(:from, :person(person)) { fail Confusion.unclear(none) }
+    return house.room_of(person)
+  }
+
   if mentions.has_pan { :kitchen } else { fail Confusion.needs_room }
 }
 

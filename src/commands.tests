@@ -59,6 +59,8 @@ test "what a newcomer types means what they'd expect" {
   expect parse("show Robin the heart", house) == :act(:propose)
   expect read_at_start("get Robin to the stove") == :act(:ask(:sweetheart, :kitchen))
   expect read_at_start("tell Pym to go to the scullery") == :act(:ask(:lodger, :scullery))
-  expect read_at_start("ask Pym for the lamp") == :act(:pick_up(:brass))
   expect read_at_start("leave the kitchen") fails :unknown_word("leave")
+
+  house.move_lamp(:brass, :held(:lodger))
+  expect parse("ask Pym for the lamp", house) == :act(:pick_up(:brass))
 }

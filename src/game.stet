@@ -51,7 +51,7 @@ pub fn Game.new(setup: Setup) -> Game { Game { evening: Evening.new(setup) } }
 pub fn Game.opening(self) -> List<Text> { prologue + view.status(@evening) }
 
 pub fn Game.answer(edit self, line: Str) -> List<Text> {
-  command = commands.parse(line, @evening.house) catch confusion { return [puzzled(confusion)] }
+  command = commands.parse(line, @evening.house) catch confusion { return [@puzzled(confusion)] }
   match command {
     :act(action) => @play(action)
     :look => @look()
@@ -102,7 +102,7 @@ pub fn Game.finish(edit self) -> List<Text> {
   [curtain, ""] + view.engagements(@evening.minds)
 }
 
-fn puzzled(confusion: Confusion) -> Text {
+fn Game.puzzled(self, confusion: Confusion) -> Text {
   match confusion {
     :blank => "The milk waits for you to type something. HELP lists the commands."
     :unknown_word(word) =>
@@ -114,6 +114,9 @@ fn puzzled(confusion: Confusion) -> Text {
     :too_many_things => "One at a time, please."
     :pan_stays_put => "The pan stays on the stove. It's the only plan you have."
     :absent(person) => objection(:person_is_elsewhere(person))
+    // If the action couldn't be done anyway, that's the more useful thing to hear.
+    :unclear(some(guess)) if @evening.refusal(guess) is some(refusal) => objection(refusal)
+    :unclear(_) => "You aren't sure what you meant by that, so you do nothing. Try HELP."
   }
 }
 

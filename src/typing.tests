@@ -37,3 +37,67 @@ test "asking someone to carry the lamp off doesn't take it from them" {
   expect_refusal(game, "ask pym to go to parlour with the lamp", unsure)
   expect_same_turn(game, "ask pym for the lamp", "take lamp")
 }
+
+test "naming something that fits is fine" {
+  (line, plain_line) = each(
+    ("stir the milk", "stir"),
+    ("stir the milk pan on the stove myself", "stir"),
+    ("look in the pan", "peer"),
+    ("peer into the pan with pym", "peer"),
+    ("propose to pym", "propose"),
+    ("show pym the heart", "propose"),
+    ("point at the pan", "propose"),
+    ("ask pym to marry me", "propose"),
+    ("wait for robin", "wait"),
+    ("wait in the kitchen", "wait"),
+    ("put the lamp down by the pan", "drop lamp"),
+    ("put lamp in kitchen", "drop lamp"),
+    ("go to robin in the parlour with the lamp", "parlour"),
+    ("go to the scullery for the lantern", "scullery"),
+    ("run from pym to the scullery", "scullery"),
+    ("call in mrs tibbs", "call tibbs"),
+    ("call for tibbs", "call tibbs"),
+    ("bring tibbs to me", "call tibbs"),
+    ("explain the heart to pym", "explain to pym"),
+  )
+  expect_same_turn(after(["call pym"]), line, plain_line)
+}
+
+test "a name has to play the right part in the turn" {
+  line = each(
+    "give me the lamp, pym",
+    "send lamp to pym",
+    "send pym to me",
+    "send for tibbs",
+    "get to robin",
+    "ask tibbs for it",
+    "apologise to pym in the parlour",
+    "go to the scullery with pym",
+    "go to pym in the parlour",
+    "drop the lamp in the milk",
+    "show pym the kitchen",
+    "point to pym",
+    "wait in the parlour",
+  )
+  expect_refusal(after(["call pym"]), line, unsure)
+}
+
+test "a lamp is taken from someone only if that's what was asked" {
+  game = after(["call tibbs", "call pym", "give lamp to pym"])
+  line = each("grab pym", "take lamp to pym", "fetch pym the lamp", "ask tibbs for the lamp")
+  expect_refusal(game, line, unsure)
+  expect_same_turn(game, "take it from pym", "take lamp")
+  expect_same_turn(game, "send pym to parlour with the lamp", "send pym to parlour")
+}
+
+test "what can't be done anyway still says why" {
+  (line, message) = each(
+    ("ask pym for the lamp", "You already have the lamp."),
+    ("take lantern from tibbs", "The lantern isn't in this room."),
+    ("point at lamp", "It goes beautifully, but there's nobody here."),
+    ("propose to robin in the parlour", "Robin isn't in this room."),
+    ("give lamp to me", "Say who: Robin, Pym, Tibbs or the goat."),
+    ("send pym to tibbs", "One at a time, please."),
+  )
+  expect_refusal(after([]), line, message)
+}

@@ -1,0 +1,155 @@
+// Decides whether an action does all that a line says. Whatever isn't listed here doesn't fit, so a
+// line that nobody thought of is refused.
+part of commands
+
+// A line, and the action that its verb suggests.
+data Reading { verb: Verb, mentions: Mentions, house: House, action: Action }
+
+fn Reading.fits(self) -> Bool { @mentions.phrases.all(phrase => @fits_phrase(phrase)) }
+
+fn Reading.fits_phrase(self, phrase: Phrase) -> Bool {
+  if phrase.link == :intended_for and phrase.thing is :me | :person(:you) { return true }
+  match @action {
+    :go(room) => @fits_going(phrase, room)
+    :ask(person, room) => @fits_request(phrase, person, room)
+    :pick_up(lamp) => @fits_taking(phrase, lamp)
+    :put_down(_) =>
+      phrase.link == :bare and phrase.thing is :lamp(_) | :pronoun or @is_setting(phrase)
+    :give(_, _) => @fits_giving(phrase)
+    :stir => @fits_stirring(phrase)
+    :peer => @fits_peering(phrase)
+    :propose => @fits_proposal(phrase)
+    :explain(_) => @fits_explanation(phrase)
+    :wait => @fits_waiting(phrase)
+  }
+}
+
+fn Reading.room_of(self, thing: Thing) -> Room? {
+  match thing {
+    :person(person) => @house.room_of(person)
+    :room(room) => room
+    :lamp(lamp) => @house.room_of_lamp(lamp)
+    :pan => :kitchen
+    :me => @house.room_of(:you)
+    :pronoun => none
+  }
+}
+
+fn Reading.is_here(self, thing: Thing) -> Bool { @room_of(thing) == @house.room_of(:you) }
+
+fn Reading.is_carrying(self, person: Person, thing: Thing) -> Bool {
+  match thing {
+    :lamp(lamp) => @house.is_holding(person, lamp)
+    :pronoun => @house.lamp_held_by(person) is not none
+    else => false
+  }
+}
+
+// Whether the phrase just says, truly, where you are or that you do the thing yourself.
+fn Reading.is_setting(self, phrase: Phrase) -> Bool {
+  match (phrase.link, phrase.thing) {
+    (:inside | :at | :on | :beside | :from, :room(_)) => @is_here(phrase.thing)
+    (:at | :beside, :pan) | (:beside, :person(_) | :me) => @is_here(phrase.thing)
+    // "Drop lamp kitchen" is only curt, but "drop the kitchen" isn't about a lamp.
+    (:bare, :room(_)) => @is_here(phrase.thing) and (@mentions.lamp is not none or @action == :wait)
+    (:bare, :person(:you)) => @mentions.lamp is not none or @mentions.has_pan
+    else => false
+  }
+}
+
+fn Reading.fits_going(self, phrase: Phrase, destination: Room) -> Bool {
+  match (phrase.link, phrase.thing) {
+    (:bare, :person(:you)) => true
+    (:along_with, thing) => @is_carrying(:you, thing)
+    (:from, :person(_) | :lamp(_)) =>
+      @is_here(phrase.thing) and not @is_carrying(:you, phrase.thing)
+    (:bare, :lamp(_)) => false
+    (_, thing) => @room_of(thing) == destination
+  }
+}
+
+fn Reading.fits_request(self, phrase: Phrase, person: Person, destination: Room) -> Bool {
+  // "Apologise to Pym in the parlour" doesn't ask him to go there.
+  if @verb == :explain { return false }
+  match (phrase.link, phrase.thing) {
+    (:bare, :person(_)) => true
+    // "Call for Pym" and "bring in Pym" summon him, but "send for" and "get to" would be misread.
+    (:to | :intended_for, :person(_)) => @verb is :call | :ask
+    (:inside, :person(_)) => @verb is :call | :fetch | :ask
+    (:from, :me) => not @is_here(:room(destination))
+    (_, :me) => @is_here(:room(destination))
+    (:along_with, thing) => @is_carrying(person, thing)
+    (:bare | :on | :from, :room(room)) => room == destination
+    (:to | :into | :inside | :at | :beside, :room(_) | :pan) =>
+      @room_of(phrase.thing) == destination
+    else => false
+  }
+}
+
+fn Reading.fits_taking(self, phrase: Phrase, lamp: Lamp) -> Bool {
+  match (phrase.link, phrase.thing) {
+    (:bare | :intended_for, :lamp(_) | :pronoun) | (:bare | :to | :along_with, :me) => true
+    (:bare, :person(:you)) => @is_setting(phrase)
+    (:from, :person(person)) => @house.is_holding(person, lamp)
+    // "Ask Pym for the lamp" gets it from him, but "fetch Pym the lamp" and "grab Pym" don't.
+    (:bare, :person(person)) =>
+      @verb is :pick_up | :ask and @mentions.lamp == lamp and @house.is_holding(person, lamp)
+    (:from, :pan) => @is_here(:pan)
+    else => @is_setting(phrase)
+  }
+}
+
+fn Reading.fits_giving(self, phrase: Phrase) -> Bool {
+  match phrase.thing {
+    :lamp(_) | :pronoun => phrase.link == :bare
+    :person(_) => phrase.link is :bare | :to
+    else => @is_setting(phrase)
+  }
+}
+
+fn Reading.fits_stirring(self, phrase: Phrase) -> Bool {
+  match (phrase.link, phrase.thing) {
+    (:bare | :inside | :at | :on, :pan | :pronoun) => true
+    else => @is_setting(phrase)
+  }
+}
+
+fn Reading.fits_peering(self, phrase: Phrase) -> Bool {
+  match (phrase.link, phrase.thing) {
+    (:bare | :into | :inside | :at, :pan | :pronoun) => true
+    (:along_with, :person(_)) => @is_here(phrase.thing)
+    (:along_with, thing) => @is_carrying(:you, thing)
+    // To peek in the kitchen isn't to look in the pan.
+    else => @mentions.has_pan and @is_setting(phrase)
+  }
+}
+
+fn Reading.fits_proposal(self, phrase: Phrase) -> Bool {
+  // It's a proposal to point at something only if that's the pan.
+  is_aimless = @verb == :point and not @mentions.has_pan
+  match (phrase.link, phrase.thing) {
+    (:bare | :to | :into | :inside | :at, :pan | :pronoun) | (:along_with, :pan) => true
+    (:bare | :to, :me) => @verb == :marry
+    (:bare | :to, :person(person)) => person != :you and not is_aimless
+    (:along_with, thing) => @is_carrying(:you, thing)
+    (:bare, _) | (_, :person(_)) => false
+    else => @is_setting(phrase) and not is_aimless
+  }
+}
+
+fn Reading.fits_explanation(self, phrase: Phrase) -> Bool {
+  match (phrase.link, phrase.thing) {
+    (:bare, :pan | :pronoun) => true
+    (link, :person(_)) => link is :bare | :to
+    else => @is_setting(phrase)
+  }
+}
+
+fn Reading.fits_waiting(self, phrase: Phrase) -> Bool {
+  match (phrase.link, phrase.thing) {
+    (:intended_for, :person(_) | :lamp(_) | :pan | :pronoun) | (:bare, :person(_)) => true
+    (:along_with, :person(_)) => @is_here(phrase.thing)
+    (:along_with, thing) => @is_carrying(:you, thing)
+    else => @is_setting(phrase)
+  }
+}

@@ -1,0 +1,97 @@
+// What a line says after its verb: whom and what it names, and the part that each of them plays.
+part of commands
+
+type Thing = person(Person) | room(Room) | lamp(Lamp) | pan | me | pronoun
+
+// The preposition that leads to a thing, or `bare` if there is none.
+type Link = bare | to | into | inside | at | on | beside | from | along_with | intended_for
+
+type Word = thing(Thing) | link(Link) | filler
+
+table meaning_of(word: Str) -> Word? {
+  "pym" or "lodger" or "mr"        => :thing(:person(:lodger))
+  "tibbs" or "widow" or "mrs"      => :thing(:person(:widow))
+  "you" or "myself"                => :thing(:person(:you))
+  "goat"                           => :thing(:person(:goat))
+  "robin" or "sweetheart"          => :thing(:person(:sweetheart))
+  "kitchen" or "stove" or "k"      => :thing(:room(:kitchen))
+  "parlour" or "parlor" or "p"     => :thing(:room(:parlour))
+  "scullery" or "s"                => :thing(:room(:scullery))
+  "lamp" or "brass"                => :thing(:lamp(:brass))
+  "lantern" or "tin"               => :thing(:lamp(:tin))
+  "pan" or "milk" or "heart"       => :thing(:pan)
+  "me"                             => :thing(:me)
+  "it"                             => :thing(:pronoun)
+  "to"                             => :link(:to)
+  "into"                           => :link(:into)
+  "in"                             => :link(:inside)
+  "at"                             => :link(:at)
+  "on"                             => :link(:on)
+  "by" or "beside"                 => :link(:beside)
+  "from"                           => :link(:from)
+  "with"                           => :link(:along_with)
+  "for"                            => :link(:intended_for)
+  "the" or "a" or "my" or "please" => :filler
+  "up" or "down" or "back" or "out" or "away" or "here" or "over" or "around" => :filler
+  "come" or "go"                   => :filler
+  else                             => none
+}
+
+data Phrase { link: Link, thing: Thing }
+
+data Mentions {
+  person: Person? = none,
+  room: Room? = none,
+  lamp: Lamp? = none,
+  has_pan: Bool = false,
+  phrases: List<Phrase> = [],
+}
+
+fn mentions_in(words: [Str]) -> Mentions {
+  var mentions = Mentions {}, link = Link.bare, latest: Thing? = none
+  for word in words {
+    match meaning_of(word) else fail Confusion.unknown_word(word) {
+      :thing(thing) => {
+        // "Mr Pym" and "milk pan" are one name each.
+        is_same_name = link == :bare and latest == thing
+        if not is_same_name { mentions.add(Phrase { link, thing }) }
+        link = :bare
+        latest = thing
+      }
+      :link(next) => link = next
+      :filler => {}
+    }
+  }
+
+  mentions
+}
+
+fn Mentions.add(edit self, phrase: Phrase) {
+  match phrase.thing {
+    :person(person) => mention(edit @person, person)
+    :room(room) => mention(edit @room, room)
+    :lamp(lamp) => mention(edit @lamp, lamp)
+    :pan => @has_pan = true
+    :me | :pronoun => {}
+  }
+
+  @phrases.push_unique(phrase)
+}
+
+fn mention<T: Equal + Copy>(edit slot: T?, thing: T) {
+  from thing
+
+  if slot is some(earlier) and earlier != thing { fail Confusion.too_many_things }
+  slot = thing
+}
+
+fn Mentions.has(self, link: Link, thing: Thing) -> Bool { @phrases.has(Phrase { link, thing }) }
+
+fn Mentions.named_person(self) -> Person { @person else fail Confusion.needs_person }
+
+// Returns the lamp that was named, or else the first that `is_likely`.
+fn Mentions.lamp_or_guess(self, is_likely: fn(Lamp) -> Bool) -> Lamp {
+  if @lamp is some(lamp) { return lamp }
+  if @has_pan { fail Confusion.pan_stays_put }
+  Lamp.all.first_where(is_likely) else fail Confusion.needs_lamp
+}
