@@ -101,3 +101,34 @@ test "what can't be done anyway still says why" {
   )
   expect_refusal(after([]), line, message)
 }
+
+test "telling someone to go away shoos them" {
+  matched = after(["wait", "call tibbs", "give lamp to tibbs", "propose"])
+  game = each(after([]), after(["scullery"]), matched)
+  line = each("tell pym to go away", "ask pym to go away", "get pym out", "tell pym to go")
+  expect_same_turn(game, line, "shoo pym")
+}
+
+test "telling someone to come calls them" {
+  line = each("tell tibbs to come here", "tell tibbs to come in", "ask tibbs to come here")
+  expect_same_turn(each(after([]), after(["parlour"])), line, "call tibbs")
+}
+
+test "a line is refused if the turn would go against its direction" {
+  line = each(
+    "call tibbs away",
+    "ask robin out",
+    "tell tibbs to come away",
+    "send pym here",
+    "send pym in",
+    "send pym back",
+    "call tibbs here to the parlour",
+    "go away, robin",
+    "put the lamp away",
+    "give pym up",
+    "show pym out",
+    "ask pym to look away",
+    "peer around",
+  )
+  expect_refusal(after(["call pym"]), line, unsure)
+}
