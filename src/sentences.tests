@@ -24,6 +24,8 @@ const nouns: List<(Text, Noun)> = [
 
 const prepositions: List<Text> = ["to", "into", "at", "on", "beside", "with", "for"]
 
+const directions: List<Text> = ["away", "out", "to go away", "here", "to come here", "up", "down"]
+
 const verbs: List<Text> = [
   "go", "run", "take", "grab", "drop", "put", "give", "pass", "stir", "blow", "peek", "look",
   "propose", "marry", "show", "point", "call", "ask", "get", "fetch", "send", "shoo", "tell",
@@ -94,6 +96,25 @@ fn Turn.bears_out_lamp(self, preposition: Str, lamp: Lamp) -> Bool {
   }
 }
 
+// SHOO has a set place for everyone, and you may happen to be standing in it.
+fn Turn.is_shoo(self) -> Bool {
+  @scene() == if @house.room_of(@mover()) == :scullery { Room.parlour } else { :scullery }
+}
+
+fn Turn.follows(self, direction: Str, verb: Str) -> Bool {
+  is_elsewhere = @scene() != @house.room_of(:you)
+  is_sent_off = @deed is :asked(_, _) and (is_elsewhere or @is_shoo())
+  match direction {
+    "here" => not is_elsewhere
+    "to come here" => not is_elsewhere and @deed is :asked(_, _) | :waited
+    "to go away" => is_sent_off or @deed is :went(_, _) | :waited
+    "away" => is_sent_off or @deed is :went(_, _) | :took(_, some(_)) | :gave(_, _) | :waited
+    "out" => is_sent_off or verb == "point" or @deed is :went(_, _) | :gave(_, _)
+    "up" => @deed is not :put_down(_) | :looked(_) | :pointed_at_pan | :explained(_)
+    else => @deed is not :took(_, _) | :explained(_)
+  }
+}
+
 fn Turn.suits_verb(self, verb: Str) -> Bool {
   match @deed {
     :went(_, _) => verb is "go" | "run"
@@ -124,10 +145,12 @@ fn draw_phrase(edit rng: random.Rng, is_first: Bool) -> Phrase {
 // Returns true if the sentence took a turn.
 fn try_sentence(start: Game, edit rng: random.Rng) -> Bool {
   verb = draw(edit rng, verbs)
+  direction = if rng.below(2) == 0 { some(draw(edit rng, directions)) } else { none }
   var line = copy verb, phrases = List<Phrase>()
   for index in 0..=rng.below(3) {
     phrase = draw_phrase(edit rng, index == 0)
     line.add(" {phrase.preposition} {phrase.words}")
+    if index == 0 and direction is some(words) { line.add(" {words}") }
     phrases.push(phrase)
   }
 
@@ -139,8 +162,9 @@ fn try_sentence(start: Game, edit rng: random.Rng) -> Bool {
   }
 
   turn = Turn { house: start.evening.house, deed: game.evening.events[0].deed }
-  is_as_typed =
-    turn.suits_verb(verb) and phrases.all(phrase => turn.bears_out(phrase.preposition, phrase.noun))
+  is_as_typed = turn.suits_verb(verb)
+    and phrases.all(phrase => turn.bears_out(phrase.preposition, phrase.noun))
+    and (direction.map(words => turn.follows(words, verb)) else true)
   if not is_as_typed { panic("\"{line}\" was taken for {turn.deed}") }
   true
 }
@@ -154,7 +178,7 @@ const plain_lines: List<Text> = [
 fn try_evening(seed: Int) -> Int {
   var game = Game.new(habits.setup_for_seed(seed)), rng = random.new(seed), turns = 0
   while not game.is_finished {
-    for _ in 0..30 {
+    for _ in 0..50 {
       if try_sentence(game, edit rng) { turns += 1 }
     }
 
