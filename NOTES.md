@@ -11,6 +11,8 @@
 - **Which refusal is printed when two apply?** A line that doesn't fit its action, where that action
   couldn't be done anyway, gets the older and more exact one. So `take lamp to parlour`, while you
   hold it, says that you already have it.
+- **What if you're in the scullery and tell someone in another room to go away?** It does just what
+  `shoo` does, which is to send them to the scullery, and so to you.
 
 ## Rules that must always hold
 1. The heart shows exactly when the milk is still and a single lamp is beside it.

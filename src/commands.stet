@@ -31,7 +31,8 @@ table Verb | words: Str {
   point    | "point"
   marry    | "marry"
   call     | "call invite"
-  fetch    | "fetch bring get"
+  fetch    | "fetch bring"
+  get      | "get"
   ask      | "ask"
   send     | "send shoo push"
   tell     | "tell"
@@ -65,6 +66,8 @@ fn split_verb(words: [Str]) -> (Verb, Mentions) {
     return (:marry, mentions_in(words[1..].filter(word => not is_invitation(word))))
   }
 
+  // In "call out to Pym", it isn't Pym who's to go out.
+  if words is ["call", "out", "to" | "for", ..] { return (:call, mentions_in(words[2..])) }
   if Verb.all.first_where(verb => verb.words.words().has(first)) is some(verb) {
     return (verb, mentions_in(words[1..]))
   }
@@ -115,13 +118,10 @@ fn command_for(verb: Verb, mentions: Mentions, house: House) -> Command {
 
       :act(:propose)
     }
-    :call | :fetch | :ask if mentions.lamp is some(lamp) => :act(:pick_up(lamp))
-    :call | :fetch | :ask => :act(:ask(mentions.named_person(), mentions.room else here))
-    :send => {
-      person = mentions.named_person()
-      :act(:ask(person, mentions.room else out_of_the_way(person, house)))
-    }
-    :tell | :explain if mentions.room is some(room) => :act(:ask(mentions.named_person(), room))
+    :call | :fetch | :get | :ask if mentions.lamp is some(lamp) => :act(:pick_up(lamp))
+    :call | :fetch | :get | :ask | :send => :act(request(verb, mentions, house))
+    :tell if mentions.says(:come) or mentions.says(:go) => :act(request(verb, mentions, house))
+    :tell | :explain if mentions.room is not none => :act(request(verb, mentions, house))
     :tell | :explain => :act(:explain(mentions.named_person()))
     :wait => :act(:wait)
     :look => {
@@ -143,6 +143,26 @@ fn destination(mentions: Mentions, house: House) -> Room {
   }
 
   if mentions.has_pan { :kitchen } else { fail Confusion.needs_room }
+}
+
+fn request(verb: Verb, mentions: Mentions, house: House) -> Action {
+  person = mentions.named_person()
+  if mentions.room is some(room) { return :ask(person, room) }
+  :ask(
+    person,
+    if is_dismissal(verb, mentions) { out_of_the_way(person, house) } else { house.room_of(:you) },
+  )
+}
+
+// Whether a request that names no room is to go away, and not to come here.
+fn is_dismissal(verb: Verb, mentions: Mentions) -> Bool {
+  is_told_to_go = mentions.says(:go) and not mentions.has_destination()
+  match verb {
+    :send => true
+    :get => is_told_to_go or mentions.says(:out) or mentions.says(:away)
+    :ask | :tell => is_told_to_go
+    else => false
+  }
 }
 
 fn out_of_the_way(person: Person, house: House) -> Room {

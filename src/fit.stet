@@ -5,7 +5,10 @@ part of commands
 // A line, and the action that its verb suggests.
 data Reading { verb: Verb, mentions: Mentions, house: House, action: Action }
 
-fn Reading.fits(self) -> Bool { @mentions.phrases.all(phrase => @fits_phrase(phrase)) }
+fn Reading.fits(self) -> Bool {
+  @mentions.phrases.all(phrase => @fits_phrase(phrase))
+    and @mentions.directions.all(direction => @fits_direction(direction))
+}
 
 fn Reading.fits_phrase(self, phrase: Phrase) -> Bool {
   if phrase.link == :intended_for and phrase.thing is :me | :person(:you) { return true }
@@ -30,7 +33,7 @@ fn Reading.room_of(self, thing: Thing) -> Room? {
     :room(room) => room
     :lamp(lamp) => @house.room_of_lamp(lamp)
     :pan => :kitchen
-    :me => @house.room_of(:you)
+    :me | :here => @house.room_of(:you)
     :pronoun => none
   }
 }
@@ -49,6 +52,7 @@ fn Reading.is_carrying(self, person: Person, thing: Thing) -> Bool {
 fn Reading.is_setting(self, phrase: Phrase) -> Bool {
   match (phrase.link, phrase.thing) {
     (:inside | :at | :on | :beside | :from, :room(_)) => @is_here(phrase.thing)
+    (_, :here) => true
     (:at | :beside, :pan) | (:beside, :person(_) | :me) => @is_here(phrase.thing)
     // "Drop lamp kitchen" is only curt, but "drop the kitchen" isn't about a lamp.
     (:bare, :room(_)) => @is_here(phrase.thing) and (@mentions.lamp is not none or @action == :wait)
@@ -61,7 +65,7 @@ fn Reading.fits_going(self, phrase: Phrase, destination: Room) -> Bool {
   match (phrase.link, phrase.thing) {
     (:bare, :person(:you)) => true
     (:along_with, thing) => @is_carrying(:you, thing)
-    (:from, :person(_) | :lamp(_)) =>
+    (:from, :person(_) | :lamp(_) | :here) =>
       @is_here(phrase.thing) and not @is_carrying(:you, phrase.thing)
     (:bare, :lamp(_)) => false
     (_, thing) => @room_of(thing) == destination
@@ -75,9 +79,10 @@ fn Reading.fits_request(self, phrase: Phrase, person: Person, destination: Room)
     (:bare, :person(_)) => true
     // "Call for Pym" and "bring in Pym" summon him, but "send for" and "get to" would be misread.
     (:to | :intended_for, :person(_)) => @verb is :call | :ask
-    (:inside, :person(_)) => @verb is :call | :fetch | :ask
+    (:inside, :person(_)) => @verb is :call | :fetch | :get | :ask
     (:from, :me) => not @is_here(:room(destination))
-    (_, :me) => @is_here(:room(destination))
+    (:from, :here) => @is_here(:person(person))
+    (_, :me | :here) => @is_here(:room(destination))
     (:along_with, thing) => @is_carrying(person, thing)
     (:bare | :on | :from, :room(room)) => room == destination
     (:to | :into | :inside | :at | :beside, :room(_) | :pan) =>
@@ -120,7 +125,8 @@ fn Reading.fits_peering(self, phrase: Phrase) -> Bool {
     (:along_with, :person(_)) => @is_here(phrase.thing)
     (:along_with, thing) => @is_carrying(:you, thing)
     // To peek in the kitchen isn't to look in the pan.
-    else => @mentions.has_pan and @is_setting(phrase)
+    (_, :room(_)) if not @mentions.has_pan => false
+    else => @is_setting(phrase)
   }
 }
 
@@ -148,8 +154,59 @@ fn Reading.fits_explanation(self, phrase: Phrase) -> Bool {
 fn Reading.fits_waiting(self, phrase: Phrase) -> Bool {
   match (phrase.link, phrase.thing) {
     (:intended_for, :person(_) | :lamp(_) | :pan | :pronoun) | (:bare, :person(_)) => true
+    (:to, :room(_) | :pan) => @is_awaiting_arrival()
     (:along_with, :person(_)) => @is_here(phrase.thing)
     (:along_with, thing) => @is_carrying(:you, thing)
     else => @is_setting(phrase)
   }
+}
+
+// In "wait for Robin to come to the stove", it's Robin who is going somewhere.
+fn Reading.is_awaiting_arrival(self) -> Bool {
+  @mentions.person is not none and (@mentions.says(:come) or @mentions.says(:go))
+}
+
+fn Reading.fits_direction(self, direction: Direction) -> Bool {
+  match @action {
+    :go(_) => direction is not :out | :away | :around or not @has_bare_landmark()
+    :ask(_, room) => @fits_request_direction(direction, room)
+    // A lamp that you pick up stays in the room, so it's only taken away from whoever had it.
+    :pick_up(_) => direction is :up | :back | :over or (direction == :away and @is_from_someone())
+    :put_down(_) => direction is :down | :over or (direction == :back and @says_where_to_put())
+    :give(_, _) =>
+      direction is :back | :over or (direction is :up | :out | :away and @mentions.lamp is not none)
+    :stir => direction is :up | :around | :over
+    :peer => direction is :inward | :down | :over
+    :propose => match direction {
+      :down | :over => @mentions.has_pan
+      :out => @verb == :point and @mentions.has_pan
+      :come | :go | :inward => @verb == :marry
+      else => false
+    }
+    :explain(_) => false
+    :wait => direction == :around or @is_awaiting_arrival()
+  }
+}
+
+fn Reading.fits_request_direction(self, direction: Direction, destination: Room) -> Bool {
+  is_shoo = @mentions.room is none and is_dismissal(@verb, @mentions)
+  match direction {
+    :go => is_shoo or @mentions.has_destination()
+    // Call out to Pym.
+    :out | :away =>
+      is_shoo or not (@is_here(:room(destination)) or @mentions.has(:bare, :room(destination)))
+    else => not is_shoo
+  }
+}
+
+// "Go away, Pym" and "run out the parlour" name what's to be left, and not where to go.
+fn Reading.has_bare_landmark(self) -> Bool { @mentions.phrases.any(phrase => phrase.link == :bare) }
+
+fn Reading.is_from_someone(self) -> Bool {
+  @mentions.person is some(person) and @mentions.has(:from, :person(person))
+}
+
+// "Put it back" could mean in another room.
+fn Reading.says_where_to_put(self) -> Bool {
+  @mentions.says(:down) or @mentions.has_pan or @mentions.has_destination()
 }

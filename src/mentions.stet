@@ -1,12 +1,14 @@
 // What a line says after its verb: whom and what it names, and the part that each of them plays.
 part of commands
 
-type Thing = person(Person) | room(Room) | lamp(Lamp) | pan | me | pronoun
+type Thing = person(Person) | room(Room) | lamp(Lamp) | pan | me | here | pronoun
 
 // The preposition that leads to a thing, or `bare` if there is none.
 type Link = bare | to | into | inside | at | on | beside | from | along_with | intended_for
 
-type Word = thing(Thing) | link(Link) | filler
+type Direction = come | go | inward | out | away | up | down | back | over | around
+
+type Word = thing(Thing) | link(Link) | direction(Direction) | filler
 
 table meaning_of(word: Str) -> Word? {
   "pym" or "lodger" or "mr"        => :thing(:person(:lodger))
@@ -21,6 +23,7 @@ table meaning_of(word: Str) -> Word? {
   "lantern" or "tin"               => :thing(:lamp(:tin))
   "pan" or "milk" or "heart"       => :thing(:pan)
   "me"                             => :thing(:me)
+  "here"                           => :thing(:here)
   "it"                             => :thing(:pronoun)
   "to"                             => :link(:to)
   "into"                           => :link(:into)
@@ -32,8 +35,15 @@ table meaning_of(word: Str) -> Word? {
   "with"                           => :link(:along_with)
   "for"                            => :link(:intended_for)
   "the" or "a" or "my" or "please" => :filler
-  "up" or "down" or "back" or "out" or "away" or "here" or "over" or "around" => :filler
-  "come" or "go"                   => :filler
+  "come"                           => :direction(:come)
+  "go"                             => :direction(:go)
+  "out"                            => :direction(:out)
+  "away"                           => :direction(:away)
+  "up"                             => :direction(:up)
+  "down"                           => :direction(:down)
+  "back"                           => :direction(:back)
+  "over"                           => :direction(:over)
+  "around"                         => :direction(:around)
   else                             => none
 }
 
@@ -45,6 +55,7 @@ data Mentions {
   lamp: Lamp? = none,
   has_pan: Bool = false,
   phrases: List<Phrase> = [],
+  directions: List<Direction> = [],
 }
 
 fn mentions_in(words: [Str]) -> Mentions {
@@ -58,12 +69,24 @@ fn mentions_in(words: [Str]) -> Mentions {
         link = :bare
         latest = thing
       }
-      :link(next) => link = next
+      :link(next) => link = mentions.relink(link, next)
+      :direction(direction) => {
+        link = mentions.relink(link, :bare)
+        mentions.directions.push_unique(direction)
+      }
       :filler => {}
     }
   }
 
+  _ = mentions.relink(link, :bare)
   mentions
+}
+
+// Returns the link that holds when `unused` has led to no thing, and `next` follows it.
+fn Mentions.relink(edit self, unused: Link, next: Link) -> Link {
+  // By itself, as in "call Pym in", this is a direction.
+  if unused == :inside { @directions.push_unique(:inward) }
+  next
 }
 
 fn Mentions.add(edit self, phrase: Phrase) {
@@ -72,7 +95,7 @@ fn Mentions.add(edit self, phrase: Phrase) {
     :room(room) => mention(edit @room, room)
     :lamp(lamp) => mention(edit @lamp, lamp)
     :pan => @has_pan = true
-    :me | :pronoun => {}
+    :me | :here | :pronoun => {}
   }
 
   @phrases.push_unique(phrase)
@@ -86,6 +109,15 @@ fn mention<T: Equal + Copy>(edit slot: T?, thing: T) {
 }
 
 fn Mentions.has(self, link: Link, thing: Thing) -> Bool { @phrases.has(Phrase { link, thing }) }
+
+fn Mentions.says(self, direction: Direction) -> Bool { @directions.has(direction) }
+
+// Whether the line gives somewhere to go, if only "here" or "to me".
+fn Mentions.has_destination(self) -> Bool {
+  @phrases.any(
+    phrase => phrase.thing is :room(_) | :here | :me and phrase.link is not :from | :intended_for
+  )
+}
 
 fn Mentions.named_person(self) -> Person { @person else fail Confusion.needs_person }
 

@@ -162,6 +162,12 @@ fn try_sentence(start: Game, edit rng: random.Rng) -> Bool {
   }
 
   turn = Turn { house: start.evening.house, deed: game.evening.events[0].deed }
+
+  // In "wait for Pym to go away to the parlour", the room is part of what's awaited.
+  if turn.deed == :waited and direction is some(words) and words.starts_with("to ") {
+    phrases.retain(phrase => not (phrase.preposition == "to" and phrase.noun is :room(_)))
+  }
+
   is_as_typed = turn.suits_verb(verb)
     and phrases.all(phrase => turn.bears_out(phrase.preposition, phrase.noun))
     and (direction.map(words => turn.follows(words, verb)) else true)

@@ -132,3 +132,24 @@ test "a line is refused if the turn would go against its direction" {
   )
   expect_refusal(after(["call pym"]), line, unsure)
 }
+
+test "a direction that fits is fine" {
+  (line, plain_line) = each(
+    ("call tibbs in", "call tibbs"),
+    ("call tibbs over here", "call tibbs"),
+    ("call out to tibbs", "call tibbs"),
+    ("get tibbs back", "call tibbs"),
+    ("shoo pym away", "shoo pym"),
+    ("send pym out", "shoo pym"),
+    ("get pym away from me", "shoo pym"),
+    ("send pym back to the parlour", "send pym to parlour"),
+    ("ask pym to go away to the parlour", "send pym to parlour"),
+    ("go out to the scullery", "scullery"),
+    ("hand over the lamp to pym", "give lamp to pym"),
+    ("put the lamp down here", "drop lamp"),
+    ("point out the heart to pym", "propose"),
+    ("ask pym to come look in the pan", "propose"),
+    ("wait here for robin to come to the stove", "wait"),
+  )
+  expect_same_turn(after(["call pym"]), line, plain_line)
+}
