@@ -153,3 +153,10 @@ test "a direction that fits is fine" {
   )
   expect_same_turn(after(["call pym"]), line, plain_line)
 }
+
+const lamps_stay_lit = "The lamps stay lit. To be rid of one, take it to another room."
+
+test "a lamp can't be put out" {
+  line = each("blow out lamp", "put out the lamp", "blow out the lantern")
+  expect_refusal(after([]), line, lamps_stay_lit)
+}
