@@ -180,15 +180,24 @@ const plain_lines: List<Text> = [
   "give tibbs", "call pym", "call tibbs", "call robin", "wait",
 ]
 
-// Tries sentences at each stage of a random evening, and returns how many of them took a turn.
-fn try_evening(seed: Int) -> Int {
-  var game = Game.new(habits.setup_for_seed(seed)), rng = random.new(seed), turns = 0
+// The game as it stands before each line of an evening that's played at random.
+fn stages_of(seed: Int) -> List<Game> {
+  var game = Game.new(habits.setup_for_seed(seed)), rng = random.new(seed), stages = List<Game>()
   while not game.is_finished {
+    stages.push(game)
+    _ = game.answer(draw(edit rng, plain_lines))
+  }
+
+  stages
+}
+
+// Returns how many of the sentences took a turn.
+fn try_evening(seed: Int) -> Int {
+  var rng = random.new(seed), turns = 0
+  for game in stages_of(seed) {
     for _ in 0..50 {
       if try_sentence(game, edit rng) { turns += 1 }
     }
-
-    _ = game.answer(draw(edit rng, plain_lines))
   }
 
   turns
@@ -203,4 +212,22 @@ test "and that holds on a hundred fixed evenings, where plenty of lines do take 
   var turns = 0
   for seed in 0..100 { turns += try_evening(seed) }
   expect turns > 3000
+}
+
+// Returns what the line prints, and the game that it leaves.
+fn outcome(take game: Game, line: Str) -> (List<Text>, Game) {
+  printed = game.answer(line)
+  (printed, game)
+}
+
+test "either lamp stays lit, wherever it is and whoever has it" (seed: Int) {
+  message: List<Text> = ["The lamps stay lit. To be rid of one, take it to another room."]
+  for game in stages_of(seed) {
+    for verb in ["blow", "put"] {
+      for lamp in ["lamp", "my brass lamp", "the lantern", "it"] {
+        expect outcome(game, "{verb} out {lamp}") == (message, game)
+        expect outcome(game, "{verb} {lamp} out in the scullery") == (message, game)
+      }
+    }
+  }
 }
