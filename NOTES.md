@@ -28,6 +28,7 @@
 - Stirred or lapped milk isn't still for the rest of that turn and all of the next.
 - You are told what matters in all three rooms, as an audience is. Only looking in the pan counts as
   seeing the heart.
+- Lamps can't be put out. Trying to blow or put one out, wherever it is, says so and costs no turn.
 - `propose` has everyone else in the kitchen look in the pan, and `peer` has you look as well.
 - A new heart replaces an old engagement.
 - Whoever sees a heart says so to each person they meet, and follows their intended about. You say

@@ -16,6 +16,7 @@ pub type Confusion =
   | needs_lamp
   | too_many_things
   | pan_stays_put
+  | lamps_stay_lit
   | absent(Person)
   // The line says something that `guess`, the action that its verb suggests, wouldn't do.
   | unclear(guess: Action?)
@@ -23,9 +24,11 @@ pub type Confusion =
 table Verb | words: Str {
   go       | "go walk enter run"
   pick_up  | "take grab pick hold borrow"
-  put_down | "drop put set"
+  put_down | "drop set"
+  put      | "put"
   give     | "give lend hand pass"
-  stir     | "stir blow jog"
+  stir     | "stir jog"
+  blow     | "blow"
   peer     | "peer peek"
   propose  | "propose show"
   point    | "point"
@@ -103,12 +106,15 @@ fn command_for(verb: Verb, mentions: Mentions, house: House) -> Command {
         )
       )
     }
-    :put_down => :act(:put_down(mentions.lamp_or_guess(lamp => house.is_holding(:you, lamp))))
+    :put | :blow if mentions.says(:out) and mentions.is_about_lamp() =>
+      fail Confusion.lamps_stay_lit
+    :put_down | :put =>
+      :act(:put_down(mentions.lamp_or_guess(lamp => house.is_holding(:you, lamp))))
     :give => {
       given = mentions.lamp_or_guess(lamp => house.is_holding(:you, lamp))
       :act(:give(given, mentions.named_person()))
     }
-    :stir => :act(:stir)
+    :stir | :blow => :act(:stir)
     :peer => :act(:peer)
     // A proposal goes to the whole kitchen, so don't make one that would miss the person named.
     :propose | :point | :marry => {

@@ -113,6 +113,7 @@ fn Game.puzzled(self, confusion: Confusion) -> Text {
     :needs_lamp => "There's no lamp to hand for that."
     :too_many_things => "One at a time, please."
     :pan_stays_put => "The pan stays on the stove. It's the only plan you have."
+    :lamps_stay_lit => "The lamps stay lit. To be rid of one, take it to another room."
     :absent(person) => objection(:person_is_elsewhere(person))
     // If the action couldn't be done anyway, that's the more useful thing to hear.
     :unclear(some(guess)) if @evening.refusal(guess) is some(refusal) => objection(refusal)

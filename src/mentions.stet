@@ -119,6 +119,10 @@ fn Mentions.has_destination(self) -> Bool {
   )
 }
 
+fn Mentions.is_about_lamp(self) -> Bool {
+  @phrases.any(phrase => phrase.link == :bare and phrase.thing is :lamp(_) | :pronoun)
+}
+
 fn Mentions.named_person(self) -> Person { @person else fail Confusion.needs_person }
 
 // Returns the lamp that was named, or else the first that `is_likely`.

@@ -159,4 +159,6 @@ const lamps_stay_lit = "The lamps stay lit. To be rid of one, take it to another
 test "a lamp can't be put out" {
   line = each("blow out lamp", "put out the lamp", "blow out the lantern")
   expect_refusal(after([]), line, lamps_stay_lit)
+  expect_refusal(after([]), each("blow out the milk", "put pym out", "set out the lamp"), unsure)
+  expect_same_turn(after([]), "blow on the milk", "stir")
 }
