@@ -162,3 +162,9 @@ test "a lamp can't be put out" {
   expect_refusal(after([]), each("blow out the milk", "put pym out", "set out the lamp"), unsure)
   expect_same_turn(after([]), "blow on the milk", "stir")
 }
+
+test "the pan is a place to go" {
+  expect_same_turn(after([]), "send pym to the pan", "call pym")
+  game = after(["call pym", "parlour"])
+  expect_same_turn(game, "call tibbs to the pan", "send tibbs to kitchen")
+}
