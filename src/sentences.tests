@@ -7,7 +7,7 @@ import ./game { Game }
 import ./habits
 import ./house { House }
 
-type Noun = person(Person) | room(Room) | lamp(Lamp)
+type Noun = person(Person) | room(Room) | lamp(Lamp) | pan
 
 const nouns: List<(Text, Noun)> = [
   ("pym", :person(:lodger)),
@@ -18,6 +18,7 @@ const nouns: List<(Text, Noun)> = [
   ("the stove", :room(:kitchen)),
   ("parlour", :room(:parlour)),
   ("the scullery", :room(:scullery)),
+  ("the milk pan", :pan),
   ("the lamp", :lamp(:brass)),
   ("the tin lantern", :lamp(:tin)),
 ]
@@ -66,6 +67,7 @@ fn Turn.bears_out(self, preposition: Str, noun: Noun) -> Bool {
     :person(person) => @bears_out_person(preposition, person)
     :room(room) => @bears_out_room(preposition, room)
     :lamp(lamp) => @bears_out_lamp(preposition, lamp)
+    :pan => @bears_out_pan(preposition)
   }
 }
 
@@ -84,6 +86,17 @@ fn Turn.bears_out_person(self, preposition: Str, person: Person) -> Bool {
 
 fn Turn.bears_out_room(self, preposition: Str, room: Room) -> Bool {
   preposition != "with" and room == @scene()
+}
+
+fn Turn.bears_out_pan(self, preposition: Str) -> Bool {
+  match @deed {
+    :disturbed_milk | :looked(_) | :pointed_at_pan => true
+    :explained(_) if preposition == "" => true
+    :waited => preposition == "for" or @scene() == :kitchen
+    :went(_, _) => @bears_out_room(preposition, :kitchen)
+    :asked(_, _) => preposition is not "" | "for" and @bears_out_room(preposition, :kitchen)
+    else => preposition is "at" | "beside" and @scene() == :kitchen
+  }
 }
 
 fn Turn.bears_out_lamp(self, preposition: Str, lamp: Lamp) -> Bool {
@@ -165,7 +178,7 @@ fn try_sentence(start: Game, edit rng: random.Rng) -> Bool {
 
   // In "wait for Pym to go away to the parlour", the room is part of what's awaited.
   if turn.deed == :waited and direction is some(words) and words.starts_with("to ") {
-    phrases.retain(phrase => not (phrase.preposition == "to" and phrase.noun is :room(_)))
+    phrases.retain(phrase => not (phrase.preposition == "to" and phrase.noun is :room(_) | :pan))
   }
 
   is_as_typed = turn.suits_verb(verb)
@@ -227,6 +240,21 @@ test "either lamp stays lit, wherever it is and whoever has it" (seed: Int) {
       for lamp in ["lamp", "my brass lamp", "the lantern", "it"] {
         expect outcome(game, "{verb} out {lamp}") == (message, game)
         expect outcome(game, "{verb} {lamp} out in the scullery") == (message, game)
+      }
+    }
+  }
+}
+
+const journeys: List<Text> = [
+  "", "come", "go", "run back", "call robin", "bring tibbs", "get pym", "send pym", "shoo the goat",
+  "send pym away", "tell tibbs", "tell pym to go", "ask robin to come",
+]
+
+test "as a place to go, the pan is the stove" (seed: Int) {
+  for game in stages_of(seed) {
+    for journey in journeys {
+      for pan in ["the pan", "the milk"] {
+        expect outcome(game, "{journey} to {pan}") == outcome(game, "{journey} to the stove")
       }
     }
   }
