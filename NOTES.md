@@ -29,6 +29,7 @@
 - You are told what matters in all three rooms, as an audience is. Only looking in the pan counts as
   seeing the heart.
 - Lamps can't be put out. Trying to blow or put one out, wherever it is, says so and costs no turn.
+- As a place to go, the pan and the stove both mean the kitchen.
 - `propose` has everyone else in the kitchen look in the pan, and `peer` has you look as well.
 - A new heart replaces an old engagement.
 - Whoever sees a heart says so to each person they meet, and follows their intended about. You say

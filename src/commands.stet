@@ -77,7 +77,7 @@ fn split_verb(words: [Str]) -> (Verb, Mentions) {
 
   // A room's name is a command by itself.
   mentions = mentions_in(words)
-  is_place = mentions.room is not none and not mentions.has_pan
+  is_place = if mentions.has_pan { mentions.has(:to, :pan) } else { mentions.room is not none }
   if not is_place or mentions.person is not none or mentions.lamp is not none {
     fail Confusion.no_verb
   }
@@ -126,7 +126,8 @@ fn command_for(verb: Verb, mentions: Mentions, house: House) -> Command {
     }
     :call | :fetch | :get | :ask if mentions.lamp is some(lamp) => :act(:pick_up(lamp))
     :call | :fetch | :get | :ask | :send => :act(request(verb, mentions, house))
-    :tell if mentions.says(:come) or mentions.says(:go) => :act(request(verb, mentions, house))
+    :tell if mentions.says(:come) or mentions.says(:go) or mentions.has(:to, :pan) =>
+      :act(request(verb, mentions, house))
     :tell | :explain if mentions.room is not none => :act(request(verb, mentions, house))
     :tell | :explain => :act(:explain(mentions.named_person()))
     :wait => :act(:wait)
@@ -142,7 +143,7 @@ fn command_for(verb: Verb, mentions: Mentions, house: House) -> Command {
 }
 
 fn destination(mentions: Mentions, house: House) -> Room {
-  if mentions.room is some(room) { return room }
+  if mentions.place() is some(room) { return room }
   if mentions.person is some(person) {
     if mentions.has(:from, :person(person)) { fail Confusion.unclear(none) }
     return house.room_of(person)
@@ -153,7 +154,7 @@ fn destination(mentions: Mentions, house: House) -> Room {
 
 fn request(verb: Verb, mentions: Mentions, house: House) -> Action {
   person = mentions.named_person()
-  if mentions.room is some(room) { return :ask(person, room) }
+  if mentions.place() is some(room) { return :ask(person, room) }
   :ask(
     person,
     if is_dismissal(verb, mentions) { out_of_the_way(person, house) } else { house.room_of(:you) },

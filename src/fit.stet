@@ -189,7 +189,7 @@ fn Reading.fits_direction(self, direction: Direction) -> Bool {
 }
 
 fn Reading.fits_request_direction(self, direction: Direction, destination: Room) -> Bool {
-  is_shoo = @mentions.room is none and is_dismissal(@verb, @mentions)
+  is_shoo = @mentions.place() is none and is_dismissal(@verb, @mentions)
   match direction {
     :go => is_shoo or @mentions.has_destination()
     // Call out to Pym.
@@ -207,6 +207,4 @@ fn Reading.is_from_someone(self) -> Bool {
 }
 
 // "Put it back" could mean in another room.
-fn Reading.says_where_to_put(self) -> Bool {
-  @mentions.says(:down) or @mentions.has_pan or @mentions.has_destination()
-}
+fn Reading.says_where_to_put(self) -> Bool { @mentions.says(:down) or @mentions.has_destination() }

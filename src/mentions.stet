@@ -112,11 +112,18 @@ fn Mentions.has(self, link: Link, thing: Thing) -> Bool { @phrases.has(Phrase { 
 
 fn Mentions.says(self, direction: Direction) -> Bool { @directions.has(direction) }
 
+// The room that the line names as a place to go. The pan stands for the kitchen.
+fn Mentions.place(self) -> Room? {
+  is_at_pan = [Link.to, :into, :inside, :at, :beside].any(link => @has(link, :pan))
+  if @room is none and is_at_pan { :kitchen } else { @room }
+}
+
 // Whether the line gives somewhere to go, if only "here" or "to me".
 fn Mentions.has_destination(self) -> Bool {
-  @phrases.any(
-    phrase => phrase.thing is :room(_) | :here | :me and phrase.link is not :from | :intended_for
-  )
+  @place() is not none
+    or @phrases.any(
+      phrase => phrase.thing is :here | :me and phrase.link is not :from | :intended_for
+    )
 }
 
 fn Mentions.is_about_lamp(self) -> Bool {
