@@ -168,3 +168,10 @@ test "the pan is a place to go" {
   game = after(["call pym", "parlour"])
   expect_same_turn(game, "call tibbs to the pan", "send tibbs to kitchen")
 }
+
+test "a room after from is where someone is now" {
+  expect_refusal(after([]), "fetch tibbs from the parlour", unsure)
+  expect_same_turn(after([]), "call pym from parlour", "call pym")
+  expect_same_turn(after(["call pym"]), "shoo pym from kitchen", "shoo pym")
+  expect_same_turn(after(["call pym", "shoo pym from kitchen"]), "wait for robin", "wait")
+}
