@@ -23,7 +23,7 @@ const nouns: List<(Text, Noun)> = [
   ("the tin lantern", :lamp(:tin)),
 ]
 
-const prepositions: List<Text> = ["to", "into", "at", "on", "beside", "with", "for"]
+const prepositions: List<Text> = ["to", "into", "at", "on", "beside", "with", "for", "from"]
 
 const directions: List<Text> = ["away", "out", "to go away", "here", "to come here", "up", "down"]
 
@@ -78,6 +78,7 @@ fn Turn.bears_out_person(self, preposition: Str, person: Person) -> Bool {
     "" => @addresses(person) or @goes_to(room) or is_taken_from or @deed == :waited
     "to" => @addresses(person) or @goes_to(room)
     "for" => @goes_to(room) or @deed == :waited or @mover() == person
+    "from" => is_taken_from or (@deed is :went(left, _) and left == room)
     "with" => room == @scene() and not @is_journey()
     "beside" => room == @scene()
     else => @goes_to(room)
@@ -85,12 +86,19 @@ fn Turn.bears_out_person(self, preposition: Str, person: Person) -> Bool {
 }
 
 fn Turn.bears_out_room(self, preposition: Str, room: Room) -> Bool {
-  preposition != "with" and room == @scene()
+  match preposition {
+    "with" => false
+    // Someone who is waited for may be anywhere.
+    "from" if @deed == :waited => Person.all.any(person => @house.room_of(person) == room)
+    "from" => room == @house.room_of(@mover()) and not (@is_journey() and room == @scene())
+    else => room == @scene()
+  }
 }
 
 fn Turn.bears_out_pan(self, preposition: Str) -> Bool {
   match @deed {
     :disturbed_milk | :looked(_) | :pointed_at_pan => true
+    :took(_, _) if preposition == "from" => @scene() == :kitchen
     :explained(_) if preposition == "" => true
     :waited => preposition == "for" or @scene() == :kitchen
     :went(_, _) => @bears_out_room(preposition, :kitchen)
@@ -105,6 +113,7 @@ fn Turn.bears_out_lamp(self, preposition: Str, lamp: Lamp) -> Bool {
     "" => @lamp_moved() == lamp
     "with" => @house.is_holding(@mover(), lamp) and @lamp_moved() != lamp
     "for" => is_approached or @deed == :waited or (@deed is :took(taken, _) and taken == lamp)
+    "from" => @deed is :went(left, to) and left == @house.room_of_lamp(lamp) and left != to
     else => is_approached
   }
 }
@@ -255,6 +264,38 @@ test "as a place to go, the pan is the stove" (seed: Int) {
     for journey in journeys {
       for pan in ["the pan", "the milk"] {
         expect outcome(game, "{journey} to {pan}") == outcome(game, "{journey} to the stove")
+      }
+    }
+  }
+}
+
+const errands: List<(Person, Text, Text)> = [
+  (:lodger, "call pym", ""),
+  (:lodger, "shoo pym", ""),
+  (:lodger, "tell pym to go away", ""),
+  (:lodger, "explain to pym", ""),
+  (:lodger, "send pym", "to the scullery"),
+  (:widow, "fetch tibbs", ""),
+  (:widow, "get tibbs out", ""),
+  (:widow, "take the lantern from tibbs", ""),
+  (:goat, "bring the goat", "to the pan"),
+  (:sweetheart, "wait for robin", ""),
+  (:you, "go", "to the parlour"),
+  (:you, "run", ""),
+  (:you, "", "to the kitchen"),
+]
+
+test "saying where someone is from changes nothing if it's true, and is refused if not" (
+  seed: Int,
+) {
+  refusal: List<Text> = ["You aren't sure what you meant by that, so you do nothing. Try HELP."]
+  for game in stages_of(seed) {
+    for (person, start, end) in errands {
+      for room in Room.all {
+        is_true = game.evening.house.room_of(person) == room
+        expected = if is_true { outcome(game, "{start} {end}") } else { (refusal, game) }
+        expect outcome(game, "{start} from the {room} {end}") == expected
+        expect outcome(game, "{start} {end} from over in the {room}") == expected
       }
     }
   }
