@@ -30,6 +30,8 @@
   seeing the heart.
 - Lamps can't be put out. Trying to blow or put one out, wherever it is, says so and costs no turn.
 - As a place to go, the pan and the stove both mean the kitchen.
+- A room after "from" is where someone is now. If that's true, the line does what it would without
+  those words, and if not it's refused. With `go`, that someone is you.
 - `propose` has everyone else in the kitchen look in the pan, and `peer` has you look as well.
 - A new heart replaces an old engagement.
 - Whoever sees a heart says so to each person they meet, and follows their intended about. You say

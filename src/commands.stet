@@ -53,6 +53,10 @@ pub fn parse(line: Str, house: House) -> Command {
   lowered = line.lower_ascii()
   words = lowered.words().map(word => word.trim_chars(punctuation)).filter(word => word != "")
   (verb, mentions) = split_verb(words)
+  if takes_turn(verb, mentions) and not are_origins_true(verb, mentions, house) {
+    fail Confusion.unclear(none)
+  }
+
   command = command_for(verb, mentions, house)
   if command is :act(action) and not (Reading { verb, mentions, house, action }).fits() {
     fail Confusion.unclear(action)
@@ -77,12 +81,28 @@ fn split_verb(words: [Str]) -> (Verb, Mentions) {
 
   // A room's name is a command by itself.
   mentions = mentions_in(words)
-  is_place = if mentions.has_pan { mentions.has(:to, :pan) } else { mentions.room is not none }
+  has_room = mentions.room is not none or not mentions.origins.is_empty()
+  is_place = if mentions.has_pan { mentions.has(:to, :pan) } else { has_room }
   if not is_place or mentions.person is not none or mentions.lamp is not none {
     fail Confusion.no_verb
   }
 
   (:go, mentions)
+}
+
+fn takes_turn(verb: Verb, mentions: Mentions) -> Bool {
+  if verb == :look { mentions.has_pan } else { verb is not :who | :hint | :help | :quit }
+}
+
+// A room after "from" says where the line's subject is now.
+fn are_origins_true(verb: Verb, mentions: Mentions, house: House) -> Bool {
+  room = match (verb, mentions.person, mentions.lamp) {
+    (:go, _, _) | (_, none, none) => house.room_of(:you)
+    (_, some(person), _) => house.room_of(person)
+    (_, none, some(lamp)) => house.room_of_lamp(lamp)
+  }
+
+  mentions.origins.all(origin => origin == room)
 }
 
 fn is_invitation(word: Str) -> Bool { word is "marry" | "look" | "peer" }

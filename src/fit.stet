@@ -51,7 +51,7 @@ fn Reading.is_carrying(self, person: Person, thing: Thing) -> Bool {
 // Whether the phrase just says, truly, where you are or that you do the thing yourself.
 fn Reading.is_setting(self, phrase: Phrase) -> Bool {
   match (phrase.link, phrase.thing) {
-    (:inside | :at | :on | :beside | :from, :room(_)) => @is_here(phrase.thing)
+    (:inside | :at | :on | :beside, :room(_)) => @is_here(phrase.thing)
     (_, :here) => true
     (:at | :beside, :pan) | (:beside, :person(_) | :me) => @is_here(phrase.thing)
     // "Drop lamp kitchen" is only curt, but "drop the kitchen" isn't about a lamp.
@@ -65,8 +65,7 @@ fn Reading.fits_going(self, phrase: Phrase, destination: Room) -> Bool {
   match (phrase.link, phrase.thing) {
     (:bare, :person(:you)) => true
     (:along_with, thing) => @is_carrying(:you, thing)
-    (:from, :person(_) | :lamp(_) | :here) =>
-      @is_here(phrase.thing) and not @is_carrying(:you, phrase.thing)
+    (:from, _) => @is_here(phrase.thing) and not @is_carrying(:you, phrase.thing)
     (:bare, :lamp(_)) => false
     (_, thing) => @room_of(thing) == destination
   }
@@ -81,10 +80,10 @@ fn Reading.fits_request(self, phrase: Phrase, person: Person, destination: Room)
     (:to | :intended_for, :person(_)) => @verb is :call | :ask
     (:inside, :person(_)) => @verb is :call | :fetch | :get | :ask
     (:from, :me) => not @is_here(:room(destination))
-    (:from, :here) => @is_here(:person(person))
+    (:from, :here | :pan) => @room_of(phrase.thing) == @house.room_of(person)
     (_, :me | :here) => @is_here(:room(destination))
     (:along_with, thing) => @is_carrying(person, thing)
-    (:bare | :on | :from, :room(room)) => room == destination
+    (:bare | :on, :room(room)) => room == destination
     (:to | :into | :inside | :at | :beside, :room(_) | :pan) =>
       @room_of(phrase.thing) == destination
     else => false

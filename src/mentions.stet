@@ -54,6 +54,8 @@ data Mentions {
   room: Room? = none,
   lamp: Lamp? = none,
   has_pan: Bool = false,
+  // The rooms that follow "from", which are left out of `room` and `phrases`.
+  origins: List<Room> = [],
   phrases: List<Phrase> = [],
   directions: List<Direction> = [],
 }
@@ -69,6 +71,8 @@ fn mentions_in(words: [Str]) -> Mentions {
         link = :bare
         latest = thing
       }
+      // "From over in the parlour" is still from the parlour.
+      :link(_) | :direction(:over | :back | :out | :up | :down) if link == :from => {}
       :link(next) => link = mentions.relink(link, next)
       :direction(direction) => {
         link = mentions.relink(link, :bare)
@@ -90,6 +94,7 @@ fn Mentions.relink(edit self, unused: Link, next: Link) -> Link {
 }
 
 fn Mentions.add(edit self, phrase: Phrase) {
+  if phrase.link == :from and phrase.thing is :room(room) { return @origins.push_unique(room) }
   match phrase.thing {
     :person(person) => mention(edit @person, person)
     :room(room) => mention(edit @room, room)

@@ -175,3 +175,17 @@ test "a room after from is where someone is now" {
   expect_same_turn(after(["call pym"]), "shoo pym from kitchen", "shoo pym")
   expect_same_turn(after(["call pym", "shoo pym from kitchen"]), "wait for robin", "wait")
 }
+
+test "the same goes for from here, and from the pan" {
+  place = each("here", "the pan")
+  expect_same_turn(after(["call pym"]), "get pym away from {place}", "shoo pym")
+  expect_refusal(after([]), "shoo pym from {place}", unsure)
+  expect_refusal(after(["parlour"]), "run from the pan", unsure)
+}
+
+test "a free command doesn't mind what else the line says" {
+  var game = after([])
+  expect game.answer("look at pym from the scullery") == game.answer("look at pym")
+  expect game.answer("look around in the parlour") == game.answer("look")
+  expect game.answer("help me with the lamp") == game.answer("help")
+}
