@@ -189,3 +189,21 @@ test "a free command doesn't mind what else the line says" {
   expect game.answer("look around in the parlour") == game.answer("look")
   expect game.answer("help me with the lamp") == game.answer("help")
 }
+
+test "a name isn't made to fit by the words around it" {
+  line =
+    each("hold me", "tell pym to go look in the kitchen", "fetch tibbs from around the parlour")
+  expect_refusal(after(["call pym", "give lamp to pym"]), line, unsure)
+}
+
+test "nor is it refused for them" {
+  (line, plain_line) = each(
+    ("get me the lamp", "take lamp"),
+    ("look at the heart on the milk", "peer"),
+    ("look for the heart", "peer"),
+    ("show pym the heart on the milk", "propose"),
+    ("ask pym to marry me in the kitchen", "propose"),
+    ("blow into the pan", "stir"),
+  )
+  expect_same_turn(after(["call pym", "give lamp to pym"]), line, plain_line)
+}
