@@ -30,7 +30,8 @@ table Verb | words: Str {
   stir     | "stir jog"
   blow     | "blow"
   peer     | "peer peek"
-  propose  | "propose show"
+  propose  | "propose"
+  show     | "show"
   point    | "point"
   marry    | "marry"
   call     | "call invite"
@@ -70,7 +71,8 @@ fn split_verb(words: [Str]) -> (Verb, Mentions) {
 
   // "Ask Robin to marry me" and "tell Robin to look in the pan" are both proposals.
   if first is "ask" | "tell" and words.any(is_invitation) {
-    return (:marry, mentions_in(words[1..].filter(word => not is_invitation(word))))
+    verb: Verb = if words.has("marry") { :marry } else { :show }
+    return (verb, mentions_in(words[1..].filter(word => not is_invitation(word))))
   }
 
   // In "call out to Pym", it isn't Pym who's to go out.
@@ -137,7 +139,7 @@ fn command_for(verb: Verb, mentions: Mentions, house: House) -> Command {
     :stir | :blow => :act(:stir)
     :peer => :act(:peer)
     // A proposal goes to the whole kitchen, so don't make one that would miss the person named.
-    :propose | :point | :marry => {
+    :propose | :show | :point | :marry => {
       if mentions.person is some(person) and house.room_of(person) != here {
         fail Confusion.absent(person)
       }

@@ -51,7 +51,7 @@ fn Reading.is_carrying(self, person: Person, thing: Thing) -> Bool {
 // Whether the phrase just says, truly, where you are or that you do the thing yourself.
 fn Reading.is_setting(self, phrase: Phrase) -> Bool {
   match (phrase.link, phrase.thing) {
-    (:inside | :at | :on | :beside, :room(_)) => @is_here(phrase.thing)
+    (:into | :inside | :at | :on | :beside, :room(_)) => @is_here(phrase.thing)
     (_, :here) => true
     (:at | :beside, :pan) | (:beside, :person(_) | :me) => @is_here(phrase.thing)
     // "Drop lamp kitchen" is only curt, but "drop the kitchen" isn't about a lamp.
@@ -92,7 +92,8 @@ fn Reading.fits_request(self, phrase: Phrase, person: Person, destination: Room)
 
 fn Reading.fits_taking(self, phrase: Phrase, lamp: Lamp) -> Bool {
   match (phrase.link, phrase.thing) {
-    (:bare | :intended_for, :lamp(_) | :pronoun) | (:bare | :to | :along_with, :me) => true
+    (:bare | :intended_for, :lamp(_) | :pronoun) => true
+    (:bare | :to | :along_with, :me) => @mentions.is_about_lamp()
     (:bare, :person(:you)) => @is_setting(phrase)
     (:from, :person(person)) => @house.is_holding(person, lamp)
     // "Ask Pym for the lamp" gets it from him, but "fetch Pym the lamp" and "grab Pym" don't.
@@ -113,14 +114,14 @@ fn Reading.fits_giving(self, phrase: Phrase) -> Bool {
 
 fn Reading.fits_stirring(self, phrase: Phrase) -> Bool {
   match (phrase.link, phrase.thing) {
-    (:bare | :inside | :at | :on, :pan | :pronoun) => true
+    (:bare | :into | :inside | :at | :on, :pan | :pronoun) => true
     else => @is_setting(phrase)
   }
 }
 
 fn Reading.fits_peering(self, phrase: Phrase) -> Bool {
   match (phrase.link, phrase.thing) {
-    (:bare | :into | :inside | :at, :pan | :pronoun) => true
+    (:bare | :into | :inside | :at | :on | :intended_for, :pan | :pronoun) => true
     (:along_with, :person(_)) => @is_here(phrase.thing)
     (:along_with, thing) => @is_carrying(:you, thing)
     // To peek in the kitchen isn't to look in the pan.
@@ -130,15 +131,15 @@ fn Reading.fits_peering(self, phrase: Phrase) -> Bool {
 }
 
 fn Reading.fits_proposal(self, phrase: Phrase) -> Bool {
-  // It's a proposal to point at something only if that's the pan.
-  is_aimless = @verb == :point and not @mentions.has_pan
   match (phrase.link, phrase.thing) {
-    (:bare | :to | :into | :inside | :at, :pan | :pronoun) | (:along_with, :pan) => true
+    (:bare | :to | :into | :inside | :at | :on, :pan | :pronoun) | (:along_with, :pan) => true
     (:bare | :to, :me) => @verb == :marry
-    (:bare | :to, :person(person)) => person != :you and not is_aimless
+    // To point at Pym, or have him look in the kitchen, isn't to show him the pan.
+    (:bare | :to, :person(person)) => person != :you and (@verb != :point or @mentions.has_pan)
+    (_, :room(_)) if @verb is :point | :show and not @mentions.has_pan => false
     (:along_with, thing) => @is_carrying(:you, thing)
     (:bare, _) | (_, :person(_)) => false
-    else => @is_setting(phrase) and not is_aimless
+    else => @is_setting(phrase)
   }
 }
 
@@ -177,9 +178,9 @@ fn Reading.fits_direction(self, direction: Direction) -> Bool {
     :stir => direction is :up | :around | :over
     :peer => direction is :inward | :down | :over
     :propose => match direction {
-      :down | :over => @mentions.has_pan
+      :inward | :down | :over => @mentions.has_pan
       :out => @verb == :point and @mentions.has_pan
-      :come | :go | :inward => @verb == :marry
+      :come | :go => @verb is :marry | :show
       else => false
     }
     :explain(_) => false

@@ -71,8 +71,7 @@ fn mentions_in(words: [Str]) -> Mentions {
         link = :bare
         latest = thing
       }
-      // "From over in the parlour" is still from the parlour.
-      :link(_) | :direction(:over | :back | :out | :up | :down) if link == :from => {}
+      :direction(:over | :around | :back | :out | :up | :down) if link == :from => {}
       :link(next) => link = mentions.relink(link, next)
       :direction(direction) => {
         link = mentions.relink(link, :bare)
@@ -88,6 +87,9 @@ fn mentions_in(words: [Str]) -> Mentions {
 
 // Returns the link that holds when `unused` has led to no thing, and `next` follows it.
 fn Mentions.relink(edit self, unused: Link, next: Link) -> Link {
+  // "From over in the parlour" is still from the parlour.
+  if unused == :from { return :from }
+
   // By itself, as in "call Pym in", this is a direction.
   if unused == :inside { @directions.push_unique(:inward) }
   next

@@ -295,7 +295,9 @@ test "saying where someone is from changes nothing if it's true, and is refused 
         is_true = game.evening.house.room_of(person) == room
         expected = if is_true { outcome(game, "{start} {end}") } else { (refusal, game) }
         expect outcome(game, "{start} from the {room} {end}") == expected
-        expect outcome(game, "{start} {end} from over in the {room}") == expected
+        for detour in ["over in", "around", "back by"] {
+          expect outcome(game, "{start} {end} from {detour} the {room}") == expected
+        }
       }
     }
   }
