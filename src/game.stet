@@ -51,6 +51,12 @@ pub fn Game.new(setup: Setup) -> Game { Game { evening: Evening.new(setup) } }
 pub fn Game.opening(self) -> List<Text> { prologue + view.status(@evening) }
 
 pub fn Game.answer(edit self, line: Str) -> List<Text> {
+  // A line that the reader refuses changes nothing, not even the hints.
+  claim if commands.parse(line, old @evening.house) fails { identical(self, old self) }
+
+  // No line changes the evening without taking a turn.
+  claim identical(@evening, old @evening) or @evening.house.heat == old @evening.house.heat + 1
+
   command = commands.parse(line, @evening.house) catch confusion { return [@puzzled(confusion)] }
   match command {
     :act(action) => @play(action)
