@@ -69,10 +69,13 @@ pub fn parse(line: Str, house: House) -> Command {
 fn split_verb(words: [Str]) -> (Verb, Mentions) {
   first = words.first() else fail Confusion.blank
 
-  // "Ask Robin to marry me" and "tell Robin to look in the pan" are both proposals.
+  // "Ask Robin to marry me" and "tell Robin to come look in the pan" are both proposals.
   if first is "ask" | "tell" and words.any(is_invitation) {
     verb: Verb = if words.has("marry") { :marry } else { :show }
-    return (verb, mentions_in(words[1..].filter(word => not is_invitation(word))))
+    return (
+      verb,
+      mentions_in(words[1..].filter(word => not is_invitation(word) and word is not "come" | "go")),
+    )
   }
 
   // In "call out to Pym", it isn't Pym who's to go out.

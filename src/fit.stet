@@ -138,7 +138,7 @@ fn Reading.fits_proposal(self, phrase: Phrase) -> Bool {
     (:bare | :to, :person(person)) => person != :you and (@verb != :point or @mentions.has_pan)
     (_, :room(_)) if @verb is :point | :show and not @mentions.has_pan => false
     (:along_with, thing) => @is_carrying(:you, thing)
-    (:bare, _) | (_, :person(_)) => false
+    (:bare, :room(_)) | (_, :person(_)) => false
     else => @is_setting(phrase)
   }
 }
@@ -180,7 +180,6 @@ fn Reading.fits_direction(self, direction: Direction) -> Bool {
     :propose => match direction {
       :inward | :down | :over => @mentions.has_pan
       :out => @verb == :point and @mentions.has_pan
-      :come | :go => @verb is :marry | :show
       else => false
     }
     :explain(_) => false

@@ -127,6 +127,7 @@ test "a line is refused if the turn would go against its direction" {
     "put the lamp away",
     "give pym up",
     "show pym out",
+    "show pym to go",
     "ask pym to look away",
     "peer around",
   )
@@ -148,6 +149,7 @@ test "a direction that fits is fine" {
     ("hand over the lamp to pym", "give lamp to pym"),
     ("put the lamp down here", "drop lamp"),
     ("point out the heart to pym", "propose"),
+    ("propose to pym here", "propose"),
     ("ask pym to come look in the pan", "propose"),
     ("wait here for robin to come to the stove", "wait"),
   )
