@@ -1,4 +1,5 @@
 // Reads a typed line. A command is a verb, and then the people and things it's about, in any order.
+// The verb suggests an action, which has to fit all the rest of the line.
 part fit, mentions
 
 import ./cast { Lamp, Person, Room }
@@ -180,10 +181,8 @@ fn destination(mentions: Mentions, house: House) -> Room {
 fn request(verb: Verb, mentions: Mentions, house: House) -> Action {
   person = mentions.named_person()
   if mentions.place() is some(room) { return :ask(person, room) }
-  :ask(
-    person,
-    if is_dismissal(verb, mentions) { out_of_the_way(person, house) } else { house.room_of(:you) },
-  )
+  if is_dismissal(verb, mentions) { return :ask(person, out_of_the_way(person, house)) }
+  :ask(person, house.room_of(:you))
 }
 
 // Whether a request that names no room is to go away, and not to come here.

@@ -16,8 +16,7 @@ fn Reading.fits_phrase(self, phrase: Phrase) -> Bool {
     :go(room) => @fits_going(phrase, room)
     :ask(person, room) => @fits_request(phrase, person, room)
     :pick_up(lamp) => @fits_taking(phrase, lamp)
-    :put_down(_) =>
-      phrase.link == :bare and phrase.thing is :lamp(_) | :pronoun or @is_setting(phrase)
+    :put_down(_) => phrase.is_lamp_as_object() or @is_setting(phrase)
     :give(_, _) => @fits_giving(phrase)
     :stir => @fits_stirring(phrase)
     :peer => @fits_peering(phrase)
@@ -76,7 +75,7 @@ fn Reading.fits_request(self, phrase: Phrase, person: Person, destination: Room)
   if @verb == :explain { return false }
   match (phrase.link, phrase.thing) {
     (:bare, :person(_)) => true
-    // "Call for Pym" and "bring in Pym" summon him, but "send for" and "get to" would be misread.
+    // "Call for Pym" and "bring in Pym" are requests to him, unlike "send for" and "get to".
     (:to | :intended_for, :person(_)) => @verb is :call | :ask
     (:inside, :person(_)) => @verb is :call | :fetch | :get | :ask
     (:from, :me) => not @is_here(:room(destination))
@@ -191,7 +190,7 @@ fn Reading.fits_request_direction(self, direction: Direction, destination: Room)
   is_shoo = @mentions.place() is none and is_dismissal(@verb, @mentions)
   match direction {
     :go => is_shoo or @mentions.has_destination()
-    // Call out to Pym.
+    // "Out the parlour" isn't out to the parlour.
     :out | :away =>
       is_shoo or not (@is_here(:room(destination)) or @mentions.has(:bare, :room(destination)))
     else => not is_shoo

@@ -49,6 +49,8 @@ table meaning_of(word: Str) -> Word? {
 
 data Phrase { link: Link, thing: Thing }
 
+fn Phrase.is_lamp_as_object(self) -> Bool { @link == :bare and @thing is :lamp(_) | :pronoun }
+
 data Mentions {
   person: Person? = none,
   room: Room? = none,
@@ -133,9 +135,7 @@ fn Mentions.has_destination(self) -> Bool {
     )
 }
 
-fn Mentions.is_about_lamp(self) -> Bool {
-  @phrases.any(phrase => phrase.link == :bare and phrase.thing is :lamp(_) | :pronoun)
-}
+fn Mentions.is_about_lamp(self) -> Bool { @phrases.any(phrase => phrase.is_lamp_as_object()) }
 
 fn Mentions.named_person(self) -> Person { @person else fail Confusion.needs_person }
 
