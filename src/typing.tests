@@ -3,6 +3,7 @@ import ./game { Game }
 import ./habits
 
 const unsure = "You aren't sure what you meant by that, so you do nothing. Try HELP."
+const lamps_stay_lit = "The lamps stay lit. To be rid of one, take it to another room."
 
 // Evening 7, after these lines.
 fn after(lines: [Str]) -> Game {
@@ -63,6 +64,14 @@ test "naming something that fits is fine" {
   expect_same_turn(after(["call pym"]), line, plain_line)
 }
 
+test "so is naming Robin in a proposal" {
+  game = after([
+    "wait", "call tibbs", "give lamp to tibbs", "propose", "take lamp", "wait", "wait",
+    "call robin",
+  ])
+  expect_same_turn(game, each("propose to robin", "show robin the heart"), "propose")
+}
+
 test "a name has to play the right part in the turn" {
   line = each(
     "give me the lamp, pym",
@@ -107,6 +116,11 @@ test "telling someone to go away shoos them" {
   game = each(after([]), after(["scullery"]), matched)
   line = each("tell pym to go away", "ask pym to go away", "get pym out", "tell pym to go")
   expect_same_turn(game, line, "shoo pym")
+}
+
+test "so does getting them out, once they've come" {
+  game = after(["ask pym to go away", "tell tibbs to come here"])
+  expect_same_turn(game, "get tibbs out", "shoo tibbs")
 }
 
 test "telling someone to come calls them" {
@@ -155,8 +169,6 @@ test "a direction that fits is fine" {
   )
   expect_same_turn(after(["call pym"]), line, plain_line)
 }
-
-const lamps_stay_lit = "The lamps stay lit. To be rid of one, take it to another room."
 
 test "a lamp can't be put out" {
   line = each("blow out lamp", "put out the lamp", "blow out the lantern")

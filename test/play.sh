@@ -9,9 +9,13 @@ grep -q '^Robin expects to marry you' won.txt
 grep -q '^Mr Pym expects to marry Mrs Tibbs' won.txt
 test "$(awk 'length > 79' won.txt)" = ""
 
-# Neither a line of a million words nor 100,000 lines of nonsense takes a turn.
+# Neither a line of a million words, even ones that mean something, nor 100,000 lines of nonsense
+# takes a turn.
 {
   yes the | head -n 1000000 | tr '\n' ' '
+  echo
+  printf 'call '
+  yes 'pym away from parlour with lamp in here' | head -n 125000 | tr '\n' ' '
   echo
   yes frolic | head -n 100000
   echo wait
