@@ -10,7 +10,8 @@
 - **Does "anyone" include the player and the goat?** Yes. Only the lamp's holder is immune.
 - **Which refusal is printed when two apply?** A line that doesn't fit its action, where that action
   couldn't be done anyway, gets the older and more exact one. So `take lamp to parlour`, while you
-  hold it, says that you already have it.
+  hold it, says that you already have it. A wrong room after "from", and `run from pym`, always get
+  "You aren't sure".
 - **What if you're in the scullery and tell someone in another room to go away?** It does just what
   `shoo` does, which is to send them to the scullery, and so to you.
 
