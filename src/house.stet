@@ -21,7 +21,17 @@ pub type House {
   ripples: Ripples = 0,
 }
 
-pub fn House.new() -> House { House {} }
+// How many more turns have to end before the milk gets over being stirred.
+pub spec fn turns_to_settle(house: House) -> Int { house.ripples }
+
+// The claims' own idea of still milk. It takes its numbers from the rules, and not from the code.
+pub spec fn is_still(house: House) -> Bool { turns_to_settle(house) == 0 and house.heat < 17 }
+
+pub fn House.new() -> House {
+  claim result.heat == 0 and is_still(result)
+
+  House {}
+}
 
 pub fn House.room_of(self, person: Person) -> Room { @rooms[Int(person)] }
 
@@ -56,12 +66,19 @@ pub fn House.move_lamp(edit self, lamp: Lamp, place: Place) { @lamps[Int(lamp)] 
 
 pub fn House.is_simmering(self) -> Bool { @heat >= simmering_heat }
 
-pub fn House.has_boiled(self) -> Bool { @heat == boiling_heat }
+pub fn House.has_boiled(self) -> Bool {
+  claim result == (@heat >= 20)
+
+  @heat == boiling_heat
+}
 
 pub fn House.is_milk_still(self) -> Bool { @ripples == 0 and not @is_simmering() }
 
 pub fn House.disturb_milk(edit self) {
   claim not @is_milk_still()
+
+  // It moves for the rest of this turn and all of the next, however it was moving before.
+  claim turns_to_settle(self) == 2 and @heat == old @heat
 
   @ripples = settling_turns
 }
@@ -69,6 +86,7 @@ pub fn House.disturb_milk(edit self) {
 pub fn House.warm_milk(edit self) {
   require not @has_boiled()
   claim @heat == old @heat + 1
+  claim turns_to_settle(self) == max(turns_to_settle(old self) - 1, 0)
 
   @heat += 1
   if @ripples > 0 { @ripples -= 1 }
@@ -91,7 +109,14 @@ pub spec fn is_beside_pan(house: House, lamp: Lamp) -> Bool {
 pub fn House.sight(self) -> Sight {
   // The heart shows exactly when the milk is still and a single lamp is beside it.
   claim (result is :heart(_))
-    == (@is_milk_still() and is_beside_pan(self, :brass) != is_beside_pan(self, :tin))
+    == (is_still(self) and is_beside_pan(self, :brass) != is_beside_pan(self, :tin))
+
+  // When there's no heart, the reason that's given is the true one.
+  claim (result == :moving_milk) == not is_still(self)
+  claim if result == :glare { is_beside_pan(self, :brass) and is_beside_pan(self, :tin) }
+  claim if result == :darkness {
+    not is_beside_pan(self, :brass) and not is_beside_pan(self, :tin)
+  }
 
   // It is put down to the holder of that lamp, and never to anyone else.
   claim if result is :heart(holder) {
