@@ -57,6 +57,8 @@ fn Evening.in_room(self, person: Person, room: Room, intention: Intention) -> In
 }
 
 fn Evening.take_turn(edit self, person: Person) {
+  claim keeps_account(old self, self)
+
   match @intention(person) {
     :walk(room) => @walk(person, room)
     :announce(partner) => @announce(person, partner)
@@ -74,6 +76,8 @@ fn Evening.take_turn(edit self, person: Person) {
 
 // Someone who finds no pan to hand, no lamp to borrow or nobody to butt just potters.
 fn Evening.do_chore(edit self, person: Person, task: Task) {
+  claim keeps_account(old self, self)
+
   is_at_stove = @house.room_of(person) == :kitchen
   match task {
     :peer if is_at_stove => @look_in_pan(person)
@@ -92,8 +96,12 @@ pub fn Evening.lamp_to_borrow(self, person: Person) -> Lamp? {
 
 // The victim lands in the scullery, and any lamp of theirs stays behind.
 fn Evening.butt(edit self, attacker: Person, victim: Person) {
+  claim keeps_account(old self, self)
+
   @record(attacker, :butted(victim))
   for lamp in Lamp.all {
+    invariant keeps_account(old self, self)
+
     if @house.is_holding(victim, lamp) {
       @house.move_lamp(lamp, :standing(@house.room_of(victim)))
       @record(victim, :dropped(lamp))
@@ -114,6 +122,8 @@ pub fn Evening.excuse(self, person: Person) -> Excuse? {
 }
 
 fn Evening.answer_request(edit self, person: Person, room: Room) {
+  claim keeps_account(old self, self)
+
   if @excuse(person) is some(excuse) { return @record(person, :declined(excuse)) }
   @walk(person, room)
   @role(person).pause = turns_obliging(person)

@@ -1,10 +1,10 @@
 // An evening in progress, and what you can do in a turn of it.
-part company, talk
+part accounts, company, talk
 
 import ./cast { Lamp, Person, Room }
 import ./events { Deed, Event, Excuse, Mood }
 import ./habits { Casting, Habit, Routine, Setup, Task }
-import ./house { House }
+import ./house { House, is_still, turns_to_settle }
 import ./minds { Minds, News }
 
 pub type Action =
@@ -88,11 +88,23 @@ pub fn Evening.play_turn(edit self, action: Action) {
   // Every turn the milk creeps nearer the boil, and a refused action changes nothing.
   claim if succeeds { @house.heat == old @house.heat + 1 } else { identical(self, old self) }
 
+  // Stirring spoils every later look in this turn, and nothing else does but how the turn began.
+  claim if succeeds { are_possible(old self, @events) }
+
+  // The next turn begins with still milk unless this one stirred it, or it's simmering.
+  claim if succeeds { turns_to_settle(@house) <= 1 }
+  claim if succeeds and turns_to_settle(old @house) <= 1 {
+    is_still(@house) == (not is_stirred_in(@events) and @house.heat < 17)
+  }
+
   if @refusal(action) is some(refusal) { fail refusal }
   @events.clear()
   is_smitten = action == :peer and @house.sight().declarer_for(:you) is not none
+  prove is_accounted_for(old self, self)
   @perform(action)
   for person in Person.all {
+    invariant is_accounted_for(old self, self)
+
     if person != :you { @take_turn(person) }
   }
 
@@ -103,6 +115,7 @@ pub fn Evening.play_turn(edit self, action: Action) {
 
 fn Evening.perform(edit self, action: Action) {
   proved require @refusal(action) is none
+  claim keeps_account(old self, self)
 
   match action {
     :go(room) => @walk(:you, room)
@@ -144,27 +157,36 @@ fn Evening.record(edit self, actor: Person, deed: Deed) {
 }
 
 fn Evening.walk(edit self, person: Person, room: Room) {
+  claim keeps_account(old self, self)
+
   @record(person, :went(@house.room_of(person), room))
   @house.move_person(person, room)
 }
 
 fn Evening.pick_up(edit self, person: Person, lamp: Lamp) {
+  claim keeps_account(old self, self)
+
   @record(person, :took(lamp, @house.holder_of(lamp)))
   @house.move_lamp(lamp, :held(person))
 }
 
 fn Evening.put_down(edit self, person: Person, lamp: Lamp) {
+  claim keeps_account(old self, self)
+
   @house.move_lamp(lamp, :standing(@house.room_of(person)))
   @record(person, :put_down(lamp))
 }
 
 fn Evening.disturb_milk(edit self, person: Person) {
+  claim keeps_account(old self, self)
+
   @house.disturb_milk()
   @record(person, :disturbed_milk)
 }
 
 fn Evening.look_in_pan(edit self, viewer: Person) {
   proved require @house.room_of(viewer) == :kitchen
+  claim keeps_account(old self, self)
 
   sight = @minds.look_in_pan(@house, viewer)
   @record(viewer, :looked(sight))
@@ -174,7 +196,11 @@ fn Evening.look_in_pan(edit self, viewer: Person) {
 }
 
 fn Evening.crowd_round_pan(edit self) {
+  claim keeps_account(old self, self)
+
   for person in Person.all {
+    invariant keeps_account(old self, self)
+
     if person == :you or @house.room_of(person) != :kitchen { continue }
     @look_in_pan(person)
 

@@ -1,8 +1,9 @@
 // One sitting: takes each typed line, and answers with the paragraphs to print.
 import printf
 import ./commands { Command, Confusion }
-import ./evening { Action, Evening, Refusal }
+import ./evening { Action, Evening, Refusal, is_stirred_in }
 import ./habits { Setup }
+import ./house { is_still, turns_to_settle }
 import ./solver
 import ./story { capitalized }
 import ./view
@@ -45,6 +46,10 @@ pub type Game {
   plan: List<Action> = [],
   pub readonly is_finished: Bool = false,
 }
+  // Between turns, the milk is still unless the latest turn stirred it, or it's simmering.
+  claim turns_to_settle(@evening.house) <= 1
+  claim is_still(@evening.house)
+    == (not is_stirred_in(@evening.events) and @evening.house.heat < 17)
 
 pub fn Game.new(setup: Setup) -> Game { Game { evening: Evening.new(setup) } }
 

@@ -42,6 +42,8 @@ fn Evening.preoccupation(self, person: Person) -> Intention? {
 }
 
 fn Evening.announce(edit self, speaker: Person, partner: Person) {
+  claim keeps_account(old self, self)
+
   news = News { who: speaker, partner }
   is_old_news = speaker != :you and @role(speaker).has_told[Int(partner)]
   is_acceptance = @house.are_together(speaker, partner) and not is_old_news
@@ -52,6 +54,8 @@ fn Evening.announce(edit self, speaker: Person, partner: Person) {
 }
 
 fn Evening.pass_on_gossip(edit self, news: News) {
+  claim keeps_account(old self, self)
+
   @record(:widow, :gossiped(news))
   _ = @tell_room(:widow, news)
   @gossip = none
@@ -59,8 +63,12 @@ fn Evening.pass_on_gossip(edit self, news: News) {
 
 // Returns true if the news was an acceptance, and its victim went along with it.
 fn Evening.tell_room(edit self, speaker: Person, news: News) -> Bool {
+  claim keeps_account(old self, self)
+
   var has_agreed = false
   for listener in Person.all {
+    invariant keeps_account(old self, self)
+
     if listener == speaker or not @house.are_together(speaker, listener) { continue }
     was_sulking = @is_robin_sulking()
     match @minds.hear(@house, speaker, listener, news) {
