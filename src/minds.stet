@@ -18,6 +18,13 @@ pub data Mind {
 }
 
 pub type Minds { minds: [Mind; 5] }
+  // Nobody expects to marry themselves, and the only word that engages anyone is their intended's.
+  claim every person: Person {
+    if @minds[Int(person)].engagement is some(engagement) {
+      engagement.partner != person
+        and (engagement.source == :heart or engagement.source == :word_of(engagement.partner))
+    }
+  }
 
 pub fn Minds.new() -> Minds {
   claim every person: Person { result.of(person) == Mind {} }
@@ -75,6 +82,17 @@ fn reaction_to(news: News, speaker: Person, listener: Person, intended: Person?)
 
 pub fn can_follow_speech(person: Person) -> Bool { person != :goat }
 
+// The goat understands no speech, and nobody is told their own news.
+pub spec fn takes_in(listener: Person, news: News) -> Bool {
+  listener != :goat and listener != news.who
+}
+
+// Whether the news has `intended` marrying someone other than the listener.
+pub spec fn is_news_of_rival(news: News, listener: Person, intended: Person) -> Bool {
+  (news.who == intended and news.partner != listener)
+    or (news.partner == intended and news.who != listener)
+}
+
 pub fn Minds.hear(
   edit self,
   house: House,
@@ -98,6 +116,37 @@ pub fn Minds.hear(
     if @has_heard(listener, other) { other == news or old @has_heard(listener, other) }
   }
 
+  // They do learn that, and it replaces only what they had heard of the same person.
+  claim if takes_in(listener, news) {
+    @of(listener).heard[..]
+      == (old @of(listener).heard[..]).with_item_at(Int(news.who), news.partner)
+  } else {
+    @of(listener) == old @of(listener)
+  }
+
+  // The reaction that's returned, and so told in the story, is the change that was made.
+  claim @of(listener).engagement == match result {
+    :unmoved => old @of(listener).engagement
+    :agrees => Engagement { partner: speaker, source: :word_of(speaker) }
+    :gives_up(_) => none
+  }
+
+  // Anyone who is accepted while free goes along with it, and you always accept Robin.
+  claim (result == :agrees)
+    == (takes_in(listener, news)
+      and news == News { who: speaker, partner: listener }
+      and (old @intended(listener) is none
+        or (listener == :you and speaker == :sweetheart and old @intended(:you) != :sweetheart)))
+
+  // People give up just on hearing of a rival, but you never give up Robin.
+  claim every partner: Person {
+    (result == :gives_up(partner))
+      == (takes_in(listener, news)
+        and old @intended(listener) == partner
+        and is_news_of_rival(news, listener, partner)
+        and not (listener == :you and partner == :sweetheart))
+  }
+
   if not can_follow_speech(listener) or listener == news.who { return :unmoved }
   reaction = reaction_to(news, speaker, listener, @intended(listener))
   edit mind = @minds[Int(listener)]
@@ -109,6 +158,12 @@ pub fn Minds.hear(
   }
 
   reaction
+}
+
+// Whether an explanation ends this person's engagement to `partner`.
+pub spec fn is_explained_away(listener: Person, person: Person, partner: Person) -> Bool {
+  if person == :you and partner == listener { return partner != :sweetheart }
+  person == listener and person != :goat and not (person == :sweetheart and partner == :you)
 }
 
 // You tell the listener that it was all a trick of the light. They forget their engagement and any
@@ -126,6 +181,23 @@ pub fn Minds.explain(edit self, house: House, listener: Person) {
 
   claim every person: Person, news: News {
     if @has_heard(person, news) { old @has_heard(person, news) }
+  }
+
+  // It ends the listener's engagement and yours to them, but none between you and Robin.
+  claim every person: Person {
+    if old @intended(person) is some(partner) {
+      (@intended(person) is none) == is_explained_away(listener, person, partner)
+    }
+  }
+
+  // The listener forgets all talk about you, and nothing else is forgotten.
+  claim every person: Person, news: News {
+    if old @has_heard(person, news) {
+      @has_heard(person, news)
+        == not (person == listener
+          and person != :goat
+          and (news.who == :you or news.partner == :you))
+    }
   }
 
   if listener != :sweetheart and @intended(:you) == listener {
