@@ -7,11 +7,46 @@ pub spec fn is_stirred_in(events: [Event]) -> Bool {
   event.deed == :disturbed_milk or is_stirred_in(events[..events.size - 1])
 }
 
+spec fn room_after(start: Evening, events: [Event], person: Person) -> Room {
+  event = events.last() else return start.house.room_of(person)
+  if event.actor == person and event.deed is :went(_, to) | :landed(to) { return to }
+  room_after(start, events[..events.size - 1], person)
+}
+
+spec fn place_after(start: Evening, events: [Event], lamp: Lamp) -> Place {
+  event = events.last() else return start.house.place_of(lamp)
+  match event.deed {
+    :took(moved, _) if moved == lamp => :held(event.actor)
+    :gave(moved, holder) if moved == lamp => :held(holder)
+    :put_down(moved) | :dropped(moved) if moved == lamp => :standing(event.room)
+    else => place_after(start, events[..events.size - 1], lamp)
+  }
+}
+
+spec fn is_in_kitchen_after(start: Evening, events: [Event], lamp: Lamp) -> Bool {
+  match place_after(start, events, lamp) {
+    :held(holder) => room_after(start, events, holder) == :kitchen
+    :standing(room) => room == :kitchen
+  }
+}
+
+spec fn sight_after(start: Evening, events: [Event]) -> Sight {
+  if not is_still(start.house) or is_stirred_in(events) { return :moving_milk }
+  has_brass = is_in_kitchen_after(start, events, :brass)
+  has_tin = is_in_kitchen_after(start, events, :tin)
+  if has_brass == has_tin {
+    return if has_brass { :glare } else { :darkness }
+  }
+
+  place = place_after(start, events, if has_brass { :brass } else { :tin })
+  :heart(if place is :held(holder) { holder } else { none })
+}
+
 // Whether the event could come next.
 spec fn can_follow(start: Evening, events: [Event], event: Event) -> Bool {
-  match event.deed {
-    :looked(sight) =>
-      (sight != :moving_milk) == (is_still(start.house) and not is_stirred_in(events))
+  event.room == room_after(start, events, event.actor) and match event.deed {
+    :disturbed_milk => event.room == :kitchen
+    :looked(sight) => event.room == :kitchen and sight == sight_after(start, events)
     else => true
   }
 }
@@ -28,9 +63,20 @@ spec fn is_milk_accounted_for(start: Evening, now: Evening) -> Bool {
       == (if is_stirred_in(now.events) { 2 } else { turns_to_settle(start.house) })
 }
 
+spec fn are_places_accounted_for(start: Evening, now: Evening) -> Bool {
+  (every person: Person {
+    now.house.room_of(person) == room_after(start, now.events, person)
+  })
+    and every lamp: Lamp {
+      now.house.place_of(lamp) == place_after(start, now.events, lamp)
+    }
+}
+
 // Holds all through a turn, until the milk warms at its end.
 spec fn is_accounted_for(start: Evening, now: Evening) -> Bool {
-  are_possible(start, now.events) and is_milk_accounted_for(start, now)
+  are_possible(start, now.events)
+    and is_milk_accounted_for(start, now)
+    and are_places_accounted_for(start, now)
 }
 
 // What each part of a turn claims, however the turn began.

@@ -4,7 +4,7 @@ part accounts, company, talk
 import ./cast { Lamp, Person, Room }
 import ./events { Deed, Event, Excuse, Mood }
 import ./habits { Casting, Habit, Routine, Setup, Task }
-import ./house { House, is_still, turns_to_settle }
+import ./house { House, Place, Sight, is_still, turns_to_settle }
 import ./minds { Minds, News }
 
 pub type Action =
@@ -88,7 +88,10 @@ pub fn Evening.play_turn(edit self, action: Action) {
   // Every turn the milk creeps nearer the boil, and a refused action changes nothing.
   claim if succeeds { @house.heat == old @house.heat + 1 } else { identical(self, old self) }
 
-  // Stirring spoils every later look in this turn, and nothing else does but how the turn began.
+  // People and lamps move just as the events say.
+  claim if succeeds { are_places_accounted_for(old self, self) }
+
+  // Each look shows what the events before it have left in the pan.
   claim if succeeds { are_possible(old self, @events) }
 
   // The next turn begins with still milk unless this one stirred it, or it's simmering.
@@ -178,6 +181,7 @@ fn Evening.put_down(edit self, person: Person, lamp: Lamp) {
 }
 
 fn Evening.disturb_milk(edit self, person: Person) {
+  proved require @house.room_of(person) == :kitchen
   claim keeps_account(old self, self)
 
   @house.disturb_milk()
