@@ -42,11 +42,35 @@ spec fn sight_after(start: Evening, events: [Event]) -> Sight {
   :heart(if place is :held(holder) { holder } else { none })
 }
 
+spec fn engagement_after(start: Evening, events: [Event], person: Person) -> Engagement? {
+  event = events.last() else return start.minds.of(person).engagement
+  earlier = engagement_after(start, events[..events.size - 1], person)
+  match event.deed {
+    :looked(:heart(some(holder))) if event.actor == person and holder != person => Engagement {
+      partner: holder,
+      source: :heart,
+    }
+    :agreed(suitor) if event.actor == person => Engagement {
+      partner: suitor,
+      source: :word_of(suitor),
+    }
+    :gave_up(_) if event.actor == person => none
+    :explained(listener)
+      if earlier is some(engagement)
+        and minds.is_explained_away(listener, person, engagement.partner) => none
+    else => earlier
+  }
+}
+
 // Whether the event could come next.
 spec fn can_follow(start: Evening, events: [Event], event: Event) -> Bool {
   event.room == room_after(start, events, event.actor) and match event.deed {
     :disturbed_milk => event.room == :kitchen
     :looked(sight) => event.room == :kitchen and sight == sight_after(start, events)
+    :announced(partner, _) | :gave_up(partner) =>
+      engagement_after(start, events, event.actor)?.partner == partner
+    :explained(listener) =>
+      event.actor == :you and room_after(start, events, listener) == event.room
     else => true
   }
 }
@@ -72,11 +96,18 @@ spec fn are_places_accounted_for(start: Evening, now: Evening) -> Bool {
     }
 }
 
+spec fn are_engagements_accounted_for(start: Evening, now: Evening) -> Bool {
+  every person: Person {
+    now.minds.of(person).engagement == engagement_after(start, now.events, person)
+  }
+}
+
 // Holds all through a turn, until the milk warms at its end.
 spec fn is_accounted_for(start: Evening, now: Evening) -> Bool {
   are_possible(start, now.events)
     and is_milk_accounted_for(start, now)
     and are_places_accounted_for(start, now)
+    and are_engagements_accounted_for(start, now)
 }
 
 // What each part of a turn claims, however the turn began.

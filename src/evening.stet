@@ -5,7 +5,7 @@ import ./cast { Lamp, Person, Room }
 import ./events { Deed, Event, Excuse, Mood }
 import ./habits { Casting, Habit, Routine, Setup, Task }
 import ./house { House, Place, Sight, is_still, turns_to_settle }
-import ./minds { Minds, News }
+import ./minds { Engagement, Minds, News }
 
 pub type Action =
   | go(Room)
@@ -91,7 +91,11 @@ pub fn Evening.play_turn(edit self, action: Action) {
   // People and lamps move just as the events say.
   claim if succeeds { are_places_accounted_for(old self, self) }
 
-  // Each look shows what the events before it have left in the pan.
+  // Engagements begin and end just as the events say, on the grounds that they give.
+  claim if succeeds { are_engagements_accounted_for(old self, self) }
+
+  // Each look shows what the events before it have left in the pan, and people announce or give up
+  // only an engagement that they have.
   claim if succeeds { are_possible(old self, @events) }
 
   // The next turn begins with still milk unless this one stirred it, or it's simmering.

@@ -42,6 +42,7 @@ fn Evening.preoccupation(self, person: Person) -> Intention? {
 }
 
 fn Evening.announce(edit self, speaker: Person, partner: Person) {
+  proved require @minds.intended(speaker) == partner
   claim keeps_account(old self, self)
 
   news = News { who: speaker, partner }
