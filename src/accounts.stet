@@ -62,13 +62,57 @@ spec fn engagement_after(start: Evening, events: [Event], person: Person) -> Eng
   }
 }
 
+// What the event says aloud. To agree to a marriage is to say that you're marrying.
+spec fn news_in(event: Event) -> News? {
+  match event.deed {
+    :announced(partner, _) | :agreed(partner) => News { who: event.actor, partner }
+    :gossiped(news) => news
+    else => none
+  }
+}
+
+// Whether the speaker has said this while the listener was in the same room.
+spec fn has_said(
+  start: Evening,
+  events: [Event],
+  speaker: Person,
+  listener: Person,
+  news: News,
+) -> Bool {
+  event = events.last() else return false
+  earlier = events[..events.size - 1]
+  has_said(start, earlier, speaker, listener, news)
+    or (event.actor == speaker
+      and speaker != listener
+      and news_in(event) == news
+      and room_after(start, earlier, listener) == event.room)
+}
+
+// Only the widow passes on other people's news.
+spec fn was_told(start: Evening, events: [Event], listener: Person, news: News) -> Bool {
+  has_said(start, events, news.who, listener, news)
+    or has_said(start, events, :widow, listener, news)
+}
+
+// Whether the widow had this to tell when the turn began, or has since had it at first hand.
+spec fn is_fair_gossip(start: Evening, events: [Event], news: News) -> Bool {
+  start.gossip == news or (news.partner == :you and has_said(start, events, news.who, :widow, news))
+}
+
 // Whether the event could come next.
 spec fn can_follow(start: Evening, events: [Event], event: Event) -> Bool {
   event.room == room_after(start, events, event.actor) and match event.deed {
     :disturbed_milk => event.room == :kitchen
     :looked(sight) => event.room == :kitchen and sight == sight_after(start, events)
-    :announced(partner, _) | :gave_up(partner) =>
-      engagement_after(start, events, event.actor)?.partner == partner
+    :announced(partner, _) => engagement_after(start, events, event.actor)?.partner == partner
+    :gossiped(news) => event.actor == :widow and is_fair_gossip(start, events, news)
+    :agreed(suitor) =>
+      has_said(start, events, suitor, event.actor, News { who: suitor, partner: event.actor })
+    :gave_up(partner) => engagement_after(start, events, event.actor)?.partner == partner
+      and any news: News {
+        was_told(start, events, event.actor, news)
+          and minds.is_news_of_rival(news, event.actor, partner)
+      }
     :explained(listener) =>
       event.actor == :you and room_after(start, events, listener) == event.room
     else => true
@@ -102,17 +146,55 @@ spec fn are_engagements_accounted_for(start: Evening, now: Evening) -> Bool {
   }
 }
 
+spec fn is_hearsay_accounted_for(start: Evening, now: Evening) -> Bool {
+  (every person: Person, news: News {
+    if now.minds.has_heard(person, news) {
+      start.minds.has_heard(person, news) or was_told(start, now.events, person, news)
+    }
+  }) and (if now.gossip is some(news) { is_fair_gossip(start, now.events, news) })
+}
+
 // Holds all through a turn, until the milk warms at its end.
 spec fn is_accounted_for(start: Evening, now: Evening) -> Bool {
   are_possible(start, now.events)
     and is_milk_accounted_for(start, now)
     and are_places_accounted_for(start, now)
     and are_engagements_accounted_for(start, now)
+    and is_hearsay_accounted_for(start, now)
 }
 
 // What each part of a turn claims, however the turn began.
 spec fn keeps_account(before: Evening, now: Evening) -> Bool {
   every start: Evening {
     if is_accounted_for(start, before) { is_accounted_for(start, now) }
+  }
+}
+
+// Whether the events have the speaker saying this to everyone who is now in the room.
+spec fn has_said_to_room(start: Evening, now: Evening, speaker: Person, news: News) -> Bool {
+  every listener: Person {
+    if listener != speaker and now.house.are_together(speaker, listener) {
+      has_said(start, now.events, speaker, listener, news)
+    }
+  }
+}
+
+// Telling a room keeps the account only if the speech is in the events already. An agreement is a
+// speech too, which the room has yet to hear.
+spec fn keeps_account_of_speech(
+  before: Evening,
+  now: Evening,
+  speaker: Person,
+  news: News,
+  has_agreed: Bool,
+) -> Bool {
+  every start: Evening {
+    if is_accounted_for(start, before) and has_said_to_room(start, before, speaker, news) {
+      is_accounted_for(start, now)
+        and has_said_to_room(start, now, speaker, news)
+        and (if has_agreed {
+          has_said_to_room(start, now, news.partner, News { who: news.partner, partner: speaker })
+        })
+    }
   }
 }

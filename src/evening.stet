@@ -94,8 +94,10 @@ pub fn Evening.play_turn(edit self, action: Action) {
   // Engagements begin and end just as the events say, on the grounds that they give.
   claim if succeeds { are_engagements_accounted_for(old self, self) }
 
-  // Each look shows what the events before it have left in the pan, and people announce or give up
-  // only an engagement that they have.
+  // Whatever anyone has newly heard, or the widow newly means to pass on, was said in their room.
+  claim if succeeds { is_hearsay_accounted_for(old self, self) }
+
+  // Each look, speech, agreement and giving up has its grounds in the events before it.
   claim if succeeds { are_possible(old self, @events) }
 
   // The next turn begins with still milk unless this one stirred it, or it's simmering.

@@ -55,6 +55,7 @@ fn Evening.announce(edit self, speaker: Person, partner: Person) {
 }
 
 fn Evening.pass_on_gossip(edit self, news: News) {
+  proved require @gossip == news
   claim keeps_account(old self, self)
 
   @record(:widow, :gossiped(news))
@@ -64,11 +65,12 @@ fn Evening.pass_on_gossip(edit self, news: News) {
 
 // Returns true if the news was an acceptance, and its victim went along with it.
 fn Evening.tell_room(edit self, speaker: Person, news: News) -> Bool {
-  claim keeps_account(old self, self)
+  proved require speaker == news.who or speaker == :widow
+  claim keeps_account_of_speech(old self, self, speaker, news, result)
 
   var has_agreed = false
   for listener in Person.all {
-    invariant keeps_account(old self, self)
+    invariant keeps_account_of_speech(old self, self, speaker, news, has_agreed)
 
     if listener == speaker or not @house.are_together(speaker, listener) { continue }
     was_sulking = @is_robin_sulking()
