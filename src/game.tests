@@ -19,7 +19,7 @@ fn play_at_random(seed: Int) {
   while not game.is_finished {
     before = copy game.evening
     printed = game.answer(typed_lines[rng.below(typed_lines.size)])
-    if game.evening != before { witness.check_turn(before, game.evening) }
+    if game.evening != before { witness.check_turn(game.evening) }
     if game.is_finished { witness.check_closing(printed) }
   }
 

@@ -1,7 +1,8 @@
 // A witness to an evening, who knows only the rules and the events of each turn.
 import ./cast { Lamp, Person, Room }
 import ./evening { Evening }
-import ./events { Event }
+import ./events { Deed, Event }
+import ./minds { Engagement, News }
 
 pub type Witness {
   rooms: Map<Person, Room>,
@@ -10,11 +11,13 @@ pub type Witness {
   shelves: Map<Lamp, Room> = Map.of_pairs([(Lamp.tin, Room.scullery)]),
   pub readonly turn: Int = 1,
   last_stirred: Int = -9,
-  intended: Map<Person, Person> = Map(),
-  // The pairs (listener, suitor) in which the suitor has said yes to the listener's face this turn.
-  accepted: Set<(Person, Person)> = Set(),
-  // Those who have been told anything this turn.
-  addressed: Set<Person> = Set(),
+  engagements: Map<Person, Engagement> = Map(),
+  // For each pair (listener, who), whom the listener last heard that `who` was marrying.
+  heard: Map<(Person, Person), Person> = Map(),
+  // What the widow means to tell Robin.
+  gossip: News? = none,
+  // What the rules say has to happen next, in answer to the latest deed.
+  owed: List<(Person, Deed)> = [],
 }
 
 pub fn Witness.new() -> Witness {
@@ -39,14 +42,71 @@ fn Witness.heart(self) -> Lamp? {
   if is_still and beside.size == 1 { beside[0] } else { none }
 }
 
-fn Witness.address_room(edit self, room: Room) {
-  @addressed.extend(Person.all.filter(person => @rooms[person] == room and person != :goat))
+fn Witness.intended(self, person: Person) -> Person? { @engagements.get(person)?.partner }
+
+fn Witness.company_of(self, person: Person) -> List<Person> {
+  Person.all.filter(other => other != person and @rooms[other] == @rooms[person])
+}
+
+fn Witness.is_robin_sulking(self) -> Bool {
+  @intended(:sweetheart) is none
+    and @heard.any(
+      ((listener, who), partner) => listener == :sweetheart
+        and ((who == :you and partner != :sweetheart) or partner == :you)
+    )
+}
+
+// Works out who hears this, and what each of them has to make of it.
+fn Witness.follow_speech(edit self, speaker: Person, news: News) {
+  for listener in @company_of(speaker) {
+    if listener == :goat or listener == news.who { continue }
+    was_sulking = @is_robin_sulking()
+    @heard[(listener, news.who)] = news.partner
+    @react(speaker, listener, news)
+    if @is_robin_sulking() and not was_sulking { @owed.push((:sweetheart, :took_offence)) }
+    if listener == :widow and news.partner == :you and @rooms[:sweetheart] != @rooms[:widow] {
+      @gossip = news
+    }
+  }
+
+  // Agreeing is done aloud.
+  if @owed.has((news.partner, :agreed(speaker))) {
+    @follow_speech(news.partner, News { who: news.partner, partner: speaker })
+  }
+}
+
+fn Witness.react(edit self, speaker: Person, listener: Person, news: News) {
+  intended = @intended(listener)
+  if listener == :you and intended == :sweetheart { return }
+  if news == News { who: speaker, partner: listener } {
+    if intended is none or (listener == :you and speaker == :sweetheart) {
+      @engagements[listener] = Engagement { partner: speaker, source: :word_of(speaker) }
+      @owed.push((listener, :agreed(speaker)))
+    }
+  } else if intended is some(partner)
+      and news.partner != listener
+      and (partner == news.who or partner == news.partner) {
+    _ = @engagements.swap_remove(listener)
+    @owed.push((listener, :gave_up(partner)))
+  }
+}
+
+fn Witness.follow_explanation(edit self, listener: Person) {
+  if listener != :sweetheart and @intended(:you) == listener { _ = @engagements.swap_remove(:you) }
+  if listener == :goat { return }
+  if listener != :sweetheart or @intended(listener) != :you {
+    _ = @engagements.swap_remove(listener)
+  }
+
+  @heard.retain(((person, who), partner) => person != listener or (who != :you and partner != :you))
 }
 
 fn Witness.watch(edit self, event: Event) {
   actor = event.actor
   here = @rooms[actor]
   expect event.room == here
+  is_owed = not @owed.is_empty()
+  if is_owed { expect @owed.remove(0) == (actor, event.deed) }
   match event.deed {
     :went(_, to) | :landed(to) => @rooms[actor] = to
     :took(lamp, _) => {
@@ -68,57 +128,45 @@ fn Witness.watch(edit self, event: Event) {
     :looked(sight) => {
       expect here == :kitchen and (sight is :heart(_)) == (@heart() is not none)
       if @heart() is some(lamp) and @holders.get(lamp) is some(holder) and holder != actor {
-        @intended[actor] = holder
+        @engagements[actor] = Engagement { partner: holder, source: :heart }
       }
     }
     :announced(partner, _) => {
-      expect @intended[actor] == partner and actor != :goat
-      @address_room(here)
-      if @rooms[partner] == here { @accepted.add((partner, actor)) }
+      expect @intended(actor) == partner and actor != :goat
+      @follow_speech(actor, News { who: actor, partner })
     }
-    :gossiped(_) => @address_room(here)
-    :agreed(suitor) => {
-      expect @accepted.has((actor, suitor))
-      @intended[actor] = suitor
+    :gossiped(news) => {
+      expect actor == :widow and @gossip.take() == news and @rooms[:sweetheart] == here
+      @follow_speech(actor, news)
     }
-    :gave_up(partner) => expect @addressed.has(actor) and @intended.swap_remove(actor) == partner
-    :took_offence => expect @addressed.has(actor)
+    :agreed(_) | :gave_up(_) | :took_offence => expect is_owed
     :explained(listener) => {
       expect @rooms[listener] == here
-      @addressed.extend([listener, :you])
-      if listener != :sweetheart and @intended.get(:you) == listener {
-        _ = @intended.swap_remove(:you)
-      }
-
-      is_unshaken =
-        listener == :goat or (listener == :sweetheart and @intended.get(listener) == :you)
-      if not is_unshaken { _ = @intended.swap_remove(listener) }
+      @follow_explanation(listener)
     }
     :butted(victim) => expect @rooms[victim] == here
     :pointed_at_pan | :asked(_, _) | :declined(_) | :idled(_) | :waited => {}
   }
 }
 
-pub fn Witness.check_turn(edit self, before: Evening, after: Evening) {
+pub fn Witness.check_turn(edit self, after: Evening) {
   for event in after.events { @watch(event) }
+  expect @owed == []
   for person in Person.all {
+    mind = after.minds.of(person)
     expect after.house.room_of(person) == @rooms[person]
-    expect after.minds.intended(person) == @intended.get(person)
-    if not @addressed.has(person) {
-      expect after.minds.of(person).heard == before.minds.of(person).heard
-    }
+    expect mind.engagement == @engagements.get(person)
+    for who in Person.all { expect mind.heard[Int(who)] == @heard.get((person, who)) }
   }
 
   expect after.house.heat == @turn
   @turn += 1
-  @accepted.clear()
-  @addressed.clear()
   expect (after.house.sight() is :heart(_)) == (@heart() is not none)
 }
 
 pub fn Witness.check_closing(self, closing: [Text]) {
   for person in Person.all {
-    partner = @intended.get(person)?.title else "nobody"
+    partner = @intended(person)?.title else "nobody"
     verb = if person == :you { "expect" } else { "expects" }
     opening = "{person.title} {verb} to marry {partner}".lower_ascii()
     expect closing.count(line => line.lower_ascii().starts_with(opening)) == 1
