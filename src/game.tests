@@ -1,7 +1,7 @@
 // Plays random evenings beside a witness.
 import random
 import ./habits
-import ./witness { Witness }
+import ./witness { Curtain, Witness }
 
 const typed_lines: List<Text> = [
   "kitchen", "kitchen", "kitchen", "parlour", "scullery", "take lamp", "take lantern", "drop",
@@ -14,29 +14,107 @@ const typed_lines: List<Text> = [
     "explain {name}",
   ])
 
-fn play_at_random(seed: Int) {
-  var game = Game.new(habits.setup_for_seed(seed)), rng = random.new(seed), witness = Witness.new()
-  while not game.is_finished {
-    before = copy game.evening
-    printed = game.answer(typed_lines[rng.below(typed_lines.size)])
-    if game.evening != before { witness.check_turn(game.evening) }
-    if game.is_finished { witness.check_closing(printed) }
-  }
+const closing_size = 7
 
-  expect witness.turn <= 21
+type Sitting { game: Game, witness: Witness }
+
+fn Sitting.new(seed: Int) -> Sitting {
+  Sitting { game: Game.new(habits.setup_for_seed(seed)), witness: Witness.new() }
 }
 
-test "hearts, beliefs and closing lines agree with the witness" (seed: Int) { play_at_random(seed) }
+fn Sitting.answer_to(self, line: Str) -> List<Text> {
+  var game = copy @game
+  game.answer(line)
+}
+
+// Types the line, and has the witness check what comes of it, and of quitting straight after.
+fn Sitting.enter(edit self, line: Str) {
+  before = copy @game.evening
+  printed = @game.answer(line)
+  if @game.evening != before { @witness.check_turn(@game.evening) }
+  expect @game.is_finished == @witness.is_evening_over()
+  if @game.is_finished {
+    return @witness.check_closing(printed.last_items(closing_size))
+  }
+
+  @witness.check_engagements(@answer_to("who"))
+  @witness.check_closing(@answer_to("quit"))
+}
+
+fn play_at_random(take sitting: Sitting, seed: Int) -> Curtain {
+  var rng = random.new(seed)
+  while not sitting.game.is_finished { sitting.enter(typed_lines[rng.below(typed_lines.size)]) }
+  sitting.witness.curtain()
+}
+
+test "hearts, beliefs and closing lines agree with the witness" (seed: Int) {
+  _ = play_at_random(Sitting.new(seed), seed)
+}
 
 test "and they do on a thousand fixed evenings" {
   set_time_limit(120s)
-  for seed in 0..1000 { play_at_random(seed) }
+  for seed in 0..1000 { _ = play_at_random(Sitting.new(seed), seed) }
 }
 
-fn Game.follow_hint(edit self) {
-  (_, some(line)) = @answer("hint")[0].cut_text("suggest: ") else panic("no hint")
-  _ = @answer(line)
+// Random play seldom gets near Robin's yes, so this sets out from each step on the way there.
+test "and on evenings that follow the hints, or stray from them at any point" {
+  set_time_limit(120s)
+  for seed in 0..30 {
+    var sitting = Sitting.new(seed)
+    while not sitting.game.is_finished {
+      _ = play_at_random(sitting, seed * 100 + sitting.witness.turn)
+      sitting.enter(sitting.game.hinted_line())
+    }
+
+    expect sitting.witness.curtain() == :happy
+  }
 }
+
+// On each, you and Robin end up agreed, but the lodger or the widow has a claim on one of you.
+const crowded_evenings: List<(Int, Text, Text)> = [
+  (
+    4,
+    "call pym, shoo tibbs, propose, wait, shoo tibbs, peer, shoo pym, shoo tibbs, shoo pym",
+    "Mr Pym expects to marry you",
+  ),
+  (
+    4,
+    "parlour, shoo tibbs, explain robin, kitchen, parlour, wait, shoo pym, kitchen, shoo tibbs",
+    "Mrs Tibbs expects to marry you",
+  ),
+  (
+    2,
+    "shoo tibbs, call tibbs, shoo pym, shoo tibbs, peer, call robin, give robin, propose, "
+      + "explain robin, wait, call robin, peer",
+    "Mr Pym expects to marry Robin",
+  ),
+  (
+    2,
+    "wait, parlour, give robin, take lamp, call pym, shoo pym, shoo tibbs, give robin, "
+      + "explain robin, wait, kitchen, call robin, wait, explain robin, propose, call robin, peer",
+    "Mrs Tibbs expects to marry Robin",
+  ),
+]
+
+test "Robin's yes isn't a happy ending while a bystander has a claim on either of you" {
+  var endings = Set<Curtain>()
+  for (seed, lines, rival_claim) in crowded_evenings {
+    var sitting = Sitting.new(seed)
+    for line in lines.split(',') { sitting.enter(line) }
+    expect sitting.witness.curtain() == :crowded
+    expect sitting.answer_to("quit").any(line => line.starts_with(rival_claim))
+    for way_on in 0..25 { endings.add(play_at_random(sitting, way_on)) }
+  }
+
+  expect endings == Set.of([Curtain.happy, :crowded, :boiled])
+}
+
+fn Game.hinted_line(edit self) -> Text {
+  (_, some(line)) = @answer("hint")[0].cut_text("suggest: ") else panic("no hint")
+  line
+}
+
+fn Game.follow_hint(edit self) { _ = @answer(@hinted_line()) }
 
 test "hints find a new way after you've ignored one" {
   var game = Game.new(habits.setup_for_seed(each(1..=5)))

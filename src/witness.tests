@@ -164,11 +164,42 @@ pub fn Witness.check_turn(edit self, after: Evening) {
   expect (after.house.sight() is :heart(_)) == (@heart() is not none)
 }
 
-pub fn Witness.check_closing(self, closing: [Text]) {
-  for person in Person.all {
-    partner = @intended(person)?.title else "nobody"
-    verb = if person == :you { "expect" } else { "expects" }
-    opening = "{person.title} {verb} to marry {partner}".lower_ascii()
-    expect closing.count(line => line.lower_ascii().starts_with(opening)) == 1
+pub fn Witness.check_engagements(self, printed: [Text]) {
+  expect printed.size == Person.all.size
+  for at, person in Person.all {
+    subject = if person == :you { "you expect" } else { "{person.title} expects" }
+    ending = match @engagements.get(person) {
+      some(Engagement { partner, source: :heart }) => "{partner.title}, having seen it in the milk"
+      some(Engagement { partner, source: :word_of(speaker) }) =>
+        "{partner.title}, having been told so by {speaker.title}"
+      none => "nobody"
+    }
+
+    expect printed[at].lower_ascii() == "{subject} to marry {ending}.".lower_ascii()
   }
+}
+
+pub table Curtain | words: Str {
+  happy           | "You and Robin are engaged, on purpose."
+  crowded         | "It will be a crowded church."
+  boiled          | "So much for tonight."
+  early           | "There will be other evenings."
+}
+
+// How the evening would end, if it ended now.
+pub fn Witness.curtain(self) -> Curtain {
+  if @intended(:you) != :sweetheart or @intended(:sweetheart) != :you {
+    return if @turn > 20 { :boiled } else { :early }
+  }
+
+  has_rival = [Person.lodger, :widow].any(rival => @intended(rival) is some(:you | :sweetheart))
+  if has_rival { :crowded } else { :happy }
+}
+
+pub fn Witness.is_evening_over(self) -> Bool { @turn > 20 or @curtain() == :happy }
+
+pub fn Witness.check_closing(self, printed: [Text]) {
+  [curtain, "", ..] = printed else panic("the closing lines have no curtain line")
+  expect Curtain.all.filter(kind => curtain.contains(kind.words)) == [@curtain()]
+  @check_engagements(printed[2..])
 }
