@@ -19,7 +19,8 @@ const closing_size = 7
 type Sitting { game: Game, witness: Witness }
 
 fn Sitting.new(seed: Int) -> Sitting {
-  Sitting { game: Game.new(habits.setup_for_seed(seed)), witness: Witness.new() }
+  setup = habits.setup_for_seed(seed)
+  Sitting { game: Game.new(setup), witness: Witness.new(robin_busy_until: setup[3].delay) }
 }
 
 fn Sitting.answer_to(self, line: Str) -> List<Text> {

@@ -3,6 +3,7 @@ test "every number is a different setup, with a habit of their own for each of t
   for number in 0..setup_count {
     setup = setup_numbered(number)
     expect setup.map(casting => casting.habit.owner) == [Person.lodger, :widow, :goat, :sweetheart]
+    expect 5 <= setup[3].delay <= 7  // Robin is busy for this many turns.
     seen.add(setup)
   }
 

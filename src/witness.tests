@@ -1,7 +1,8 @@
 // A witness to an evening, who knows only the rules and the events of each turn.
 import ./cast { Lamp, Person, Room }
 import ./evening { Evening }
-import ./events { Deed, Event }
+import ./events { Deed, Event, Excuse }
+import ./house { Sight }
 import ./minds { Engagement, News }
 
 pub type Witness {
@@ -16,11 +17,17 @@ pub type Witness {
   heard: Map<(Person, Person), Person> = Map(),
   // What the widow means to tell Robin.
   gossip: News? = none,
+  // The pairs (speaker, listener) in which the speaker has told of their own engagement, since
+  // they last saw a heart.
+  told: Set<(Person, Person)> = Set(),
+  // The last turn that each will spend where they were put.
+  stays_until: Map<Person, Int> = Map(),
+  robin_busy_until: Int,
   // What the rules say has to happen next, in answer to the latest deed.
   owed: List<(Person, Deed)> = [],
 }
 
-pub fn Witness.new() -> Witness {
+pub fn Witness.new(robin_busy_until: Int) -> Witness {
   rooms: List<(Person, Room)> = [
     (:you, :kitchen),
     (:lodger, :parlour),
@@ -28,18 +35,20 @@ pub fn Witness.new() -> Witness {
     (:goat, :scullery),
     (:sweetheart, :parlour),
   ]
-  Witness { rooms: Map.of_pairs(rooms) }
+  Witness { rooms: Map.of_pairs(rooms), robin_busy_until }
 }
 
 fn Witness.room_of_lamp(self, lamp: Lamp) -> Room {
   if @holders.get(lamp) is some(holder) { @rooms[holder] } else { @shelves[lamp] }
 }
 
-// Returns the lamp that is making a heart, if one is.
-fn Witness.heart(self) -> Lamp? {
-  is_still = @turn > @last_stirred + 1 and @turn <= 17
-  beside = Lamp.all.filter(lamp => @room_of_lamp(lamp) == :kitchen)
-  if is_still and beside.size == 1 { beside[0] } else { none }
+fn Witness.sight(self) -> Sight {
+  if @turn <= @last_stirred + 1 or @turn > 17 { return :moving_milk }
+  match Lamp.all.filter(lamp => @room_of_lamp(lamp) == :kitchen) {
+    [] => :darkness
+    [lamp] => :heart(@holders.get(lamp))
+    else => :glare
+  }
 }
 
 fn Witness.intended(self, person: Person) -> Person? { @engagements.get(person)?.partner }
@@ -56,9 +65,70 @@ fn Witness.is_robin_sulking(self) -> Bool {
     )
 }
 
+fn Witness.is_courting(self, person: Person) -> Bool {
+  @intended(person) is some(partner) and partner != :you and @heard.get((person, partner)) == person
+}
+
+fn Witness.excuse(self, person: Person) -> Excuse? {
+  match person {
+    :goat if @rooms[:goat] != @rooms[:you] => :is_a_goat
+    _ if @is_courting(person) => :courting
+    :sweetheart if @is_robin_sulking() => :sulking
+    :sweetheart if @turn <= @robin_busy_until => :busy
+    else => none
+  }
+}
+
+fn Witness.announcement(self, speaker: Person, partner: Person) -> Deed {
+  is_first_time = speaker == :you or not @told.has((speaker, partner))
+  :announced(partner, is_acceptance: is_first_time and @rooms[partner] == @rooms[speaker])
+}
+
+fn Witness.go_or_do(self, person: Person, room: Room, deed: Deed) -> Deed {
+  if @rooms[person] == room { deed } else { :went(@rooms[person], room) }
+}
+
+// What this person has to do with their turn, or none if they're left to their habit.
+fn Witness.duty(self, person: Person) -> Deed? {
+  has_new_audience = person != :goat
+    and @company_of(person).any(other => other != :goat and not @told.has((person, other)))
+  if @intended(person) is some(partner) and has_new_audience {
+    return @announcement(person, partner)
+  }
+
+  if @turn <= (@stays_until.get(person) else 0) { return :idled(:obliging) }
+  if @is_courting(person) { return @go_or_do(person, :scullery, :idled(:courting)) }
+  if @intended(person) is some(partner) {
+    return @go_or_do(person, @rooms[partner], :idled(:doting(partner)))
+  }
+
+  match person {
+    :sweetheart if @is_robin_sulking() => @go_or_do(person, :parlour, :idled(:sulking))
+    :widow if @gossip is some(news) => @go_or_do(person, @rooms[:sweetheart], :gossiped(news))
+    else => none
+  }
+}
+
+fn Witness.follow_request(edit self, person: Person, room: Room) {
+  if @excuse(person) is some(excuse) { return @owed.push((person, :declined(excuse))) }
+  @owed.push((person, :went(@rooms[person], room)))
+  @stays_until[person] = if person == :sweetheart { @turn + 1 } else { @turn }
+}
+
+fn Witness.crowd_round_pan(edit self) {
+  expect @rooms[:you] == :kitchen
+  for person in @company_of(:you) {
+    @owed.push((person, :looked(@sight())))
+    if @sight() is :heart(_) {
+      @stays_until[person] = max(@stays_until.get(person) else 0, @turn)
+    }
+  }
+}
+
 // Works out who hears this, and what each of them has to make of it.
 fn Witness.follow_speech(edit self, speaker: Person, news: News) {
   for listener in @company_of(speaker) {
+    if speaker == news.who { @told.add((speaker, listener)) }
     if listener == :goat or listener == news.who { continue }
     was_sulking = @is_robin_sulking()
     @heard[(listener, news.who)] = news.partner
@@ -105,12 +175,14 @@ fn Witness.watch(edit self, event: Event) {
   actor = event.actor
   here = @rooms[actor]
   expect event.room == here
-  is_owed = not @owed.is_empty()
-  if is_owed { expect @owed.remove(0) == (actor, event.deed) }
   match event.deed {
-    :went(_, to) | :landed(to) => @rooms[actor] = to
-    :took(lamp, _) => {
-      expect @room_of_lamp(lamp) == here
+    :went(from, to) => {
+      expect from == here and to != here
+      @rooms[actor] = to
+    }
+    :landed(room) => @rooms[actor] = room
+    :took(lamp, from) => {
+      expect @room_of_lamp(lamp) == here and from == @holders.get(lamp) and from != actor
       @holders[lamp] = actor
     }
     :gave(lamp, person) => {
@@ -126,11 +198,16 @@ fn Witness.watch(edit self, event: Event) {
       @last_stirred = @turn
     }
     :looked(sight) => {
-      expect here == :kitchen and (sight is :heart(_)) == (@heart() is not none)
-      if @heart() is some(lamp) and @holders.get(lamp) is some(holder) and holder != actor {
+      expect here == :kitchen and sight == @sight()
+      if sight is :heart(some(holder)) and holder != actor {
         @engagements[actor] = Engagement { partner: holder, source: :heart }
+        @told.retain(((speaker, _)) => speaker != actor)
       }
+
+      if actor == :you { @crowd_round_pan() }
     }
+    :pointed_at_pan => @crowd_round_pan()
+    :asked(person, room) => @follow_request(person, room)
     :announced(partner, _) => {
       expect @intended(actor) == partner and actor != :goat
       @follow_speech(actor, News { who: actor, partner })
@@ -139,19 +216,70 @@ fn Witness.watch(edit self, event: Event) {
       expect actor == :widow and @gossip.take() == news and @rooms[:sweetheart] == here
       @follow_speech(actor, news)
     }
-    :agreed(_) | :gave_up(_) | :took_offence => expect is_owed
     :explained(listener) => {
       expect @rooms[listener] == here
       @follow_explanation(listener)
     }
-    :butted(victim) => expect @rooms[victim] == here
-    :pointed_at_pan | :asked(_, _) | :declined(_) | :idled(_) | :waited => {}
+    :butted(victim) => {
+      expect actor == :goat and here == :kitchen and @company_of(actor).has(victim)
+      for lamp in Lamp.all {
+        if @holders.get(lamp) == victim { @owed.push((victim, :dropped(lamp))) }
+      }
+
+      @owed.push((victim, :landed(:scullery)))
+    }
+    :agreed(_) | :gave_up(_) | :took_offence | :declined(_) | :idled(_) | :waited => {}
+  }
+}
+
+// Takes one person's deed from the front of the events, and then all that has to follow from it.
+fn Witness.watch_move(edit self, edit events: List<Event>, person: Person, duty: Deed?) {
+  event = events.remove(0)
+  expect event.actor == person
+  if duty is some(deed) {
+    expect event.deed == deed
+  } else if person == :you {
+    expect event.deed is :went(_, _)
+      | :took(_, _)
+      | :put_down(_)
+      | :gave(_, _)
+      | :disturbed_milk
+      | :looked(_)
+      | :pointed_at_pan
+      | :asked(_, _)
+      | :explained(_)
+      | :waited
+  } else {
+    expect event.deed is :went(_, _)
+      | :took(_, _)
+      | :put_down(_)
+      | :disturbed_milk
+      | :looked(_)
+      | :butted(_)
+      | :idled(:pottering(_))
+  }
+
+  @watch(event)
+  while not @owed.is_empty() {
+    consequence = events.remove(0)
+    expect (consequence.actor, consequence.deed) == @owed.remove(0)
+    @watch(consequence)
   }
 }
 
 pub fn Witness.check_turn(edit self, after: Evening) {
-  for event in after.events { @watch(event) }
-  expect @owed == []
+  var events = copy after.events
+  is_smitten = events[0].deed is :looked(:heart(some(holder))) and holder != :you
+  @watch_move(edit events, :you, none)
+  for person in [Person.lodger, :widow, :goat, :sweetheart] {
+    @watch_move(edit events, person, @duty(person))
+  }
+
+  if is_smitten and @intended(:you) is some(partner) {
+    @watch_move(edit events, :you, @announcement(:you, partner))
+  }
+
+  expect events == []
   for person in Person.all {
     mind = after.minds.of(person)
     expect after.house.room_of(person) == @rooms[person]
@@ -161,7 +289,7 @@ pub fn Witness.check_turn(edit self, after: Evening) {
 
   expect after.house.heat == @turn
   @turn += 1
-  expect (after.house.sight() is :heart(_)) == (@heart() is not none)
+  expect after.house.sight() == @sight()
 }
 
 pub fn Witness.check_engagements(self, printed: [Text]) {
