@@ -1,6 +1,7 @@
 // Plays random evenings beside a witness.
 import random
 import ./habits
+import ./reading
 import ./witness { Curtain, Witness }
 
 const typed_lines: List<Text> = [
@@ -13,8 +14,6 @@ const typed_lines: List<Text> = [
     "shoo {name}",
     "explain {name}",
   ])
-
-const closing_size = 7
 
 type Sitting { game: Game, witness: Witness }
 
@@ -32,12 +31,20 @@ fn Sitting.answer_to(self, line: Str) -> List<Text> {
 fn Sitting.enter(edit self, line: Str) {
   before = copy @game.evening
   printed = @game.answer(line)
-  if @game.evening != before { @witness.check_turn(@game.evening) }
-  expect @game.is_finished == @witness.is_evening_over()
-  if @game.is_finished {
-    return @witness.check_closing(printed.last_items(closing_size))
+  if @game.evening == before {
+    expect printed.size == 1 and not @game.is_finished
+    return
   }
 
+  @witness.check_turn(@game.evening)
+  rest = reading.check_story(printed, before, @game.evening.events)
+  expect @game.is_finished == @witness.is_evening_over()
+  if @game.is_finished {
+    expect rest[0] == ""
+    return @witness.check_closing(rest[1..])
+  }
+
+  expect rest == @answer_to("look")[1..]
   @witness.check_engagements(@answer_to("who"))
   @witness.check_closing(@answer_to("quit"))
 }
