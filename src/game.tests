@@ -2,6 +2,7 @@
 import random
 import ./habits
 import ./reading
+import ./warnings
 import ./witness { Curtain, Witness }
 
 const typed_lines: List<Text> = [
@@ -27,6 +28,17 @@ fn Sitting.answer_to(self, line: Str) -> List<Text> {
   game.answer(line)
 }
 
+// The status is any warnings, then a blank line, and then the rows. LOOK repeats it.
+fn Sitting.check_status(self, printed: [Text]) {
+  expect printed == @answer_to("look")[1..]
+  gap = printed.find("") else panic("the status has no blank line")
+  @witness.check_status(printed[gap + 1..])
+
+  is_crowded = gap > 0 and printed[gap - 1].starts_with("Robin is yours, but somebody else")
+  expect is_crowded == (@witness.curtain() == :crowded)
+  warnings.check(printed[..if is_crowded { gap - 1 } else { gap }], @game.evening)
+}
+
 // Types the line, and has the witness check what comes of it, and of quitting straight after.
 fn Sitting.enter(edit self, line: Str) {
   before = copy @game.evening
@@ -44,7 +56,7 @@ fn Sitting.enter(edit self, line: Str) {
     return @witness.check_closing(rest[1..])
   }
 
-  expect rest == @answer_to("look")[1..]
+  @check_status(rest)
   @witness.check_engagements(@answer_to("who"))
   @witness.check_closing(@answer_to("quit"))
 }
@@ -55,7 +67,12 @@ fn play_at_random(take sitting: Sitting, seed: Int) -> Curtain {
   sitting.witness.curtain()
 }
 
-test "hearts, beliefs and closing lines agree with the witness" (seed: Int) {
+test "the opening shows the house as it is" (seed: Int) {
+  sitting = Sitting.new(seed)
+  sitting.check_status(sitting.game.opening()[prologue.size..])
+}
+
+test "hearts, beliefs and all that's printed of them agree with the witness" (seed: Int) {
   _ = play_at_random(Sitting.new(seed), seed)
 }
 

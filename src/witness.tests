@@ -292,6 +292,44 @@ pub fn Witness.check_turn(edit self, after: Evening) {
   expect after.house.sight() == @sight()
 }
 
+fn Witness.contents(self, room: Room) -> Text {
+  var names = List<Text>()
+  for person in Person.all.filter(person => @rooms[person] == room) {
+    var notes = Lamp.all.filter(lamp => @holders.get(lamp) == person).map(lamp => "{lamp.title}")
+    if person != :you and person != :goat and @excuse(person) is some(excuse) {
+      notes.push(excuse.name)
+    }
+
+    names.push(if notes.is_empty() { person.title } else { "{person.title} ({notes.join(", ")})" })
+  }
+
+  for lamp in Lamp.all {
+    if not @holders.has(lamp) and @shelves[lamp] == room { names.push("the {lamp.title}") }
+  }
+
+  if names.is_empty() { "-" } else { names.join(", ") }
+}
+
+// Checks the rows for the rooms, the milk and the pan, however they're wrapped.
+pub fn Witness.check_status(self, rows: [Text]) {
+  printed = rows.join(" ").words().list().join(" ")
+  (rooms, some(stove)) = printed.cut_text(" milk ") else panic("the milk has no row")
+  expect rooms == Room.all.map(room => "{room} {@contents(room)}").join(" ")
+
+  (warmth, some(rest)) = stove.cut_text("; ") else panic("the milk has no countdown")
+  expect (warmth == "simmering") == (@turn > 17)
+  simmers = if @turn > 17 { "" } else { "simmers in {18 - @turn}, " }
+  boils = if @turn == 20 { "boils in 1 turn" } else { "boils in {21 - @turn} turns" }
+  pan = match @sight() {
+    :heart(holder) => "a heart, from {holder?.title else "nobody"}"
+    :moving_milk => "no heart: the milk is moving"
+    :darkness => "no heart: no lamp in the kitchen"
+    :glare => "no heart: two lamps in the kitchen"
+  }
+
+  expect rest == "{simmers}{boils} pan {pan}"
+}
+
 pub fn Witness.check_engagements(self, printed: [Text]) {
   expect printed.size == Person.all.size
   for at, person in Person.all {
