@@ -1,4 +1,5 @@
 // These run the real main on a simulated machine.
+import random
 import server/scenarios { run_command }
 
 // Returns what the game printed, as one long line.
@@ -49,5 +50,31 @@ test "any whole number is a seed, and nothing else is" with scenarios {
     }
 
     expect run_command("--seed tuesday").exit_code == 2
+  })
+}
+
+const lines_to_type: List<Text> = [
+  "wait", "parlour", "kitchen", "call pym", "call robin", "give tibbs", "take lamp", "propose",
+  "peer", "who", "look", "help", "frolic",
+]
+
+fn words_of(text: Str) -> List<Text> { text.words().map(word => "{word}") }
+
+// The other tests read the game's answers, so this checks that a player gets those same words.
+test "every answer is printed whole and in order, within 79 columns" (seed: Int) with scenarios {
+  var game = Game.new(habits.setup_for_seed(seed)), rng = random.new(seed)
+  var input = "", paragraphs = game.opening()
+  while not game.is_finished {
+    line = lines_to_type[rng.below(lines_to_type.size)]
+    input.add("{line}\n")
+    paragraphs.push("What do you do? > {line}")
+    paragraphs.append(game.answer(line))
+  }
+
+  paragraphs.push("That was evening {seed}. To have it over again, run with --seed {seed}.")
+  scenarios.run(main, autostart: false, () => {
+    printed = run_command("--seed {seed}", input: input).stdout
+    expect words_of(printed) == words_of(paragraphs.join(" "))
+    expect printed.lines().all(line => line.size <= 79)
   })
 }
