@@ -51,11 +51,12 @@ pub type Game {
   claim is_still(@evening.house)
     == (not is_stirred_in(@evening.events) and @evening.house.heat < 17)
 
-pub fn Game.new(setup: Setup) -> Game { Game { evening: Evening.new(setup) } }
+// A game uses no clock and no chance, so the same setup and lines always print the same.
+pub fn Game.new(setup: Setup) -> Game uses nothing { Game { evening: Evening.new(setup) } }
 
-pub fn Game.opening(self) -> List<Text> { prologue + view.status(@evening) }
+pub fn Game.opening(self) -> List<Text> uses nothing { prologue + view.status(@evening) }
 
-pub fn Game.answer(edit self, line: Str) -> List<Text> {
+pub fn Game.answer(edit self, line: Str) -> List<Text> uses nothing {
   // A line that the reader refuses changes nothing, not even the hints.
   claim if commands.parse(line, old @evening.house) fails { identical(self, old self) }
 
@@ -97,7 +98,7 @@ fn Game.play(edit self, action: Action) -> List<Text> {
 }
 
 // Ends the sitting, whether or not the evening is over, and returns the closing lines.
-pub fn Game.finish(edit self) -> List<Text> {
+pub fn Game.finish(edit self) -> List<Text> uses nothing {
   @is_finished = true
   curtain = if @evening.is_happy() {
     "You and Robin are engaged, on purpose. Behind you, in its own good time, the milk boils over, "

@@ -92,7 +92,9 @@ fn casting_of(person: Person, number: SetupNumber) -> Casting {
 }
 
 // test/every_evening.stet wins every numbered setup, and so every seed's.
-pub fn setup_for_seed(seed: Int) -> Setup {
+pub fn setup_for_seed(seed: Int) -> Setup uses nothing {
+  claim any number: SetupNumber { result == setup_numbered(number) }
+
   var rng = random.new(seed)
   setup_numbered(rng.below(setup_count))
 }
