@@ -73,6 +73,44 @@ test "being butted parts you from your lamp" {
   expect house.room_of(:you) == :scullery and house.place_of(:brass) == :standing(:kitchen)
 }
 
+// What the habit's owner gets up to and where, if you put the lamp down and stand by.
+fn doings(habit: Habit) -> List<Text> {
+  var evening = after([], [habit]), seen = List<Text>()
+  for turn in 0..12 {
+    evening.play_turn(if turn == 0 { :put_down(:brass) } else { :wait })
+    for event in evening.events.filter(event => event.actor == habit.owner) {
+      verb = match event.deed {
+        :looked(_) => "peers"
+        :disturbed_milk => "stirs"
+        :took(_, _) => "borrows"
+        :put_down(_) => "leaves"
+        :butted(_) => "butts"
+        else => continue
+      }
+
+      seen.push_unique("{verb} in {event.room}")
+    }
+  }
+
+  seen
+}
+
+// Each habit is what LOOK AT says it is.
+test doings {
+  :cocoa       => ["peers in kitchen"]
+  :collar_stud => ["peers in kitchen", "borrows in kitchen", "leaves in scullery"]
+  :gallantry   => ["peers in kitchen", "borrows in kitchen", "leaves in kitchen"]
+  :stirring    => ["stirs in kitchen", "peers in kitchen"]
+  :more_light  => ["borrows in scullery", "leaves in kitchen", "peers in kitchen"]
+  :thrift      => ["peers in kitchen", "borrows in kitchen", "leaves in parlour"]
+  :thirst      => ["peers in kitchen", "stirs in kitchen"]
+  :theft       => ["borrows in kitchen", "leaves in scullery"]
+  :butting     => ["peers in kitchen", "butts in kitchen"]
+  :crossword   => []
+  :helpfulness => ["stirs in kitchen"]
+  :curiosity   => ["peers in kitchen"]
+}
+
 test "shooing the lodger buys one turn" {
   expect after([:wait, :ask(:lodger, :scullery)], [:cocoa]).house.room_of(:lodger) == :scullery
   expect after([:wait, :ask(:lodger, :scullery), :wait], [:cocoa]).house.room_of(:lodger)

@@ -72,6 +72,17 @@ test "the opening shows the house as it is" (seed: Int) {
   sitting.check_status(sitting.game.opening()[prologue.size..])
 }
 
+test "looking at someone tells you their own habit, and costs no turn" (seed: Int) {
+  setup = habits.setup_for_seed(seed)
+  var game = Game.new(setup)
+  for at, name in ["pym", "tibbs", "goat", "robin"] {
+    expect game.answer("look at {name}") == [setup[at].habit.description]
+  }
+
+  expect game.answer("look at myself") == ["You have your good boots on."]
+  expect game == Game.new(setup)
+}
+
 test "hearts, beliefs and all that's printed of them agree with the witness" (seed: Int) {
   _ = play_at_random(Sitting.new(seed), seed)
 }
