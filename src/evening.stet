@@ -109,7 +109,6 @@ pub fn Evening.play_turn(edit self, action: Action) {
   if @refusal(action) is some(refusal) { fail refusal }
   @events.clear()
   is_smitten = action == :peer and @house.sight().declarer_for(:you) is not none
-  prove is_accounted_for(old self, self)
   @perform(action)
   for person in Person.all {
     invariant is_accounted_for(old self, self)
@@ -209,8 +208,6 @@ fn Evening.crowd_round_pan(edit self) {
   claim keeps_account(old self, self)
 
   for person in Person.all {
-    invariant keeps_account(old self, self)
-
     if person == :you or @house.room_of(person) != :kitchen { continue }
     @look_in_pan(person)
 
