@@ -5,7 +5,7 @@ import ./cast { Lamp, Person, Room }
 import ./events { Deed, Event, Excuse, Mood }
 import ./habits { Casting, Habit, Routine, Setup, Task }
 import ./house { House, Place, Sight, is_still, turns_to_settle }
-import ./minds { Engagement, Minds, News }
+import ./minds { Engagement, Mind, Minds, News }
 
 pub type Action =
   | go(Room)
@@ -42,6 +42,9 @@ pub type Evening {
 }
 
 pub fn Evening.new(setup: Setup) -> Evening {
+  // Nobody begins with a belief, so each one comes from some turn's events.
+  claim result.gossip is none and every person: Person { result.minds.of(person) == Mind {} }
+
   roles = [Role.new(setup[0]), Role.new(setup[1]), Role.new(setup[2]), Role.new(setup[3])]
   Evening { house: House.new(), minds: Minds.new(), roles }
 }
