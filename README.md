@@ -24,27 +24,45 @@ Pairing off the bystanders is one way to clear the kitchen. This wins evening 7:
 
 ## How sure it is
 **Proved**
-- The heart shows exactly when the milk is still and a single lamp is in the kitchen. When stirred
-  or simmering milk counts as still is only tested.
-- Someone who looks in the pan while another holds that lamp thinks they are marrying the holder.
-  A look changes no other mind, and nobody looks from another room.
-- Hearing news changes only the mind of the listener, who is in the speaker's room, and tells them
-  nothing about the others but what was said. It can engage them only to a speaker who says they're
-  marrying them. An explanation gives nobody a new belief.
+
+A turn records events, from which its story is then written. The proofs go as far as those events.
+All that's printed is only tested.
+- The heart shows exactly when the milk is still and a single lamp is in the kitchen. The milk is
+  still unless it was stirred or lapped earlier in this turn or in the one before, or is in its last
+  three turns.
+- People and lamps move just as the events say. Each look is made from the kitchen, and shows what
+  the events before it have left in the pan.
+- Everyone begins with no beliefs. An engagement then begins only when someone looks at the heart
+  while another holds the lamp, which always engages them to the holder, or when they agree to a
+  suitor who has just said yes in their room. It's kept with those grounds.
+- An engagement ends only by a new one, by news of a rival that was spoken in the same room in that
+  turn, or by your explanation.
+- Whatever anyone has heard was said in their room. People announce only an engagement that they
+  have, and the widow gossips only what she was told at first hand. That everyone in the room does
+  hear, and that she does carry the news, is only tested.
+- On hearing news or an explanation, a listener agrees, gives up or forgets exactly as NOTES.md says.
 - Every turn brings the milk one step nearer the boil, and a refused action changes nothing.
 - A line that can't be understood changes nothing, and no line changes the evening without taking a
   turn. Which lines are understood, and as what, is only tested.
+- Every seed picks one of 6,561 setups, and a game uses no clock and no other chance.
 
 **Tested**
-- Every seed picks one of 6,561 setups. test/every_evening.stet plays all of them, by typing what
-  the hints say, and each ends happily. None can be won by standing still.
-- On over a thousand random evenings, a witness who knows only each turn's events agrees about the
-  heart, everyone's engagements and the closing lines. That is the check that every look and word
-  which changes a mind really happened in the story.
+- test/every_evening.stet plays all of those setups, by typing what the hints say, and each ends
+  happily. None can be won by standing still.
+- Over a thousand evenings are played, at random and along the hints. At each turn:
+  - A witness who knows only the rules and the events works out who has to hear, agree, give up,
+    sulk, gossip, follow or stay put, and in what order. The game has to match.
+  - The printed story is read back, and has to give those same events, apart from idling and walks
+    between two rooms that you aren't in.
+  - The rows for the rooms, the milk and the pan have to match the witness. So do `who` and the
+    closing lines, with their grounds and the curtain line, whether the evening ends or you quit.
+  - If you then wait, each warning has to come true, and nobody in your room may peer, take a lamp or
+    butt without one. This lets off anyone whose plan an earlier mover could have upset.
+- The program prints each of those answers whole and in order, within 79 columns.
 - A line takes a turn only if that turn does what the line says. Made-up sentences are typed at each
   stage of over a hundred random evenings, and any turn that one takes is checked against every
   phrase in it.
-- The habits and the wording.
+- What each habit makes its owner do, and the wording.
 
 **Checked as it runs:** a hint's whole plan is replayed to a happy ending before it's offered. Once
 you've strayed, the search may miss a way that exists.
@@ -54,3 +72,7 @@ In src/, `house` has the physical facts and `minds` the beliefs. `evening`, with
 and `talk`, plays a turn and records `events`, which `story` tells. `habits` has the routines that a
 seed chooses among, `solver` finds the hints, and `game` answers each typed line. `commands` reads
 that line: its part `mentions` gathers what's named, and `fit` lists what each action can go with.
+
+`accounts`, a third part of `evening`, has the terms for the claims about a turn. `game.tests` plays
+the random evenings, and `witness.tests`, `reading.tests` and `warnings.tests` check them. A new line
+in `story` needs a phrase in `reading.tests` to know it by.
