@@ -29,8 +29,8 @@
 - Stirred or lapped milk isn't still for the rest of that turn and all of the next.
 - You are told what matters in all three rooms, as an audience is. Only looking in the pan counts as
   seeing the heart. A walk between two rooms that you aren't in shows only in the status.
-- You're warned when someone in your room is about to peer, take a lamp or butt, but not stir. What's
-  done earlier in the next turn can still change their plans.
+- You're warned when someone in your room is about to peer, take a lamp or butt, but not stir.
+  What's done earlier in the next turn can still change their plans.
 - Lamps can't be put out. Trying to blow or put one out, wherever it is, says so and costs no turn.
 - As a place to go, the pan and the stove both mean the kitchen.
 - A room after "from" is where someone is now. If that's true, the line does what it would without

@@ -40,7 +40,7 @@ All that's printed is only tested.
 - Whatever anyone has heard was said in their room. People announce only an engagement that they
   have, and the widow gossips only what she was told at first hand. That everyone in the room does
   hear, and that she does carry the news, is only tested.
-- On hearing news or an explanation, a listener agrees, gives up or forgets exactly as NOTES.md says.
+- On hearing news or an explanation, a listener agrees, gives up or forgets just as NOTES.md says.
 - Every turn brings the milk one step nearer the boil, and a refused action changes nothing.
 - A line that can't be understood changes nothing, and no line changes the evening without taking a
   turn. Which lines are understood, and as what, is only tested.
@@ -56,8 +56,8 @@ All that's printed is only tested.
     between two rooms that you aren't in.
   - The rows for the rooms, the milk and the pan have to match the witness. So do `who` and the
     closing lines, with their grounds and the curtain line, whether the evening ends or you quit.
-  - If you then wait, each warning has to come true, and nobody in your room may peer, take a lamp or
-    butt without one. This lets off anyone whose plan an earlier mover could have upset.
+  - If you then wait, each warning has to come true, and nobody in your room may peer, take a lamp
+    or butt without one. This lets off anyone whose plan an earlier mover could have upset.
 - The program prints each of those answers whole and in order, within 79 columns.
 - A line takes a turn only if that turn does what the line says. Made-up sentences are typed at each
   stage of over a hundred random evenings, and any turn that one takes is checked against every
@@ -74,5 +74,5 @@ seed chooses among, `solver` finds the hints, and `game` answers each typed line
 that line: its part `mentions` gathers what's named, and `fit` lists what each action can go with.
 
 `accounts`, a third part of `evening`, has the terms for the claims about a turn. `game.tests` plays
-the random evenings, and `witness.tests`, `reading.tests` and `warnings.tests` check them. A new line
-in `story` needs a phrase in `reading.tests` to know it by.
+the random evenings, and `witness.tests`, `reading.tests` and `warnings.tests` check them. A new
+line in `story` needs a phrase in `reading.tests` to know it by.
