@@ -221,3 +221,8 @@ test "nor is it refused for them" {
   )
   expect_same_turn(after(["call pym", "give lamp to pym"]), line, plain_line)
 }
+
+test "leaving a room doesn't end the evening" {
+  line = each("exit kitchen", "exit to the parlour", "quit the kitchen", "exit from the kitchen")
+  expect_refusal(after([]), line, unsure)
+}
