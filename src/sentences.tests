@@ -30,7 +30,7 @@ const directions: List<Text> = ["away", "out", "to go away", "here", "to come he
 const verbs: List<Text> = [
   "go", "run", "take", "grab", "drop", "put", "give", "pass", "stir", "blow", "peek", "look",
   "propose", "marry", "show", "point", "call", "ask", "get", "fetch", "send", "shoo", "tell",
-  "apologise", "wait",
+  "apologise", "wait", "who", "help", "quit", "exit",
 ]
 
 // What you did with a turn, and how the house stood when you began it.
