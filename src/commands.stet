@@ -164,7 +164,8 @@ fn command_for(verb: Verb, mentions: Mentions, house: House) -> Command {
     :who => :who
     :hint => :hint
     :help => :help
-    :quit => :quit
+    // Quitting can't be undone, and "exit kitchen" doesn't ask for it.
+    :quit => if mentions == Mentions {} { :quit } else { fail Confusion.unclear(none) }
   }
 }
 

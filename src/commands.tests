@@ -22,6 +22,8 @@ test read_at_start {
   "look"                                => :look
   "x goat"                              => :look_at(:goat)
   "?"                                   => :help
+  "exit"                                => :quit
+  "Quit, please."                       => :quit
 }
 
 test "a line that makes no sense says why" {
