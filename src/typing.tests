@@ -226,3 +226,9 @@ test "leaving a room doesn't end the evening" {
   line = each("exit kitchen", "exit to the parlour", "quit the kitchen", "exit from the kitchen")
   expect_refusal(after([]), line, unsure)
 }
+
+test "nobody comes to you for being told to go away" {
+  expect_refusal(after(["scullery"]), each("tell pym to go away", "shoo pym"), unsure)
+  expect_refusal(after(["parlour"]), each("get tibbs out", "shoo tibbs"), unsure)
+  expect_same_turn(after(["call pym", "scullery"]), "shoo pym", "send pym to parlour")
+}
