@@ -118,14 +118,9 @@ fn Turn.bears_out_lamp(self, preposition: Str, lamp: Lamp) -> Bool {
   }
 }
 
-// SHOO has a set place for everyone, and you may happen to be standing in it.
-fn Turn.is_shoo(self) -> Bool {
-  @scene() == if @house.room_of(@mover()) == :scullery { Room.parlour } else { :scullery }
-}
-
 fn Turn.follows(self, direction: Str, verb: Str) -> Bool {
   is_elsewhere = @scene() != @house.room_of(:you)
-  is_sent_off = @deed is :asked(_, _) and (is_elsewhere or @is_shoo())
+  is_sent_off = @deed is :asked(_, _) and is_elsewhere
   match direction {
     "here" => not is_elsewhere
     "to come here" => not is_elsewhere and @deed is :asked(_, _) | :waited
@@ -264,6 +259,37 @@ test "as a place to go, the pan is the stove" (seed: Int) {
     for journey in journeys {
       for pan in ["the pan", "the milk"] {
         expect outcome(game, "{journey} to {pan}") == outcome(game, "{journey} to the stove")
+      }
+    }
+  }
+}
+
+const dismissals: List<(Text, Text)> = [
+  ("shoo", ""),
+  ("send", ""),
+  ("push", "away"),
+  ("get", "out"),
+  ("tell", "to go"),
+  ("ask", "to go away"),
+]
+
+test "whoever is sent off goes neither to you nor to the pan, if there's anywhere else" (
+  seed: Int,
+) {
+  for game in stages_of(seed) {
+    house = game.evening.house
+    for person in Person.all[1..] {
+      taken = [Room.kitchen, house.room_of(:you), house.room_of(person)]
+      free_rooms = Room.all.filter(room => not taken.has(room))
+      for (verb, ending) in dismissals {
+        (_, next) = outcome(game, "{verb} {person.title} {ending}")
+        if free_rooms.is_empty() {
+          expect next == game
+        } else {
+          expect next.evening.events[0].deed is :asked(asked, room)
+            and asked == person
+            and free_rooms.has(room)
+        }
       }
     }
   }
