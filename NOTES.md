@@ -12,8 +12,6 @@
   couldn't be done anyway, gets the older and more exact one. So `take lamp to parlour`, while you
   hold it, says that you already have it. A wrong room after "from", and `run from pym`, always get
   "You aren't sure".
-- **What if you're in the scullery and tell someone in another room to go away?** It does just what
-  `shoo` does, which is to send them to the scullery, and so to you.
 
 ## Rules that must always hold
 1. The heart shows exactly when the milk is still and a single lamp is beside it.
@@ -32,6 +30,8 @@
 - You're warned when someone in your room is about to peer, take a lamp or butt, but not stir.
   What's done earlier in the next turn can still change their plans.
 - Lamps can't be put out. Trying to blow or put one out, wherever it is, says so and costs no turn.
+- Someone who is shooed, or told to go away, goes to the scullery, or to the parlour if either of you
+  is in the scullery. With one of you in each of those rooms, the line is refused.
 - As a place to go, the pan and the stove both mean the kitchen.
 - A room after "from" is where someone is now. If that's true, the line does what it would without
   those words, and if not it's refused. With `go`, that someone is you.

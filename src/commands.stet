@@ -197,8 +197,11 @@ fn is_dismissal(verb: Verb, mentions: Mentions) -> Bool {
   }
 }
 
+// Someone who is sent off goes neither to the pan nor to you, which may leave nowhere.
 fn out_of_the_way(person: Person, house: House) -> Room {
-  if house.room_of(person) == :scullery { :parlour } else { :scullery }
+  [Room.scullery, :parlour].first_where(
+    room => room != house.room_of(person) and room != house.room_of(:you)
+  ) else fail Confusion.unclear(none)
 }
 
 // Returns a line that `parse` reads as this action, wherever you are.

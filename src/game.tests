@@ -115,7 +115,7 @@ const crowded_evenings: List<(Int, Text, Text)> = [
   ),
   (
     4,
-    "parlour, shoo tibbs, explain robin, kitchen, parlour, wait, shoo pym, kitchen, shoo tibbs",
+    "parlour, call tibbs, explain robin, kitchen, parlour, wait, shoo pym, kitchen, shoo tibbs",
     "Mrs Tibbs expects to marry you",
   ),
   (

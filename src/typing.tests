@@ -113,7 +113,7 @@ test "what can't be done anyway still says why" {
 
 test "telling someone to go away shoos them" {
   matched = after(["wait", "call tibbs", "give lamp to tibbs", "propose"])
-  game = each(after([]), after(["scullery"]), matched)
+  game = each(after([]), after(["call pym", "scullery"]), matched)
   line = each("tell pym to go away", "ask pym to go away", "get pym out", "tell pym to go")
   expect_same_turn(game, line, "shoo pym")
 }
