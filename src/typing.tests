@@ -232,3 +232,8 @@ test "nobody comes to you for being told to go away" {
   expect_refusal(after(["parlour"]), each("get tibbs out", "shoo tibbs"), unsure)
   expect_same_turn(after(["call pym", "scullery"]), "shoo pym", "send pym to parlour")
 }
+
+test "a line that stops short of a name isn't finished for you" {
+  line = each("hold on", "tell pym to", "send pym to the")
+  expect_refusal(after(["call pym", "give lamp to pym"]), line, unsure)
+}
