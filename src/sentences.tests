@@ -237,6 +237,18 @@ fn outcome(take game: Game, line: Str) -> (List<Text>, Game) {
   (printed, game)
 }
 
+test "a sentence that's cut off before a name changes nothing" (seed: Int) {
+  var rng = random.new(seed)
+  for game in stages_of(seed) {
+    for verb in verbs {
+      phrase = draw_phrase(edit rng, true)
+      start = if rng.below(2) == 0 { "" } else { "{phrase.preposition} {phrase.words}" }
+      line = "{verb} {start} {draw(edit rng, prepositions)} {draw(edit rng, ["", "the"])}"
+      expect outcome(game, line).1 == game
+    }
+  }
+}
+
 test "either lamp stays lit, wherever it is and whoever has it" (seed: Int) {
   message: List<Text> = ["The lamps stay lit. To be rid of one, take it to another room."]
   for game in stages_of(seed) {
