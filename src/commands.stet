@@ -60,11 +60,23 @@ pub fn parse(line: Str, house: House) -> Command {
   }
 
   command = command_for(verb, mentions, house)
-  if command is :act(action) and not (Reading { verb, mentions, house, action }).fits() {
+  if command is :act(action)
+      and (is_cut_short(words) or not (Reading { verb, mentions, house, action }).fits()) {
     fail Confusion.unclear(action)
   }
 
+  // Quitting can't be undone, and "exit kitchen" doesn't ask for it.
+  if command == :quit and (is_cut_short(words) or mentions != Mentions {}) {
+    fail Confusion.unclear(none)
+  }
+
   command
+}
+
+// Whether the line ends in a preposition. "In" can stand by itself, as in "call Pym in".
+fn is_cut_short(words: [Str]) -> Bool {
+  last = words.last_where(word => meaning_of(word) != :filler) else return false
+  meaning_of(last) is some(:link(link)) and link != :inside
 }
 
 fn split_verb(words: [Str]) -> (Verb, Mentions) {
@@ -164,8 +176,7 @@ fn command_for(verb: Verb, mentions: Mentions, house: House) -> Command {
     :who => :who
     :hint => :hint
     :help => :help
-    // Quitting can't be undone, and "exit kitchen" doesn't ask for it.
-    :quit => if mentions == Mentions {} { :quit } else { fail Confusion.unclear(none) }
+    :quit => :quit
   }
 }
 
