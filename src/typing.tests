@@ -237,3 +237,8 @@ test "a line that stops short of a name isn't finished for you" {
   line = each("hold on", "tell pym to", "send pym to the")
   expect_refusal(after(["call pym", "give lamp to pym"]), line, unsure)
 }
+
+test "a verb in the wrong place isn't called an unknown word" {
+  line = each("please call robin", "help propose", "tell pym to stir", "robin, wait")
+  expect_refusal(after([]), line, unsure)
+}
