@@ -66,3 +66,15 @@ test "what a newcomer types means what they'd expect" {
   house.move_lamp(:brass, :held(:lodger))
   expect parse("ask Pym for the lamp", house) == :act(:pick_up(:brass))
 }
+
+test "a word is called unknown only if it is, wherever it stands" {
+  for word in Verb.all.flat_map(verb => verb.words.words().map(word => "{word}")) {
+    for start in ["", "please", "robin", "help", "go", "tell pym to", "ask robin to marry me"] {
+      _ = read_at_start("{start} {word}") catch confusion {
+        expect confusion is not :unknown_word(_)
+      }
+
+      expect read_at_start("{start} frolic {word}") fails :unknown_word("frolic")
+    }
+  }
+}
