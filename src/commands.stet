@@ -50,6 +50,8 @@ table Verb | words: Str {
   quit     | "quit q exit"
 }
 
+fn verb_called(word: Str) -> Verb? { Verb.all.first_where(verb => verb.words.words().has(word)) }
+
 // The house settles what the line leaves unsaid, such as which lamp "drop" means.
 pub fn parse(line: Str, house: House) -> Command {
   lowered = line.lower_ascii()
@@ -93,9 +95,7 @@ fn split_verb(words: [Str]) -> (Verb, Mentions) {
 
   // In "call out to Pym", it isn't Pym who's to go out.
   if words is ["call", "out", "to" | "for", ..] { return (:call, mentions_in(words[2..])) }
-  if Verb.all.first_where(verb => verb.words.words().has(first)) is some(verb) {
-    return (verb, mentions_in(words[1..]))
-  }
+  if verb_called(first) is some(verb) { return (verb, mentions_in(words[1..])) }
 
   // A room's name is a command by itself.
   mentions = mentions_in(words)

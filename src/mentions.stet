@@ -65,7 +65,7 @@ data Mentions {
 fn mentions_in(words: [Str]) -> Mentions {
   var mentions = Mentions {}, link = Link.bare, latest: Thing? = none
   for word in words {
-    match meaning_of(word) else fail Confusion.unknown_word(word) {
+    match meaning_of(word) else fail confusion_over(word) {
       :thing(thing) => {
         // "Mr Pym" and "milk pan" are one name each.
         is_same_name = link == :bare and latest == thing
@@ -85,6 +85,11 @@ fn mentions_in(words: [Str]) -> Mentions {
 
   _ = mentions.relink(link, :bare)
   mentions
+}
+
+// A verb means nothing after the start of a line, but it isn't an unknown word.
+fn confusion_over(word: Str) -> Confusion {
+  if verb_called(word) is none { :unknown_word(word) } else { :unclear(none) }
 }
 
 // Returns the link that holds when `unused` has led to no thing, and `next` follows it.
