@@ -172,3 +172,10 @@ test "the lodger accepts you once, and after that he only announces it" {
   expect printed.count(line => line.contains("I must wire Mother")) == 1
   expect printed.has("Mr Pym announces his engagement to you.")
 }
+
+test "someone who is butted into your room arrives in front of you" {
+  var game = Game.new(habits.setup_for_seed(7))
+  printed = ["scullery", "wait", "wait", "wait", "wait"].flat_map(line => game.answer(line))
+  expect printed.filter(line => line.contains("buckets"))
+    == ["Mr Pym arrives in the scullery, among the buckets."]
+}
