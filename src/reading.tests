@@ -133,7 +133,16 @@ fn Reader.read(self, printed: Str) -> Event {
 
   deed = @movement(line) else handling(line) else @speech(line) else panic("can't read: {text}")
   if deed is :put_down(_) { expect line.has(["beside the pan"]) == (room == :kitchen) }
-  Event { actor: line.people[0], deed, room: if deed is :went(from, _) { from } else { room } }
+  actor = line.people[0]
+  match deed {
+    :went(from, _) => Event { actor, deed, room: from }
+    :landed(to) if aside(printed) is none and to == room => Event {
+      actor,
+      deed,
+      room: @rooms[actor],
+    }
+    else => Event { actor, deed, room }
+  }
 }
 
 fn Reader.remember(edit self, event: Event) {
@@ -158,8 +167,14 @@ fn is_idling(printed: Str, person: Person, mood: Mood) -> Bool {
   }
 }
 
+// Whether the event begins or ends in this room.
+fn is_in_sight(event: Event, here: Room) -> Bool {
+  event.room == here or (event.deed is :went(_, to) | :landed(to) and to == here)
+}
+
 // The story has to read back as the turn's events, in order. It may leave out only idling, and
-// walks between two rooms that you aren't in. Returns whatever was printed after the story.
+// walks between two rooms that you aren't in. Nothing that you can see may be told as an aside.
+// Returns whatever was printed after the story.
 pub fn check_story(take printed: List<Text>, before: Evening, events: [Event]) -> List<Text> {
   var reader = Reader {
     rooms: Map.of(Person.all, person => (person, before.house.room_of(person))),
@@ -172,8 +187,12 @@ pub fn check_story(take printed: List<Text>, before: Evening, events: [Event]) -
       :idled(mood) => if event.room == here and is_idling(printed[0], event.actor, mood) {
         _ = printed.remove(0)
       }
-      :went(from, to) if from != here and to != here => {}
-      else => expect reader.read(printed.remove(0)) == event
+      :went(_, _) if not is_in_sight(event, here) => {}
+      else => {
+        line = printed.remove(0)
+        expect reader.read(line) == event
+        if is_in_sight(event, here) { expect aside(line) is none }
+      }
     }
 
     reader.remember(event)
