@@ -9,11 +9,11 @@ import ./house { Sight }
 pub fn tell_turn(events: [Event], first_room: Room, turn: Size) -> List<Text> {
   var lines = List<Text>(), here = first_room
   for event in events {
-    is_on_stage = event.room == here
+    is_on_stage = event.room == here or (event.deed is :went(_, to) | :landed(to) and to == here)
     if event.actor == :you and event.deed is :went(_, to) | :landed(to) { here = to }
     line = tell(event, here, turn) else continue
     match event.deed {
-      :went(_, to) => if is_on_stage or to == here { lines.push(line) }
+      :went(_, _) => if is_on_stage { lines.push(line) }
       // Idling is told only every other turn, to keep a full room readable.
       :idled(_) => if is_on_stage and (turn + Int(event.actor)) % 2 == 0 { lines.push(line) }
       :declined(_) => lines.push(line)
