@@ -242,3 +242,9 @@ test "a verb in the wrong place isn't called an unknown word" {
   line = each("please call robin", "help propose", "tell pym to stir", "robin, wait")
   expect_refusal(after([]), line, unsure)
 }
+
+test "you can look at yourself as me" {
+  var game = after([])
+  expect game.answer(each("look at me", "x me", "examine me")) == ["You have your good boots on."]
+  expect game.answer("look around me") == game.answer("look")
+}
