@@ -78,3 +78,19 @@ test "a word is called unknown only if it is, wherever it stands" {
     }
   }
 }
+
+test "every verb for looking finds everyone, by each of their names" {
+  verb = each(Verb.look.words.words().list())
+  (name, person) = each(
+    ("me", Person.you),
+    ("myself", Person.you),
+    ("mr pym", Person.lodger),
+    ("the lodger", Person.lodger),
+    ("mrs tibbs", Person.widow),
+    ("the widow", Person.widow),
+    ("the goat", Person.goat),
+    ("robin", Person.sweetheart),
+    ("my sweetheart", Person.sweetheart),
+  )
+  expect read_at_start("{verb} {each("", "at")} {name}") == :look_at(person)
+}
