@@ -171,7 +171,9 @@ fn command_for(verb: Verb, mentions: Mentions, house: House) -> Command {
     :wait => :act(:wait)
     :look => {
       if mentions.has_pan { return :act(:peer) }
-      if mentions.person is some(person) { :look_at(person) } else { :look }
+      if mentions.person is some(person) { return :look_at(person) }
+      is_about_me = mentions.has(:at, :me) or mentions.has(:bare, :me)
+      if is_about_me and not mentions.says(:around) { :look_at(:you) } else { :look }
     }
     :who => :who
     :hint => :hint
