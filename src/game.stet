@@ -63,6 +63,11 @@ pub fn Game.answer(edit self, line: Str) -> List<Text> uses nothing {
   // No line changes the evening without taking a turn.
   claim identical(@evening, old @evening) or @evening.house.heat == old @evening.house.heat + 1
 
+  // A line ends the sitting only if it's read as quitting, or the evening is over.
+  claim if @is_finished and not old @is_finished and not @evening.is_over() {
+    commands.parse(line, old @evening.house) == :quit
+  }
+
   command = commands.parse(line, @evening.house) catch confusion { return [@puzzled(confusion)] }
   match command {
     :act(action) => @play(action)
