@@ -4,14 +4,22 @@
 - **What is a happy ending?** Taken to be: you and your sweetheart each think you are marrying the
   other, and neither the lodger nor the widow thinks they are marrying either of you. The goat may
   think what she likes.
-- **When is a lamp "beside" the pan?** Whenever it is in the kitchen, held or not. It is a very small
-  kitchen. There are two lamps, so that "a single lamp" can fail both ways.
+- **When is a lamp "beside" the pan?** Whenever it is in the kitchen, held or not. It is a very
+  small kitchen. There are two lamps, so that "a single lamp" can fail both ways.
 - **Whose declaration is a heart when nobody holds the lamp?** Nobody's. It shows, and is admired.
 - **Does "anyone" include the player and the goat?** Yes. Only the lamp's holder is immune.
 - **Which refusal is printed when two apply?** A line that doesn't fit its action, where that action
   couldn't be done anyway, gets the older and more exact one. So `take lamp to parlour`, while you
   hold it, says that you already have it. A wrong room after "from", and `run from pym`, always get
   "You aren't sure".
+- **Should explaining to the widow stop her gossip?** It doesn't. She "takes the point", and tells
+  Robin anyway. On evening 1506, type `call pym`, `explain pym`, `parlour` and `explain tibbs`.
+  Having her drop it would make evenings easier, and could change the hints.
+- **Should a hint search harder before it gives up?** It answers in about a tenth of a second. On
+  evenings played at random, about one in fifteen could still be won when it first said that it
+  couldn't see a way. A wider search would miss fewer, but take longer and use more memory.
+- **Should someone whose plans have just changed wait a turn, so that you can be warned?** They
+  don't. On evening 33, wait six times and `explain pym`, and he's engaged to you again at once.
 
 ## Rules that must always hold
 1. The heart shows exactly when the milk is still and a single lamp is beside it.
@@ -29,9 +37,14 @@
   seeing the heart. A walk between two rooms that you aren't in shows only in the status.
 - You're warned when someone in your room is about to peer, take a lamp or butt, but not stir.
   What's done earlier in the next turn can still change their plans.
+- The goat butts you if you're there, and otherwise whoever comes first in the order of a turn.
+- Where a line names no lamp and either would do, it means the lamp and not the lantern.
+- A line that ends in a preposition other than "in", such as `hold on`, takes no turn.
+- `look` describes your own room, whichever room or lamp it names. Looking at the pan, the milk or
+  the heart is `peer`, and takes a turn.
 - Lamps can't be put out. Trying to blow or put one out, wherever it is, says so and costs no turn.
-- Someone who is shooed, or told to go away, goes to the scullery, or to the parlour if either of you
-  is in the scullery. With one of you in each of those rooms, the line is refused.
+- Someone who is shooed, or told to go away, goes to the scullery, or to the parlour if either of
+  you is in the scullery. With one of you in each of those rooms, the line is refused.
 - As a place to go, the pan and the stove both mean the kitchen.
 - A room after "from" is where someone is now. If that's true, the line does what it would without
   those words, and if not it's refused. With `go`, that someone is you.
@@ -39,6 +52,8 @@
 - A new heart replaces an old engagement.
 - Whoever sees a heart says so to each person they meet, and follows their intended about. You say
   so just once, at the end of the turn.
+- The others spread an engagement that they've agreed to as well, but make no new announcement for
+  someone whom they told of an earlier one.
 - Anyone who is accepted while free goes along with it. You always accept Robin, and never give
   Robin up, short of seeing another's heart.
 - People give up an engagement on hearing that their intended is marrying someone else.
@@ -47,9 +62,11 @@
 - Robin is busy for the first five to seven turns. On hearing that you're marrying someone else, a
   free Robin sulks in the parlour until you explain, or better news comes.
 - If Robin is out of the room when the widow hears that someone is marrying you, she carries the
-  news, even if it has stopped being true.
+  news as soon as she's free, even if it has stopped being true.
 - An explanation is private. It ends the listener's engagement, unless that is Robin's to you, and
-  yours to the listener, unless that is Robin.
+  yours to the listener, unless that is Robin. The listener also forgets any talk about you, apart
+  from news that the widow already means to carry.
 - The goat understands no speech, and does as she's asked only when you're in the room with her.
 - A bystander who is asked into a room stays for your next turn, and Robin for your next two.
-- Quitting, or the end of the input, prints the closing lines. Every ending exits with 0.
+- Quitting, or the end of the input, prints the closing lines. Every ending exits with 0. A line
+  that says more, such as `exit kitchen`, is refused.

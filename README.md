@@ -26,7 +26,7 @@ Pairing off the bystanders is one way to clear the kitchen. This wins evening 7:
 **Proved**
 
 A turn records events, from which its story is then written. The proofs go as far as those events.
-All that's printed is only tested.
+All that's printed is only tested, and so is that the events are what you asked for.
 - The heart shows exactly when the milk is still and a single lamp is in the kitchen. The milk is
   still unless it was stirred or lapped earlier in this turn or in the one before, or is in its last
   three turns.
@@ -41,9 +41,11 @@ All that's printed is only tested.
   have, and the widow gossips only what she was told at first hand. That everyone in the room does
   hear, and that she does carry the news, is only tested.
 - On hearing news or an explanation, a listener agrees, gives up or forgets just as NOTES.md says.
+  That the widow keeps her gossip after an explanation is only tested.
 - Every turn brings the milk one step nearer the boil, and a refused action changes nothing.
 - A line that can't be understood changes nothing, and no line changes the evening without taking a
-  turn. Which lines are understood, and as what, is only tested.
+  turn. Only a line that's read as quitting ends the game early. Which lines are understood, and as
+  what, is only tested.
 - Every seed picks one of 6,561 setups, and a game uses no clock and no other chance.
 
 **Tested**
@@ -61,11 +63,11 @@ All that's printed is only tested.
 - The program prints each of those answers whole and in order, within 79 columns.
 - A line takes a turn only if that turn does what the line says. Made-up sentences are typed at each
   stage of over a hundred random evenings, and any turn that one takes is checked against every
-  phrase in it.
+  phrase in it. One that takes no turn has to change nothing.
 - What each habit makes its owner do, and the wording.
 
 **Checked as it runs:** a hint's whole plan is replayed to a happy ending before it's offered. Once
-you've strayed, the search may miss a way that exists.
+you've strayed, the search sometimes misses a way that exists.
 
 ## The code
 In src/, `house` has the physical facts and `minds` the beliefs. `evening`, with its parts `company`
