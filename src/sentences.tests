@@ -185,6 +185,13 @@ fn try_sentence(start: Game, edit rng: random.Rng) -> Bool {
     phrases.retain(phrase => not (phrase.preposition == "to" and phrase.noun is :room(_) | :pan))
   }
 
+  // So is the room in "wait for the lantern from the scullery", if that's where the lantern is.
+  if turn.deed == :waited
+      and phrases.first_where(phrase => phrase.noun is :lamp(_))?.noun is some(:lamp(lamp)) {
+    origin = Noun.room(turn.house.room_of_lamp(lamp))
+    phrases.retain(phrase => not (phrase.preposition == "from" and phrase.noun == origin))
+  }
+
   is_as_typed = turn.suits_verb(verb)
     and phrases.all(phrase => turn.bears_out(phrase.preposition, phrase.noun))
     and (direction.map(words => turn.follows(words, verb)) else true)

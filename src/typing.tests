@@ -190,6 +190,12 @@ test "a room after from is where someone is now" {
   expect_same_turn(after(["call pym", "shoo pym from kitchen"]), "wait for robin", "wait")
 }
 
+test "or where a lamp is, even in an empty room" {
+  game = after(["wait", "call tibbs"])
+  expect_same_turn(game, "wait from the scullery for the tin lantern", "wait")
+  expect_refusal(game, "wait for the lantern from the parlour", unsure)
+}
+
 test "the same goes for from here, and from the pan" {
   place = each("here", "the pan")
   expect_same_turn(after(["call pym"]), "get pym away from {place}", "shoo pym")
