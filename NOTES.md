@@ -1,25 +1,12 @@
 # Notes
 
 ## Open questions about the spec
-- **What is a happy ending?** Taken to be: you and your sweetheart each think you are marrying the
-  other, and neither the lodger nor the widow thinks they are marrying either of you. The goat may
-  think what she likes.
-- **When is a lamp "beside" the pan?** Whenever it is in the kitchen, held or not. It is a very
-  small kitchen. There are two lamps, so that "a single lamp" can fail both ways.
-- **Whose declaration is a heart when nobody holds the lamp?** Nobody's. It shows, and is admired.
-- **Does "anyone" include the player and the goat?** Yes. Only the lamp's holder is immune.
-- **Which refusal is printed when two apply?** A line that doesn't fit its action, where that action
-  couldn't be done anyway, gets the older and more exact one. So `take lamp to parlour`, while you
-  hold it, says that you already have it. A wrong room after "from", and `run from pym`, always get
-  "You aren't sure".
 - **Should explaining to the widow stop her gossip?** It doesn't. She "takes the point", and tells
   Robin anyway. On evening 1506, type `call pym`, `explain pym`, `parlour` and `explain tibbs`.
   Having her drop it would make evenings easier, and could change the hints.
 - **Should a hint search harder before it gives up?** It answers in about a tenth of a second. On
   evenings played at random, about one in fifteen could still be won when it first said that it
   couldn't see a way. A wider search would miss fewer, but take longer and use more memory.
-- **Should someone whose plans have just changed wait a turn, so that you can be warned?** They
-  don't. On evening 33, wait six times and `explain pym`, and he's engaged to you again at once.
 
 ## Rules that must always hold
 1. The heart shows exactly when the milk is still and a single lamp is beside it.
@@ -31,14 +18,24 @@
 7. A line takes a turn only if that turn does what the line says, and a refused line changes nothing.
 
 ## Other rules that a player would notice
+- The ending is happy when you and Robin each think you are marrying the other, and neither the
+  lodger nor the widow thinks they are marrying either of you. The goat may think what she likes.
+- A lamp is beside the pan whenever it is in the kitchen, held or not. There are two lamps, so that
+  "a single lamp" can fail both ways.
+- When nobody holds the lamp, the heart is nobody's declaration. It shows, and is admired.
+- "Anyone who sees the heart" includes you and the goat. Only the lamp's holder is immune.
 - You act first in a turn, then the lodger, the widow, the goat and Robin. Only the seed is random.
 - Stirred or lapped milk isn't still for the rest of that turn and all of the next.
 - You are told what matters in all three rooms, as an audience is. Only looking in the pan counts as
   seeing the heart. A walk between two rooms that you aren't in shows only in the status.
 - You're warned when someone in your room is about to peer, take a lamp or butt, but not stir.
-  What's done earlier in the next turn can still change their plans.
+  What's done earlier in the next turn can still change their plans. They don't then wait
+  a turn, so Mr Pym may look again straight after an explanation.
 - The goat butts you if you're there, and otherwise whoever comes first in the order of a turn.
 - Where a line names no lamp and either would do, it means the lamp and not the lantern.
+- A line that doesn't fit its action, where that action couldn't be done anyway, gets the more exact
+  refusal. So `take lamp to parlour`, while you hold it, says that you already have it. A wrong room
+  after "from", and `run from pym`, always get "You aren't sure".
 - A line that ends in a preposition other than "in", such as `hold on`, takes no turn.
 - `look` describes your own room, whichever room or lamp it names. Looking at the pan, the milk or
   the heart is `peer`, and takes a turn.
