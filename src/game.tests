@@ -179,3 +179,42 @@ test "someone who is butted into your room arrives in front of you" {
   expect printed.filter(line => line.contains("buckets"))
     == ["Mr Pym arrives in the scullery, among the buckets."]
 }
+
+// Returns all that these lines print, as one long line.
+fn transcript(seed: Int, lines: Str) -> Text {
+  var game = Game.new(habits.setup_for_seed(seed))
+  lines.split(',').list().flat_map(line => game.answer(line)).join(" ")
+}
+
+const tale = "Mrs Tibbs tells Robin, and says that Mr Pym is marrying you."
+
+test "an explanation makes the widow drop her news, and go back to her habit" {
+  printed = transcript(1506, "call pym, explain pym, parlour, explain tibbs, explain pym")
+  expect printed.contains(
+    "she takes the point. Mr Pym sidles in. Mrs Tibbs sweeps out to the kitchen."
+  )
+  expect not printed.contains(tale) and not printed.contains("sulking")
+}
+
+test "it does so while she's engaged, too" {
+  printed = transcript(
+    10,
+    "call pym, propose, give lamp to pym, call tibbs, propose, explain tibbs, wait, wait",
+  )
+  expect printed.contains("she takes the point. Mrs Tibbs weighs your spoon in her hand")
+  expect not printed.contains(tale) and not printed.contains("sulking")
+}
+
+test "she carries the news if she hears it again" {
+  expect transcript(2, "call pym, propose, explain tibbs, propose, wait, wait").contains(tale)
+}
+
+test "explaining to someone else doesn't stop her" {
+  expect transcript(0, "call pym, call tibbs, wait, explain pym").contains(tale)
+}
+
+test "Robin keeps what she has already told" {
+  printed = transcript(0, "call pym, call tibbs, wait, explain pym, call tibbs, explain tibbs")
+  (_, some(afterwards)) = printed.cut_text("she takes the point") else panic("no explanation")
+  expect afterwards.contains("Robin (sulking)")
+}
