@@ -94,9 +94,16 @@ spec fn was_told(start: Evening, events: [Event], listener: Person, news: News) 
     or has_said(start, events, :widow, listener, news)
 }
 
-// Whether the widow had this to tell when the turn began, or has since had it at first hand.
+spec fn is_widow_put_right_in(events: [Event]) -> Bool {
+  event = events.last() else return false
+  event.deed == :explained(:widow) or is_widow_put_right_in(events[..events.size - 1])
+}
+
+// Whether the widow had this to tell when the turn began and has had no explanation, or has since
+// had it at first hand. An explanation opens its turn, so whatever is said in the turn comes later.
 spec fn is_fair_gossip(start: Evening, events: [Event], news: News) -> Bool {
-  start.gossip == news or (news.partner == :you and has_said(start, events, news.who, :widow, news))
+  (start.gossip == news and not is_widow_put_right_in(events))
+    or (news.partner == :you and has_said(start, events, news.who, :widow, news))
 }
 
 // Whether the event could come next.
@@ -113,8 +120,9 @@ spec fn can_follow(start: Evening, events: [Event], event: Event) -> Bool {
         was_told(start, events, event.actor, news)
           and minds.is_news_of_rival(news, event.actor, partner)
       }
-    :explained(listener) =>
-      event.actor == :you and room_after(start, events, listener) == event.room
+    :explained(listener) => events.is_empty()
+      and event.actor == :you
+      and room_after(start, events, listener) == event.room
     else => true
   }
 }

@@ -98,6 +98,7 @@ pub fn Evening.play_turn(edit self, action: Action) {
   claim if succeeds { are_engagements_accounted_for(old self, self) }
 
   // Whatever anyone has newly heard, or the widow newly means to pass on, was said in their room.
+  // She is left with nothing to pass on from before an explanation to her.
   claim if succeeds { is_hearsay_accounted_for(old self, self) }
 
   // Each look, speech, agreement and giving up has its grounds in the events before it.
@@ -125,7 +126,7 @@ pub fn Evening.play_turn(edit self, action: Action) {
 }
 
 fn Evening.perform(edit self, action: Action) {
-  proved require @refusal(action) is none
+  proved require @refusal(action) is none and @events.is_empty()
   claim keeps_account(old self, self)
 
   match action {

@@ -164,6 +164,7 @@ fn Witness.react(edit self, speaker: Person, listener: Person, news: News) {
 fn Witness.follow_explanation(edit self, listener: Person) {
   if listener != :sweetheart and @intended(:you) == listener { _ = @engagements.swap_remove(:you) }
   if listener == :goat { return }
+  if listener == :widow { @gossip = none }
   if listener != :sweetheart or @intended(listener) != :you {
     _ = @engagements.swap_remove(listener)
   }
