@@ -1,9 +1,6 @@
 # Notes
 
 ## Open questions about the spec
-- **Should explaining to the widow stop her gossip?** It doesn't. She "takes the point", and tells
-  Robin anyway. On evening 1506, type `call pym`, `explain pym`, `parlour` and `explain tibbs`.
-  Having her drop it would make evenings easier, and could change the hints.
 - **Should a hint search harder before it gives up?** It answers in about a tenth of a second. On
   evenings played at random, about one in fifteen could still be won when it first said that it
   couldn't see a way. A wider search would miss fewer, but take longer and use more memory.
@@ -16,6 +13,7 @@
 5. Every seeded evening can end happily, and the same seed is always the same evening.
 6. The closing lines report truly who now thinks they are marrying whom.
 7. A line takes a turn only if that turn does what the line says, and a refused line changes nothing.
+8. Once you have explained to the widow, she never passes on anything that she heard before that.
 
 ## Other rules that a player would notice
 - The ending is happy when you and Robin each think you are marrying the other, and neither the
@@ -61,8 +59,10 @@
 - If Robin is out of the room when the widow hears that someone is marrying you, she carries the
   news as soon as she's free, even if it has stopped being true.
 - An explanation is private. It ends the listener's engagement, unless that is Robin's to you, and
-  yours to the listener, unless that is Robin. The listener also forgets any talk about you, apart
-  from news that the widow already means to carry.
+  yours to the listener, unless that is Robin. The listener also forgets any talk about you.
+- An explanation to the widow, free or engaged, makes her drop the news that she's carrying and go
+  back to her habit. She carries it again if she hears it again. Explaining to anyone else doesn't
+  stop her, and Robin keeps whatever she has already told.
 - The goat understands no speech, and does as she's asked only when you're in the room with her.
 - A bystander who is asked into a room stays for your next turn, and Robin for your next two.
 - Quitting, or the end of the input, prints the closing lines. Every ending exits with 0. A line

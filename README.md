@@ -41,7 +41,8 @@ All that's printed is only tested, and so is that the events are what you asked 
   have, and the widow gossips only what she was told at first hand. That everyone in the room does
   hear, and that she does carry the news, is only tested.
 - On hearing news or an explanation, a listener agrees, gives up or forgets just as NOTES.md says.
-  That the widow keeps her gossip after an explanation is only tested.
+- Once you've explained to the widow, she never passes on anything that she heard before that. That
+  she goes back to her habit, and that no other explanation stops her, is only tested.
 - Every turn brings the milk one step nearer the boil, and a refused action changes nothing.
 - A line that can't be understood changes nothing, and no line changes the evening without taking a
   turn. Only a line that's read as quitting ends the game early. Which lines are understood, and as

@@ -153,6 +153,7 @@ fn Evening.perform(edit self, action: Action) {
     }
     :explain(person) => {
       @minds.explain(@house, person)
+      if person == :widow { @gossip = none }
       @record(:you, :explained(person))
     }
     :wait => @record(:you, :waited)

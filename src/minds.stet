@@ -168,7 +168,6 @@ pub spec fn is_explained_away(listener: Person, person: Person, partner: Person)
 
 // You tell the listener that it was all a trick of the light. They forget their engagement and any
 // talk about you, and you are released from them. You never explain away yourself and Robin.
-// The news that the widow means to carry isn't kept here, so she doesn't forget that.
 pub fn Minds.explain(edit self, house: House, listener: Person) {
   proved require house.are_together(:you, listener)
   claim every other: Person {
