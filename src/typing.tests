@@ -234,9 +234,31 @@ test "leaving a room doesn't end the evening" {
 }
 
 test "nobody comes to you for being told to go away" {
-  expect_refusal(after(["scullery"]), each("tell pym to go away", "shoo pym"), unsure)
-  expect_refusal(after(["parlour"]), each("get tibbs out", "shoo tibbs"), unsure)
+  (room, line, name) = each(
+    ("parlour", "shoo tibbs", "Mrs Tibbs"),
+    ("parlour", "get tibbs out", "Mrs Tibbs"),
+    ("parlour", "shoo tibbs from the scullery", "Mrs Tibbs"),
+    ("parlour", "tell the goat to go away", "The goat"),
+    ("scullery", "shoo pym", "Mr Pym"),
+    ("scullery", "get pym out", "Mr Pym"),
+    ("scullery", "tell pym to go away", "Mr Pym"),
+    ("scullery", "shoo robin", "Robin"),
+  )
+  expect_refusal(after([room]), line, "{name} is out of your way already.")
   expect_same_turn(after(["call pym", "scullery"]), "shoo pym", "send pym to parlour")
+}
+
+test "a line that isn't just a shoo is still unclear, though they're out of your way" {
+  line = each(
+    "shoo tibbs from the kitchen",
+    "shoo tibbs from here",
+    "shoo tibbs from the pan",
+    "send for tibbs",
+    "send tibbs to me",
+    "send tibbs in",
+    "send tibbs to",
+  )
+  expect_refusal(after(["parlour"]), line, unsure)
 }
 
 test "a line that stops short of a name isn't finished for you" {
