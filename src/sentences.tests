@@ -292,6 +292,10 @@ const dismissals: List<(Text, Text)> = [
   ("ask", "to go away"),
 ]
 
+fn out_of_your_way(person: Person) -> Text {
+  "{if person == :goat { "The goat" } else { person.title }} is out of your way already."
+}
+
 test "whoever is sent off goes neither to you nor to the pan, if there's anywhere else" (
   seed: Int,
 ) {
@@ -301,14 +305,44 @@ test "whoever is sent off goes neither to you nor to the pan, if there's anywher
       taken = [Room.kitchen, house.room_of(:you), house.room_of(person)]
       free_rooms = Room.all.filter(room => not taken.has(room))
       for (verb, ending) in dismissals {
-        (_, next) = outcome(game, "{verb} {person.title} {ending}")
+        (printed, next) = outcome(game, "{verb} {person.title} {ending}")
         if free_rooms.is_empty() {
-          expect next == game
+          expect printed == [out_of_your_way(person)] and next == game
         } else {
           expect next.evening.events[0].deed is :asked(asked, room)
             and asked == person
             and free_rooms.has(room)
         }
+      }
+    }
+  }
+}
+
+const afterthoughts: List<Text> = [
+  "", "please", "away", "out", "in", "back", "here", "to", "to me", "for me", "from me",
+  "from here", "from the pan", "from the kitchen", "from the parlour", "from the scullery",
+  "to go", "to go away", "to come here", "with the lamp", "with the lantern",
+]
+
+// You go to the other back room, while everyone else stays where the evening began.
+test "a line says that someone is out of your way just if it would shoo them from the kitchen" {
+  (person, your_room) =
+    each((Person.lodger, Room.scullery), (Person.widow, Room.parlour), (Person.goat, Room.parlour))
+  in_kitchen = Game.new(habits.setup_for_seed(7))
+  (_, apart) = outcome(in_kitchen, your_room.name)
+  expect apart.evening.house.room_of(person) == in_kitchen.evening.house.room_of(person)
+
+  for verb in verbs {
+    for start in [
+      "{verb} {person.title}",
+      "{verb} for {person.title}",
+      "{verb} out {person.title}",
+    ] {
+      for ending in afterthoughts {
+        events = outcome(in_kitchen, "{start} {ending}").1.evening.events
+        is_shoo = events.first()?.deed == :asked(person, your_room)
+        (printed, next) = outcome(apart, "{start} {ending}")
+        expect (printed == [out_of_your_way(person)] and next == apart) == is_shoo
       }
     }
   }
