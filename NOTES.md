@@ -39,7 +39,9 @@
   the heart is `peer`, and takes a turn.
 - Lamps can't be put out. Trying to blow or put one out, wherever it is, says so and costs no turn.
 - Someone who is shooed, or told to go away, goes to the scullery, or to the parlour if either of
-  you is in the scullery. With one of you in each of those rooms, the line is refused.
+  you is in the scullery. With one of you in each of those rooms, you're told that they are out of
+  your way already, and it costs no turn. A line that doesn't fit a shoo, such as `send for tibbs`
+  or `shoo tibbs from here`, still gets "You aren't sure" there.
 - As a place to go, the pan and the stove both mean the kitchen.
 - A room after "from" is where someone is now. If that's true, the line does what it would without
   those words, and if not it's refused. With `go`, that someone is you.

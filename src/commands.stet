@@ -19,6 +19,7 @@ pub type Confusion =
   | pan_stays_put
   | lamps_stay_lit
   | absent(Person)
+  | already_out_of_the_way(Person)
   // The line says something that `guess`, the action that its verb suggests, wouldn't do.
   | unclear(guess: Action?)
 
@@ -62,9 +63,15 @@ pub fn parse(line: Str, house: House) -> Command {
   }
 
   command = command_for(verb, mentions, house)
-  if command is :act(action)
-      and (is_cut_short(words) or not (Reading { verb, mentions, house, action }).fits()) {
-    fail Confusion.unclear(action)
+  if command is :act(action) {
+    reading = Reading { verb, mentions, house, action }
+    is_clear = not is_cut_short(words) and reading.fits()
+    if action is :ask(person, room) and room == house.room_of(person) and reading.is_shoo() {
+      // An unclear line gets no guess here, or it would be refused for a room that it never named.
+      fail if is_clear { Confusion.already_out_of_the_way(person) } else { Confusion.unclear(none) }
+    }
+
+    if not is_clear { fail Confusion.unclear(action) }
   }
 
   // Quitting can't be undone, and "exit kitchen" doesn't ask for it.
@@ -210,11 +217,11 @@ fn is_dismissal(verb: Verb, mentions: Mentions) -> Bool {
   }
 }
 
-// Someone who is sent off goes neither to the pan nor to you, which may leave nowhere.
+// Someone who is sent off goes neither to the pan nor to you, which may leave them where they are.
 fn out_of_the_way(person: Person, house: House) -> Room {
   [Room.scullery, :parlour].first_where(
     room => room != house.room_of(person) and room != house.room_of(:you)
-  ) else fail Confusion.unclear(none)
+  ) else house.room_of(person)
 }
 
 // Returns a line that `parse` reads as this action, wherever you are.

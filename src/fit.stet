@@ -186,8 +186,11 @@ fn Reading.fits_direction(self, direction: Direction) -> Bool {
   }
 }
 
+// Whether a request sends someone off without saying where to.
+fn Reading.is_shoo(self) -> Bool { @mentions.place() is none and is_dismissal(@verb, @mentions) }
+
 fn Reading.fits_request_direction(self, direction: Direction, destination: Room) -> Bool {
-  is_shoo = @mentions.place() is none and is_dismissal(@verb, @mentions)
+  is_shoo = @is_shoo()
   match direction {
     :go => is_shoo or @mentions.has_destination()
     // "Out the parlour" isn't out to the parlour.

@@ -132,6 +132,7 @@ fn Game.puzzled(self, confusion: Confusion) -> Text {
     :pan_stays_put => "The pan stays on the stove. It's the only plan you have."
     :lamps_stay_lit => "The lamps stay lit. To be rid of one, take it to another room."
     :absent(person) => objection(:person_is_elsewhere(person))
+    :already_out_of_the_way(person) => "{capitalized(person.title)} is out of your way already."
     // If the action couldn't be done anyway, that's the more useful thing to hear.
     :unclear(some(guess)) if @evening.refusal(guess) is some(refusal) => objection(refusal)
     :unclear(_) => "You aren't sure what you meant by that, so you do nothing. Try HELP."
