@@ -156,8 +156,24 @@ test "hints find a new way after you've ignored one" {
   var game = Game.new(habits.setup_for_seed(each(1..=5)))
   game.follow_hint()
   for line in ["scullery", "drop", "wait"] { _ = game.answer(line) }
+  expect_hints_to_win(game)
+}
+
+fn after_waiting(seed: Int, turns: Int) -> Game {
+  var game = Game.new(habits.setup_for_seed(seed))
+  for _ in 0..turns { _ = game.answer("wait") }
+  game
+}
+
+fn expect_hints_to_win(take game: Game) {
   while not game.is_finished { game.follow_hint() }
   expect game.evening.is_happy()
+}
+
+test "a hint finds the only way back from an evening that has gone wrong" {
+  var game = after_waiting(15, 11)
+  expect game.answer("hint") == ["The stuffed pike seems to suggest: GO TO SCULLERY"]
+  expect_hints_to_win(game)
 }
 
 test "a hint admits when it has nothing" {
