@@ -171,9 +171,17 @@ fn expect_hints_to_win(take game: Game) {
 }
 
 test "a hint finds the only way back from an evening that has gone wrong" {
-  var game = after_waiting(15, 11)
-  expect game.answer("hint") == ["The stuffed pike seems to suggest: GO TO SCULLERY"]
+  set_time_limit(120s)
+  (seed, turns, move) = each((15, 11, "GO TO SCULLERY"), (73, 10, "GO TO KITCHEN"))
+  var game = after_waiting(seed, turns)
+  expect game.answer("hint") == ["The stuffed pike seems to suggest: {move}"]
   expect_hints_to_win(game)
+}
+
+test "hints win other evenings on which you've stood about too long" {
+  set_time_limit(120s)
+  (seed, turns) = each((37, 10), (44, 10), (58, 10), (45, 9), (107, 9), (128, 9))
+  expect_hints_to_win(after_waiting(seed, turns))
 }
 
 test "a hint admits when it has nothing" {
