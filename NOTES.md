@@ -1,9 +1,7 @@
 # Notes
 
 ## Open questions about the spec
-- **Should a hint search harder before it gives up?** It answers in about a tenth of a second. On
-  evenings played at random, about one in fifteen could still be won when it first said that it
-  couldn't see a way. A wider search would miss fewer, but take longer and use more memory.
+None.
 
 ## Rules that must always hold
 1. The heart shows exactly when the milk is still and a single lamp is beside it.
@@ -14,6 +12,7 @@
 6. The closing lines report truly who now thinks they are marrying whom.
 7. A line takes a turn only if that turn does what the line says, and a refused line changes nothing.
 8. Once you have explained to the widow, she never passes on anything that she heard before that.
+9. Whenever the pike makes a suggestion, following its hints ends the evening happily.
 
 ## Other rules that a player would notice
 - The ending is happy when you and Robin each think you are marrying the other, and neither the
@@ -67,5 +66,7 @@
   stop her, and Robin keeps whatever she has already told.
 - The goat understands no speech, and does as she's asked only when you're in the room with her.
 - A bystander who is asked into a room stays for your next turn, and Robin for your next two.
+- A hint tries its quick searches first, and thinks for longer only if they find nothing. The same
+  seed and lines give the same hint, however fast the machine is.
 - Quitting, or the end of the input, prints the closing lines. Every ending exits with 0. A line
   that says more, such as `exit kitchen`, is refused.

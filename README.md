@@ -13,6 +13,9 @@ Type `help` for the commands, `look at pym` to learn someone's habit, and `hint`
 You win when you and Robin expect to marry each other, and neither Mr Pym nor Mrs Tibbs expects to
 marry either of you. The goat may think what she likes.
 
+A hint usually comes at once. On an evening that has gone badly wrong, it may think for up to about
+three seconds and use about 150 MB, and it can still miss a way that exists.
+
 The game understands a verb followed by the people, rooms, lamps, pan and direction that it's about,
 as in `tell pym to go away` or `fetch tibbs from the scullery`, and it doesn't guess. A line that
 names one of those which the action would ignore or go against is refused, and costs no turn.
@@ -52,6 +55,8 @@ All that's printed is only tested, and so is that the events are what you asked 
 **Tested**
 - test/every_evening.stet plays all of those setups, by typing what the hints say, and each ends
   happily. None can be won by standing still.
+- test/ways_back.stet wastes ten turns of each of a hundred evenings, and then tries every sequence
+  of moves. Wherever one wins, so does following the hints.
 - Over a thousand evenings are played, at random and along the hints. At each turn:
   - A witness who knows only the rules and the events works out who has to hear, agree, give up,
     sulk, gossip, follow or stay put, and in what order. The game has to match.
@@ -67,8 +72,8 @@ All that's printed is only tested, and so is that the events are what you asked 
   phrase in it. One that takes no turn has to change nothing.
 - What each habit makes its owner do, and the wording.
 
-**Checked as it runs:** a hint's whole plan is replayed to a happy ending before it's offered. Once
-you've strayed, the search sometimes misses a way that exists.
+**Checked as it runs:** a hint's whole plan is replayed to a happy ending before it's offered. That
+the later hints keep to that plan is only tested.
 
 ## The code
 In src/, `house` has the physical facts and `minds` the beliefs. `evening`, with its parts `company`

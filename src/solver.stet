@@ -4,7 +4,9 @@ import ./cast { Lamp, Person, Room }
 import ./evening { Action, Evening, Position }
 
 // A narrow beam is quick and usually enough. The wider ones are for evenings that have gone wrong.
-const beam_widths = [8, 100, 2000]
+// The widest sets what a hint can cost, which has to stay within about three seconds and a few
+// hundred megabytes.
+const beam_widths = [8, 100, 2000, 20_000]
 
 // Of two actions that look equally good, the search prefers the earlier.
 const every_action: List<Action> = list_actions()

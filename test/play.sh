@@ -1,5 +1,5 @@
 #!/bin/sh
-# Plays the built program: the README's evening, and then some very large input.
+# Plays the built program: the README's evening, a slow hint, and then some very large input.
 set -e
 
 printf '%s\n' wait 'call tibbs' 'give lamp to tibbs' propose 'take lamp' wait wait 'call robin' \
@@ -8,6 +8,14 @@ grep -q 'engaged, on purpose' won.txt
 grep -q '^Robin expects to marry you' won.txt
 grep -q '^Mr Pym expects to marry Mrs Tibbs' won.txt
 test "$(awk 'length > 79' won.txt)" = ""
+
+# A hint takes longest when it finds nothing, with many turns to go. This one takes about two
+# seconds, and the limit leaves room for a slow and busy machine.
+{
+  yes wait | head -n 7
+  echo hint
+} | timeout 20 "$PROGRAM" --seed 3004 > stuck.txt
+grep -q "can't see a way" stuck.txt
 
 # Neither a line of a million words, even ones that mean something, nor 100,000 lines of nonsense
 # takes a turn.
