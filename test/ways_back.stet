@@ -34,8 +34,9 @@ fn can_be_won(evening: Evening, edit tried: Set<Position>) -> Bool {
   if evening.is_happy() { return true }
   if is_too_late(evening) or not tried.add(evening.position()) { return false }
   for move in every_move {
+    if evening.refusal(move) is not none { continue }
     var next = copy evening
-    next.play_turn(move) catch _ { continue }
+    next.play_turn(move) catch _ { panic("a move with no refusal was refused") }
     if can_be_won(next, edit tried) { return true }
   }
 
