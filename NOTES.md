@@ -13,6 +13,8 @@ None.
 7. A line takes a turn only if that turn does what the line says, and a refused line changes nothing.
 8. Once you have explained to the widow, she never passes on anything that she heard before that.
 9. Whenever the pike makes a suggestion, following its hints ends the evening happily.
+10. No evening ends happily unless you or Robin have seen the other's heart.
+11. Whoever "has it from" someone really was told it by them, and nobody overhears a murmur.
 
 ## Other rules that a player would notice
 - The ending is happy when you and Robin each think you are marrying the other, and neither the
@@ -53,20 +55,37 @@ None.
 - Anyone who is accepted while free goes along with it. You always accept Robin, and never give
   Robin up, short of seeing another's heart.
 - People give up an engagement on hearing that their intended is marrying someone else.
-- Two who have agreed to marry retire to the scullery, with any lamp they hold, and won't be called
-  away. That never includes you.
+- Whoever has it from their intended's own lips that the two are marrying is courting. They retire
+  to the scullery, with any lamp they hold, and won't be called away. That never includes you.
 - Robin is busy for the first five to seven turns. On hearing that you're marrying someone else, a
   free Robin sulks in the parlour until you explain, or better news comes.
 - If Robin is out of the room when the widow hears that someone is marrying you, she carries the
   news as soon as she's free, even if it has stopped being true.
 - An explanation is private. It ends the listener's engagement, unless that is Robin's to you, and
-  yours to the listener, unless that is Robin. The listener also forgets any talk about you.
+  yours to the listener, unless that is Robin. The listener also forgets any talk about you and
+  whatever they have from you, and stops being huffy.
 - An explanation to the widow, free or engaged, makes her drop the news that she's carrying and go
   back to her habit. She carries it again if she hears it again. Explaining to anyone else doesn't
   stop her, and Robin keeps whatever she has already told.
+- A rumour is news like any other, but only its listener hears it. A free Mr Pym or Mrs Tibbs
+  believes that someone is marrying them if you say so. Robin doesn't, and nobody does on the
+  widow's word.
+- The widow carries one piece of news, the latest that she was given to carry. While she's engaged,
+  your rumour waits until she's free. She tells it aloud, so the whole room has it from her, and
+  even you may give someone up over it.
+- Someone with news from you asks its subject before anything else, even while huffy, busy or just
+  called in. That turn counts towards their stay. Nobody asks you or the goat.
+- A denial makes the asker forget just that news, and the widow goes on carrying any other. It ends
+  an engagement to the subject only if that rests on your word.
+- Someone huffy won't be called, sent, told a rumour or asked for news. Otherwise they carry on, and
+  a huffy Robin can still accept you.
+- In a rumour, "him" or "her" can only be the listener, and "you" is refused, since it could be
+  either of you. A rumour that says more or less is refused as such, wherever its listener is.
+- `talk` that names nobody else is still `look`.
 - The goat understands no speech, and does as she's asked only when you're in the room with her.
 - A bystander who is asked into a room stays for your next turn, and Robin for your next two.
-- A hint tries its quick searches first, and thinks for longer only if they find nothing. The same
-  seed and lines give the same hint, however fast the machine is.
+- A hint tries its quick searches first, and thinks for longer only if they find nothing. It tries
+  rumours last. Its five seconds are a fixed amount of searching, so the same seed and lines give
+  the same hint, however fast the machine is.
 - Quitting, or the end of the input, prints the closing lines. Every ending exits with 0. A line
   that says more, such as `exit kitchen`, is refused.
