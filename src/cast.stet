@@ -9,6 +9,13 @@ pub table Person | title: Str  | their: Str {
   sweetheart     | "Robin"     | "their"
 }
 
+// Robin stays Robin.
+pub table pronoun_for(person: Person) -> Str? {
+  :lodger             => "him"
+  :widow or :goat     => "her"
+  :you or :sweetheart => none
+}
+
 // Each room has a door to both of the others.
 pub type Room = kitchen | parlour | scullery
 

@@ -6,7 +6,7 @@ import ./cast { Lamp, Person, Room }
 import ./evening { Action }
 import ./house { House }
 
-pub type Command = act(Action) | look | look_at(Person) | who | hint | help | quit
+pub type Command = act(Action) | look | look_at(Person) | talk_to(Person) | who | hint | help | quit
 
 pub type Confusion =
   | blank
@@ -44,7 +44,8 @@ table Verb | words: Str {
   tell     | "tell"
   explain  | "explain apologise apologize jilt"
   wait     | "wait z"
-  look     | "look l examine x watch talk inventory i"
+  look     | "look l examine x watch inventory i"
+  talk     | "talk"
   who      | "who score"
   hint     | "hint"
   help     | "help h ?"
@@ -100,6 +101,12 @@ fn split_verb(words: [Str]) -> (Verb, Mentions) {
     )
   }
 
+  if first is "ask" | "talk" and words.has("news") {
+    mentions = mentions_in(words[1..].filter(word => word != "news"))
+    if mentions.person is none { fail Confusion.needs_person }
+    return (:talk, mentions)
+  }
+
   // In "call out to Pym", it isn't Pym who's to go out.
   if words is ["call", "out", "to" | "for", ..] { return (:call, mentions_in(words[2..])) }
   if verb_called(first) is some(verb) { return (verb, mentions_in(words[1..])) }
@@ -116,7 +123,11 @@ fn split_verb(words: [Str]) -> (Verb, Mentions) {
 }
 
 fn takes_turn(verb: Verb, mentions: Mentions) -> Bool {
-  if verb == :look { mentions.has_pan } else { verb is not :who | :hint | :help | :quit }
+  match verb {
+    :talk if mentions.names_another() => false
+    :look | :talk => mentions.has_pan
+    else => verb is not :who | :hint | :help | :quit
+  }
 }
 
 // A room after "from" says where the line's subject is now.
@@ -176,7 +187,8 @@ fn command_for(verb: Verb, mentions: Mentions, house: House) -> Command {
     :tell | :explain if mentions.room is not none => :act(request(verb, mentions, house))
     :tell | :explain => :act(:explain(mentions.named_person()))
     :wait => :act(:wait)
-    :look => {
+    :talk if mentions.names_another() => :talk_to(mentions.named_person())
+    :look | :talk => {
       if mentions.has_pan { return :act(:peer) }
       if mentions.person is some(person) { return :look_at(person) }
       is_about_me = mentions.has(:at, :me) or mentions.has(:bare, :me)

@@ -21,6 +21,10 @@ test read_at_start {
   "z"                                   => :act(:wait)
   "look"                                => :look
   "x goat"                              => :look_at(:goat)
+  "talk to Mr Pym"                      => :talk_to(:lodger)
+  "talk with tibbs by the pan"          => :talk_to(:widow)
+  "ask robin for the news"              => :talk_to(:sweetheart)
+  "talk"                                => :look
   "?"                                   => :help
   "exit"                                => :quit
   "Quit, please."                       => :quit
@@ -32,6 +36,8 @@ test "a line that makes no sense says why" {
   expect read_at_start("take spoon") fails :unknown_word("spoon")
   expect read_at_start("robin kitchen") fails :no_verb
   expect read_at_start("call") fails :needs_person
+  expect read_at_start("ask for news") fails :needs_person
+  expect read_at_start("send pym for news") fails :unclear(none)
   expect read_at_start("go") fails :needs_room
   expect read_at_start("take") fails :needs_lamp
   expect read_at_start("call pym robin") fails :too_many_things
@@ -92,5 +98,8 @@ test "every verb for looking finds everyone, by each of their names" {
     ("robin", Person.sweetheart),
     ("my sweetheart", Person.sweetheart),
   )
-  expect read_at_start("{verb} {each("", "at")} {name}") == :look_at(person)
+  rest = "{each("", "at")} {name}"
+  expect read_at_start("{verb} {rest}") == :look_at(person)
+  expect read_at_start("talk {rest}")
+    == if person == :you { :look_at(:you) } else { :talk_to(person) }
 }

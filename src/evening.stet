@@ -5,7 +5,7 @@ import ./cast { Lamp, Person, Room }
 import ./events { Deed, Event, Excuse, Mood }
 import ./habits { Casting, Habit, Routine, Setup, Task }
 import ./house { House, Place, Sight, is_still, turns_to_settle }
-import ./minds { Engagement, Mind, Minds, News }
+import ./minds { Engagement, Mind, Minds, News, Outlook }
 
 pub type Action =
   | go(Room)
@@ -29,6 +29,7 @@ pub type Refusal =
   | only_yourself
   | pan_is_elsewhere
   | no_audience
+  | above_gossip
 
 pub type Evening {
   pub readonly house: House,
@@ -83,6 +84,14 @@ pub fn Evening.refusal(self, action: Action) -> Refusal? {
     :propose if @company_of(:you).is_empty() => :no_audience
     else => none
   }
+}
+
+// Returns the reason that you can't exchange news with this person now, if there is one.
+pub fn Evening.refusal_to_talk(self, person: Person) -> Refusal? {
+  if person == :you { return :only_yourself }
+  if not @house.are_together(:you, person) { return :person_is_elsewhere(person) }
+  if not minds.can_follow_speech(person) { return :above_gossip }
+  none
 }
 
 pub fn Evening.play_turn(edit self, action: Action) {
@@ -222,9 +231,10 @@ fn Evening.crowd_round_pan(edit self) {
   }
 }
 
-// All that decides how an evening can go on from here.
-pub type Position { house: House, minds: Minds, roles: [Role; 4], gossip: News? }
+// All that decides how an evening can go on from here. Anything more would fill the hint's search
+// with positions that play alike, and so change its hints.
+pub type Position { house: House, outlook: Outlook, roles: [Role; 4], gossip: News? }
 
 pub fn Evening.position(self) -> Position {
-  Position { house: @house, minds: @minds, roles: @roles, gossip: @gossip }
+  Position { house: @house, outlook: @minds.outlook(), roles: @roles, gossip: @gossip }
 }

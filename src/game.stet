@@ -1,5 +1,6 @@
 // One sitting: takes each typed line, and answers with the paragraphs to print.
 import printf
+import ./cast { Person }
 import ./commands { Command, Confusion }
 import ./evening { Action, Evening, Refusal, is_stirred_in }
 import ./habits { Setup }
@@ -35,6 +36,7 @@ const help: List<Text> = [
   "  wait",
   "These are free:",
   "  look, look at pym             everybody has a habit",
+  "  talk to pym                   or: ask pym for news",
   "  who                           expects to marry whom",
   "  hint, help, quit",
 ]
@@ -74,6 +76,7 @@ pub fn Game.answer(edit self, line: Str) -> List<Text> uses nothing {
     :look => @look()
     :look_at(:you) => ["You have your good boots on."]
     :look_at(person) => [@evening.habit_of(person).description]
+    :talk_to(person) => @talk_to(person)
     :who => view.engagements(@evening.minds)
     :hint => [@hint()]
     :help => help
@@ -83,6 +86,11 @@ pub fn Game.answer(edit self, line: Str) -> List<Text> uses nothing {
 
 fn Game.look(self) -> List<Text> {
   [view.describe_room(@evening.house.room_of(:you))] + view.status(@evening)
+}
+
+fn Game.talk_to(self, person: Person) -> List<Text> {
+  if @evening.refusal_to_talk(person) is some(refusal) { return [objection(refusal)] }
+  view.hearsay(@evening.minds, person)
 }
 
 fn Game.hint(edit self) -> Text {
@@ -151,5 +159,6 @@ fn objection(refusal: Refusal) -> Text {
     :only_yourself => "You have been talking to yourself quite enough."
     :pan_is_elsewhere => "The pan is in the kitchen, and you aren't."
     :no_audience => "It goes beautifully, but there's nobody here."
+    :above_gossip => "The goat is above gossip."
   }
 }

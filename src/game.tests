@@ -59,6 +59,9 @@ fn Sitting.enter(edit self, line: Str) {
   @check_status(rest)
   @witness.check_engagements(@answer_to("who"))
   @witness.check_closing(@answer_to("quit"))
+  for person in Person.all[1..] {
+    @witness.check_news(person, @answer_to("talk to {person.title}"))
+  }
 }
 
 fn play_at_random(take sitting: Sitting, seed: Int) -> Curtain {

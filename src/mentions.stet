@@ -87,9 +87,9 @@ fn mentions_in(words: [Str]) -> Mentions {
   mentions
 }
 
-// A verb means nothing after the start of a line, but it isn't an unknown word.
+// A verb means nothing after the start of a line, but it isn't an unknown word. Nor is "news".
 fn confusion_over(word: Str) -> Confusion {
-  if verb_called(word) is none { :unknown_word(word) } else { :unclear(none) }
+  if verb_called(word) is none and word != "news" { :unknown_word(word) } else { :unclear(none) }
 }
 
 // Returns the link that holds when `unused` has led to no thing, and `next` follows it.
@@ -141,6 +141,8 @@ fn Mentions.has_destination(self) -> Bool {
 }
 
 fn Mentions.is_about_lamp(self) -> Bool { @phrases.any(phrase => phrase.is_lamp_as_object()) }
+
+fn Mentions.names_another(self) -> Bool { @person is some(person) and person != :you }
 
 fn Mentions.named_person(self) -> Person { @person else fail Confusion.needs_person }
 

@@ -11,10 +11,13 @@ pub data Engagement { partner: Person, source: Source }
 // A report that `who` is marrying `partner`.
 pub data News { who: Person, partner: Person }
 
+// Whom someone is said to be marrying, and who said so.
+pub data Hearsay { partner: Person, teller: Person }
+
 pub data Mind {
   engagement: Engagement? = none,
   // Whom each of the others was marrying, when this person last heard. It may be out of date.
-  heard: [Person?; 5] = [none; 5],
+  heard: [Hearsay?; 5] = [none; 5],
 }
 
 pub type Minds { minds: [Mind; 5] }
@@ -37,8 +40,16 @@ pub fn Minds.of(self, person: Person) -> Mind { @minds[Int(person)] }
 // Whom this person thinks they are marrying.
 pub fn Minds.intended(self, person: Person) -> Person? { @of(person).engagement?.partner }
 
+pub fn Minds.heard_of(self, person: Person, subject: Person) -> Hearsay? {
+  @minds[Int(person)].heard[Int(subject)]
+}
+
 pub fn Minds.has_heard(self, person: Person, news: News) -> Bool {
-  @of(person).heard[Int(news.who)] == news.partner
+  @heard_of(person, news.who)?.partner == news.partner
+}
+
+pub fn Minds.has_it_from(self, person: Person, teller: Person, news: News) -> Bool {
+  @heard_of(person, news.who) == Hearsay { partner: news.partner, teller }
 }
 
 pub fn Minds.look_in_pan(edit self, house: House, viewer: Person) -> Sight {
@@ -118,10 +129,22 @@ pub fn Minds.hear(
 
   // They do learn that, and it replaces only what they had heard of the same person.
   claim if takes_in(listener, news) {
-    @of(listener).heard[..]
-      == (old @of(listener).heard[..]).with_item_at(Int(news.who), news.partner)
+    @has_heard(listener, news)
   } else {
     @of(listener) == old @of(listener)
+  }
+
+  claim every subject: Person {
+    if subject != news.who {
+      @heard_of(listener, subject) == old @heard_of(listener, subject)
+    }
+  }
+
+  // News heard again keeps its teller, unless its subject now tells it.
+  claim if old @has_heard(listener, news) and speaker != news.who {
+    @heard_of(listener, news.who) == old @heard_of(listener, news.who)
+  } else if takes_in(listener, news) {
+    @has_it_from(listener, speaker, news)
   }
 
   // The reaction that's returned, and so told in the story, is the change that was made.
@@ -149,8 +172,12 @@ pub fn Minds.hear(
 
   if not can_follow_speech(listener) or listener == news.who { return :unmoved }
   reaction = reaction_to(news, speaker, listener, @intended(listener))
+  keeps_teller = @has_heard(listener, news) and speaker != news.who
   edit mind = @minds[Int(listener)]
-  mind.heard[Int(news.who)] = news.partner
+  if not keeps_teller {
+    mind.heard[Int(news.who)] = Hearsay { partner: news.partner, teller: speaker }
+  }
+
   match reaction {
     :unmoved => {}
     :agrees => mind.engagement = Engagement { partner: speaker, source: :word_of(speaker) }
@@ -208,9 +235,39 @@ pub fn Minds.explain(edit self, house: House, listener: Person) {
   is_true_love = listener == :sweetheart and @intended(listener) == :you
   edit mind = @minds[Int(listener)]
   if not is_true_love { mind.engagement = none }
-  for edit partner in mind.heard {
-    if partner == :you { partner = none }
+  for edit hearsay in mind.heard {
+    if hearsay?.partner == :you { hearsay = none }
   }
 
   mind.heard[Int(Person.you)] = none
+}
+
+// As much of the minds as can affect a later turn, with a number for each.
+pub type Outlook = [Int; 5]
+
+pub fn Minds.outlook(self) -> Outlook {
+  var outlook = [0; 5]
+  for person in Person.all {
+    var number = engagement_digit(@minds[Int(person)].engagement)
+    for subject in Person.all {
+      number = number * hearsay_digits + hearsay_digit(@heard_of(person, subject))
+    }
+
+    outlook[Int(person)] = number
+  }
+
+  outlook
+}
+
+fn engagement_digit(engagement: Engagement?) -> Int {
+  Engagement { partner, source } = engagement else return 0
+  grounds = if source is :word_of(speaker) { 1 + Int(speaker) } else { 0 }
+  1 + Int(partner) + 5 * grounds
+}
+
+const hearsay_digits = 6
+
+// Who told it makes no difference to what anyone does.
+fn hearsay_digit(hearsay: Hearsay?) -> Int {
+  if hearsay is some(heard) { 1 + Int(heard.partner) } else { 0 }
 }

@@ -1,8 +1,9 @@
 // Puts a turn's events into words.
 import ./business
-import ./cast { Lamp, Person, Room }
+import ./cast { Lamp, Person, Room, pronoun_for }
 import ./events { Event, Excuse, Mood }
 import ./house { Sight }
+import ./minds { News }
 
 // Returns a line for each event worth telling. You began the turn in `first_room`. The audience of
 // a farce sees every room, so what matters elsewhere is told too, in brackets.
@@ -72,6 +73,13 @@ pub fn does(person: Person, verb: Str) -> Text {
 
 fn conjugated(person: Person, verb: Str) -> Text {
   if person == :you { verb } else { "{verb}s" }
+}
+
+// Words the news as this listener has it, as in "Mrs Tibbs is marrying him".
+pub fn tell_news(news: News, listener: Person) -> Text {
+  pronoun = if news.partner == listener { pronoun_for(listener) } else { none }
+  verb = if news.who == :you { "are" } else { "is" }
+  "{news.who.title} {verb} marrying {pronoun else news.partner.title}"
 }
 
 table tell_walk(actor: Person, is_arriving: Bool, to: Room) -> Text {

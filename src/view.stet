@@ -2,9 +2,9 @@
 import ./cast { Lamp, Person, Room }
 import ./evening { Evening }
 import ./house { Heat, House, boiling_heat, simmering_heat }
-import ./minds { Minds }
+import ./minds { Minds, News }
 import ./page { labeled_row }
-import ./story { capitalized, does }
+import ./story { capitalized, does, tell_news }
 
 // What follows every turn: what's about to happen, and then a line for each room and the pan.
 pub fn status(evening: Evening) -> List<Text> {
@@ -100,4 +100,17 @@ fn engagement_of(minds: Minds, person: Person) -> Text {
   }
 
   "{does(person, "expect")} to marry {engagement.partner.title}, {grounds}."
+}
+
+// One line for each of the cast that this person has news of.
+pub fn hearsay(minds: Minds, person: Person) -> List<Text> {
+  name = capitalized(person.title)
+  var lines = List<Text>()
+  for who in Person.all {
+    heard = minds.heard_of(person, who) else continue
+    news = News { who, partner: heard.partner }
+    lines.push("{name} has it from {heard.teller.title} that {tell_news(news, person)}.")
+  }
+
+  if lines.is_empty() { ["{name} has heard nothing."] } else { lines }
 }

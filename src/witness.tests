@@ -15,6 +15,8 @@ pub type Witness {
   engagements: Map<Person, Engagement> = Map(),
   // For each pair (listener, who), whom the listener last heard that `who` was marrying.
   heard: Map<(Person, Person), Person> = Map(),
+  // For each of those pairs, whom the listener has it from.
+  tellers: Map<(Person, Person), Person> = Map(),
   // What the widow means to tell Robin.
   gossip: News? = none,
   // The pairs (speaker, listener) in which the speaker has told of their own engagement, since
@@ -131,7 +133,7 @@ fn Witness.follow_speech(edit self, speaker: Person, news: News) {
     if speaker == news.who { @told.add((speaker, listener)) }
     if listener == :goat or listener == news.who { continue }
     was_sulking = @is_robin_sulking()
-    @heard[(listener, news.who)] = news.partner
+    @note(speaker, listener, news)
     @react(speaker, listener, news)
     if @is_robin_sulking() and not was_sulking { @owed.push((:sweetheart, :took_offence)) }
     if listener == :widow and news.partner == :you and @rooms[:sweetheart] != @rooms[:widow] {
@@ -143,6 +145,12 @@ fn Witness.follow_speech(edit self, speaker: Person, news: News) {
   if @owed.has((news.partner, :agreed(speaker))) {
     @follow_speech(news.partner, News { who: news.partner, partner: speaker })
   }
+}
+
+fn Witness.note(edit self, speaker: Person, listener: Person, news: News) {
+  pair = (listener, news.who)
+  if @heard.get(pair) != news.partner or speaker == news.who { @tellers[pair] = speaker }
+  @heard[pair] = news.partner
 }
 
 fn Witness.react(edit self, speaker: Person, listener: Person, news: News) {
@@ -285,7 +293,10 @@ pub fn Witness.check_turn(edit self, after: Evening) {
     mind = after.minds.of(person)
     expect after.house.room_of(person) == @rooms[person]
     expect mind.engagement == @engagements.get(person)
-    for who in Person.all { expect mind.heard[Int(who)] == @heard.get((person, who)) }
+    for who in Person.all {
+      expect mind.heard[Int(who)]?.partner == @heard.get((person, who))
+      if mind.heard[Int(who)] is some(heard) { expect heard.teller == @tellers[(person, who)] }
+    }
   }
 
   expect after.house.heat == @turn
@@ -344,6 +355,30 @@ pub fn Witness.check_engagements(self, printed: [Text]) {
 
     expect printed[at].lower_ascii() == "{subject} to marry {ending}.".lower_ascii()
   }
+}
+
+// Checks what's printed when you ask this person for news.
+pub fn Witness.check_news(self, person: Person, printed: [Text]) {
+  name = if person == :goat { "The goat" } else { person.title }
+  expected: List<Text> = match person {
+    _ if @rooms[person] != @rooms[:you] => ["{name} isn't in this room."]
+    :goat => ["The goat is above gossip."]
+    _ if not Person.all.any(who => @heard.has((person, who))) => ["{name} has heard nothing."]
+    else => Person.all.filter_map(who => @news_line(person, who))
+  }
+
+  expect printed == expected
+}
+
+fn Witness.news_line(self, person: Person, who: Person) -> Text? {
+  subject: Text = if who == :you { "you are" } else { "{who.title} is" }
+  partner = match (person, try @heard.get((person, who))) {
+    (:lodger, :lodger) => "him"
+    (:widow, :widow) => "her"
+    (_, other) => other.title
+  }
+
+  "{person.title} has it from {@tellers[(person, who)].title} that {subject} marrying {partner}."
 }
 
 pub table Curtain | words: Str {
