@@ -1,10 +1,11 @@
 // Reads a typed line. A command is a verb, and then the people and things it's about, in any order.
 // The verb suggests an action, which has to fit all the rest of the line.
-part fit, mentions
+part fit, mentions, telling
 
-import ./cast { Lamp, Person, Room }
+import ./cast { Lamp, Person, Room, pronoun_for }
 import ./evening { Action }
 import ./house { House }
+import ./minds { News }
 
 pub type Command = act(Action) | look | look_at(Person) | talk_to(Person) | who | hint | help | quit
 
@@ -58,6 +59,7 @@ fn verb_called(word: Str) -> Verb? { Verb.all.first_where(verb => verb.words.wor
 pub fn parse(line: Str, house: House) -> Command {
   lowered = line.lower_ascii()
   words = lowered.words().map(word => word.trim_chars(punctuation)).filter(word => word != "")
+  if words is ["tell", ..] and words.any(is_rumour_word) { return :act(rumour_in(words[1..])) }
   (verb, mentions) = split_verb(words)
   if takes_turn(verb, mentions) and not are_origins_true(verb, mentions, house) {
     fail Confusion.unclear(none)
@@ -248,5 +250,6 @@ pub table wording(action: Action) -> Text {
   :ask(person, :kitchen) => "call {person.title} to kitchen"
   :ask(person, room)     => "send {person.title} to {room}"
   :explain(person)       => "explain to {person.title}"
+  :murmur(news, person)  => rumour_wording(news, person)
   :wait                  => "wait"
 }

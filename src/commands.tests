@@ -103,3 +103,42 @@ test "every verb for looking finds everyone, by each of their names" {
   expect read_at_start("talk {rest}")
     == if person == :you { :look_at(:you) } else { :talk_to(person) }
 }
+
+test "a rumour can be worded in several ways" {
+  (line, listener, who, partner) = each(
+    ("tell pym that tibbs is marrying the goat", Person.lodger, Person.widow, Person.goat),
+    ("Tell Mr. Pym Mrs. Tibbs is marrying Mr. Pym!", :lodger, :widow, :lodger),
+    ("tell the lodger the widow is marrying him", :lodger, :widow, :lodger),
+    ("tell the widow tibbs that I am marrying her", :widow, :you, :widow),
+    ("tell tibbs I'm marrying my sweetheart", :widow, :you, :sweetheart),
+    ("tell robin that pym is marrying me, please", :sweetheart, :lodger, :you),
+    ("tell mr pym mr pym is marrying robin", :lodger, :lodger, :sweetheart),
+  )
+  expect read_at_start(line) == :act(:murmur(News { who, partner }, listener))
+}
+
+test "a rumour that says more or less is refused" {
+  expect read_at_start("tell pym that tibbs is not marrying him") fails :unknown_word("not")
+  line = each(
+    "tell pym that",
+    "tell pym that tibbs is marrying",
+    "tell pym that marrying him",
+    "tell pym is marrying tibbs",
+    "tell mr pym is marrying tibbs",
+    "tell mr tibbs is marrying robin",
+    "tell that tibbs is marrying pym",
+    "tell pym tibbs marrying robin",
+    "tell pym tibbs is robin",
+    "tell pym that tibbs is marrying him in the parlour",
+    "tell pym robin that tibbs is marrying him",
+    "tell pym that tibbs is marrying robin, goat",
+    "tell pym that tibbs is marrying the lamp",
+    "tell pym that tibbs is marrying you",
+    "tell pym that robin is marrying her",
+    "tell robin that tibbs is marrying him",
+    "tell pym that tibbs is to marry him",
+    "ask pym that tibbs is marrying him",
+    "explain to pym that I am marrying robin",
+  )
+  expect read_at_start(line) fails :unclear(none)
+}

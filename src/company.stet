@@ -13,7 +13,7 @@ type Role {
   first_turn: Size,
   // The number of turns for which they'll stay where they've been put.
   pause: Size = 0,
-  // Who has been told of their engagement, since they last saw the heart.
+  // Who has been told of their engagement, since they last saw the heart or took your word for one.
   has_told: [Bool; 5] = [false; 5],
 }
 

@@ -17,6 +17,7 @@ pub type Action =
   | propose
   | ask(Person, to: Room)
   | explain(to: Person)
+  | murmur(News, to: Person)
   | wait
 
 pub type Refusal =
@@ -30,13 +31,15 @@ pub type Refusal =
   | pan_is_elsewhere
   | no_audience
   | above_gossip
+  | unbelievable
+  | nerve_fails
 
 pub type Evening {
   pub readonly house: House,
   pub readonly minds: Minds,
   // Everyone has one but you.
   roles: [Role; 4],
-  // What the widow has heard about you, and feels that Robin ought to know.
+  // What the widow has heard about you or from you, and feels that Robin ought to know.
   gossip: News? = none,
   // What happened in the latest turn.
   pub readonly events: List<Event> = [],
@@ -82,8 +85,15 @@ pub fn Evening.refusal(self, action: Action) -> Refusal? {
     :ask(person, room) if @house.room_of(person) == room => :already_there(person, room)
     :stir | :peer | :propose if here != :kitchen => :pan_is_elsewhere
     :propose if @company_of(:you).is_empty() => :no_audience
+    :murmur(news, listener) => @refusal_to_talk(listener) else flaw_in(news, listener)
     else => none
   }
+}
+
+fn flaw_in(rumour: News, listener: Person) -> Refusal? {
+  if rumour.who == listener or rumour.who == rumour.partner { return :unbelievable }
+  is_proposal = listener == :sweetheart and rumour == News { who: :you, partner: :sweetheart }
+  if is_proposal { :nerve_fails } else { none }
 }
 
 // Returns the reason that you can't exchange news with this person now, if there is one.
@@ -165,6 +175,7 @@ fn Evening.perform(edit self, action: Action) {
       if person == :widow { @gossip = none }
       @record(:you, :explained(person))
     }
+    :murmur(news, listener) => @murmur(news, listener)
     :wait => @record(:you, :waited)
   }
 }

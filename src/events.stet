@@ -26,6 +26,8 @@ pub type Deed =
   | agreed(Person)
   | gave_up(Person)
   | gossiped(News)
+  | murmured(News, to: Person)
+  | believed(suitor: Person)
   | took_offence
   | explained(to: Person)
   | waited

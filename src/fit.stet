@@ -22,6 +22,7 @@ fn Reading.fits_phrase(self, phrase: Phrase) -> Bool {
     :peer => @fits_peering(phrase)
     :propose => @fits_proposal(phrase)
     :explain(_) => @fits_explanation(phrase)
+    :murmur(_, _) => false
     :wait => @fits_waiting(phrase)
   }
 }
@@ -181,7 +182,7 @@ fn Reading.fits_direction(self, direction: Direction) -> Bool {
       :out => @verb == :point and @mentions.has_pan
       else => false
     }
-    :explain(_) => false
+    :explain(_) | :murmur(_, _) => false
     :wait => direction == :around or @is_awaiting_arrival()
   }
 }

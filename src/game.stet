@@ -33,6 +33,7 @@ const help: List<Text> = [
   "  propose                       everyone else in the kitchen looks in the pan",
   "  peer                          so do you",
   "  explain to pym                that it was all a trick of the light",
+  "  tell pym that tibbs is marrying him    or any other rumour of a marriage",
   "  wait",
   "These are free:",
   "  look, look at pym             everybody has a habit",
@@ -160,5 +161,7 @@ fn objection(refusal: Refusal) -> Text {
     :pan_is_elsewhere => "The pan is in the kitchen, and you aren't."
     :no_audience => "It goes beautifully, but there's nobody here."
     :above_gossip => "The goat is above gossip."
+    :unbelievable => "Nobody would believe that."
+    :nerve_fails => "Your nerve fails. That's what the milk is for."
   }
 }

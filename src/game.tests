@@ -95,6 +95,29 @@ test "and they do on a thousand fixed evenings" {
   for seed in 0..1000 { _ = play_at_random(Sitting.new(seed), seed) }
 }
 
+const names: List<Text> = ["me", "pym", "tibbs", "the goat", "robin"]
+
+// Half of the lines are rumours, though most of those are refused.
+fn gossip_at_random(take sitting: Sitting, seed: Int) {
+  var rng = random.new(seed)
+  while not sitting.game.is_finished {
+    line: Text = if rng.below(2) == 0 {
+      typed_lines[rng.below(typed_lines.size)]
+    } else {
+      "tell {names[1 + rng.below(4)]} {names[rng.below(5)]} is marrying {names[rng.below(5)]}"
+    }
+
+    sitting.enter(line)
+  }
+}
+
+test "and when you start rumours" (seed: Int) { gossip_at_random(Sitting.new(seed), seed) }
+
+test "and on a thousand fixed evenings of rumours" {
+  set_time_limit(120s)
+  for seed in 0..1000 { gossip_at_random(Sitting.new(seed), seed) }
+}
+
 // Random play seldom gets near Robin's yes, so this sets out from each step on the way there.
 test "and on evenings that follow the hints, or stray from them at any point" {
   set_time_limit(120s)

@@ -87,9 +87,11 @@ fn mentions_in(words: [Str]) -> Mentions {
   mentions
 }
 
-// A verb means nothing after the start of a line, but it isn't an unknown word. Nor is "news".
+// A verb means nothing after the start of a line, but it isn't an unknown word. The same goes for
+// the words of a rumour or of a request for news, outside one.
 fn confusion_over(word: Str) -> Confusion {
-  if verb_called(word) is none and word != "news" { :unknown_word(word) } else { :unclear(none) }
+  is_known = verb_called(word) is not none or is_rumour_word(word) or word == "news"
+  if is_known { :unclear(none) } else { :unknown_word(word) }
 }
 
 // Returns the link that holds when `unused` has led to no thing, and `next` follows it.

@@ -21,11 +21,14 @@ pub data Mind {
 }
 
 pub type Minds { minds: [Mind; 5] }
-  // Nobody expects to marry themselves, and the only word that engages anyone is their intended's.
+  // Nobody expects to marry themselves, and the only word that engages anyone is their intended's,
+  // or for a bystander yours.
   claim every person: Person {
     if @minds[Int(person)].engagement is some(engagement) {
       engagement.partner != person
-        and (engagement.source == :heart or engagement.source == :word_of(engagement.partner))
+        and (engagement.source == :heart
+          or engagement.source == :word_of(engagement.partner)
+          or (engagement.source == :word_of(:you) and person is :lodger | :widow))
     }
   }
 
@@ -81,7 +84,8 @@ fn reaction_to(news: News, speaker: Person, listener: Person, intended: Person?)
   if news.partner == listener {
     // Anyone free is too polite to refuse, and for Robin you would break any engagement.
     is_willing = intended is none or (listener == :you and speaker == :sweetheart)
-    is_accepted = speaker == news.who and intended != speaker
+    is_credible = speaker == news.who or (speaker == :you and listener != :sweetheart)
+    is_accepted = is_credible and intended != news.who
     return if is_willing and is_accepted { :agrees } else { :unmoved }
   }
 
@@ -104,6 +108,12 @@ pub spec fn is_news_of_rival(news: News, listener: Person, intended: Person) -> 
     or (news.partner == intended and news.who != listener)
 }
 
+// Whether a free listener takes these words for an offer of marriage.
+spec fn is_offer(news: News, speaker: Person, listener: Person) -> Bool {
+  news.partner == listener
+    and (news.who == speaker or (speaker == :you and listener is :lodger | :widow))
+}
+
 pub fn Minds.hear(
   edit self,
   house: House,
@@ -116,11 +126,11 @@ pub fn Minds.hear(
     if other != listener { @of(other) == old @of(other) }
   }
 
-  // Words engage you only to the speaker, and only if they have just said that they're marrying
-  // you.
+  // Words engage the listener only to someone who is said to be marrying them, and only if that
+  // person says so, or you say so to a bystander.
   claim @of(listener).engagement == old @of(listener).engagement
     or @intended(listener) is none
-    or (@intended(listener) == speaker and news == News { who: speaker, partner: listener })
+    or (@intended(listener) == news.who and is_offer(news, speaker, listener))
 
   // The listener learns nothing about the others but what was said.
   claim every other: News {
@@ -150,14 +160,14 @@ pub fn Minds.hear(
   // The reaction that's returned, and so told in the story, is the change that was made.
   claim @of(listener).engagement == match result {
     :unmoved => old @of(listener).engagement
-    :agrees => Engagement { partner: speaker, source: :word_of(speaker) }
+    :agrees => Engagement { partner: news.who, source: :word_of(speaker) }
     :gives_up(_) => none
   }
 
   // Anyone who is accepted while free goes along with it, and you always accept Robin.
   claim (result == :agrees)
     == (takes_in(listener, news)
-      and news == News { who: speaker, partner: listener }
+      and is_offer(news, speaker, listener)
       and (old @intended(listener) is none
         or (listener == :you and speaker == :sweetheart and old @intended(:you) != :sweetheart)))
 
@@ -180,7 +190,7 @@ pub fn Minds.hear(
 
   match reaction {
     :unmoved => {}
-    :agrees => mind.engagement = Engagement { partner: speaker, source: :word_of(speaker) }
+    :agrees => mind.engagement = Engagement { partner: news.who, source: :word_of(speaker) }
     :gives_up(_) => mind.engagement = none
   }
 
@@ -250,7 +260,7 @@ pub fn Minds.outlook(self) -> Outlook {
   for person in Person.all {
     var number = engagement_digit(@minds[Int(person)].engagement)
     for subject in Person.all {
-      number = number * hearsay_digits + hearsay_digit(@heard_of(person, subject))
+      number = number * hearsay_digits + hearsay_digit(person, subject, @heard_of(person, subject))
     }
 
     outlook[Int(person)] = number
@@ -265,9 +275,13 @@ fn engagement_digit(engagement: Engagement?) -> Int {
   1 + Int(partner) + 5 * grounds
 }
 
-const hearsay_digits = 6
+const hearsay_digits = 16
 
-// Who told it makes no difference to what anyone does.
-fn hearsay_digit(hearsay: Hearsay?) -> Int {
-  if hearsay is some(heard) { 1 + Int(heard.partner) } else { 0 }
+// A teller makes a difference only by being you, or a suitor whose own word would start a
+// courtship.
+fn hearsay_digit(listener: Person, subject: Person, hearsay: Hearsay?) -> Int {
+  Hearsay { partner, teller } = hearsay else return 0
+  is_from_suitor = teller == subject and partner == listener and listener != :you
+  grounds = if teller == :you { 1 } else if is_from_suitor { 2 } else { 0 }
+  1 + Int(partner) + 5 * grounds
 }

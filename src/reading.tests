@@ -57,6 +57,8 @@ type Reader {
   // Whoever was last asked something, or butted.
   target: Person = :you,
   speaker: Person = :you,
+  // Whom the latest murmur was about.
+  subject: Person = :you,
 }
 
 fn Reader.movement(self, line: Line) -> Deed? {
@@ -100,6 +102,15 @@ fn Reader.speech(self, line: Line) -> Deed? {
     return :gossiped(News { who, partner })
   }
 
+  if line.has(["You murmur"]) {
+    listener = line.people[1]
+    is_to_partner =
+      (listener == :lodger and line.has([" him."])) or (listener == :widow and line.has([" her."]))
+    partner = if is_to_partner { listener } else { line.people[3] }
+    return :murmured(News { who: line.people[2], partner }, listener)
+  }
+
+  if line.has(["suspected as much"]) { return :believed(@subject) }
   if line.has(["icily"]) { return :took_offence }
   if line.has(["aside and explain"]) { return :explained(line.people[1]) }
   if line.has(["You stand about"]) { :waited } else { none }
@@ -151,6 +162,7 @@ fn Reader.remember(edit self, event: Event) {
     :went(_, room) | :landed(room) => @rooms[event.actor] = room
     :asked(person, _) | :butted(person) => @target = person
     :announced(_, _) => @speaker = event.actor
+    :murmured(news, _) => @subject = news.who
     :looked(:heart(some(partner))) | :agreed(partner) if is_robin and partner != :sweetheart =>
       @robins_intended = partner
     else => {}

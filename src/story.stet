@@ -56,7 +56,9 @@ fn tell(event: Event, here: Room, turn: Size) -> Text? {
     :agreed(partner) => tell_agreement(actor, partner)
     :gave_up(partner) => tell_giving_up(actor, partner)
     :gossiped(news) => "\"It's not my place to say,\" Mrs Tibbs tells Robin, "
-      + "and says that {news.who.title} is marrying {news.partner.title}."
+      + "and says that {tell_news(news, :sweetheart)}."
+    :murmured(news, listener) => "You murmur to {listener.title} that {tell_news(news, listener)}."
+    :believed(_) => "{actor.title} had suspected as much."
     :took_offence =>
       "\"I hope you'll both be very happy,\" says Robin, icily. This will need explaining."
     :explained(person) => explanation_for(person)

@@ -11,7 +11,7 @@ fn Evening.has_news_to_break(self, person: Person) -> Bool {
 // A couple who have had it from each other's lips want only the scullery. You have milk on.
 fn Evening.is_courting(self, person: Person) -> Bool {
   partner = @minds.intended(person) else return false
-  partner != :you and @minds.has_heard(person, News { who: partner, partner: person })
+  partner != :you and @minds.has_it_from(person, partner, News { who: partner, partner: person })
 }
 
 // Robin sulks from hearing that you are marrying someone else, until you explain.
@@ -61,6 +61,25 @@ fn Evening.pass_on_gossip(edit self, news: News) {
   @record(:widow, :gossiped(news))
   _ = @tell_room(:widow, news)
   @gossip = none
+}
+
+fn Evening.murmur(edit self, news: News, listener: Person) {
+  proved require @refusal(:murmur(news, listener)) is none and @events.is_empty()
+  claim keeps_account(old self, self)
+
+  @record(:you, :murmured(news, listener))
+  was_sulking = @is_robin_sulking()
+  match @minds.hear(@house, :you, listener, news) {
+    :unmoved => {}
+    :agrees => {
+      @record(listener, :believed(news.who))
+      @role(listener).has_told = [false; 5]
+    }
+    :gives_up(partner) => @record(listener, :gave_up(partner))
+  }
+
+  if @is_robin_sulking() and not was_sulking { @record(listener, :took_offence) }
+  if listener == :widow { @gossip = news }
 }
 
 // Returns true if the news was an acceptance, and its victim went along with it.

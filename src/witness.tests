@@ -20,7 +20,7 @@ pub type Witness {
   // What the widow means to tell Robin.
   gossip: News? = none,
   // The pairs (speaker, listener) in which the speaker has told of their own engagement, since
-  // they last saw a heart.
+  // they last saw a heart or took your word for one.
   told: Set<(Person, Person)> = Set(),
   // The last turn that each will spend where they were put.
   stays_until: Map<Person, Int> = Map(),
@@ -68,7 +68,10 @@ fn Witness.is_robin_sulking(self) -> Bool {
 }
 
 fn Witness.is_courting(self, person: Person) -> Bool {
-  @intended(person) is some(partner) and partner != :you and @heard.get((person, partner)) == person
+  @intended(person) is some(partner)
+    and partner != :you
+    and @heard.get((person, partner)) == person
+    and @tellers[(person, partner)] == partner
 }
 
 fn Witness.excuse(self, person: Person) -> Excuse? {
@@ -169,6 +172,25 @@ fn Witness.react(edit self, speaker: Person, listener: Person, news: News) {
   }
 }
 
+fn Witness.follow_murmur(edit self, listener: Person, news: News) {
+  expect @company_of(:you).has(listener) and listener != :goat
+  expect news.who != listener and news.who != news.partner
+  was_sulking = @is_robin_sulking()
+  @note(:you, listener, news)
+  if news.partner != listener {
+    @react(:you, listener, news)
+  } else if listener == :sweetheart {
+    expect news.who != :you
+  } else if @intended(listener) is none {
+    @engagements[listener] = Engagement { partner: news.who, source: :word_of(:you) }
+    @told.retain(((speaker, _)) => speaker != listener)
+    @owed.push((listener, :believed(news.who)))
+  }
+
+  if @is_robin_sulking() and not was_sulking { @owed.push((:sweetheart, :took_offence)) }
+  if listener == :widow { @gossip = news }
+}
+
 fn Witness.follow_explanation(edit self, listener: Person) {
   if listener != :sweetheart and @intended(:you) == listener { _ = @engagements.swap_remove(:you) }
   if listener == :goat { return }
@@ -225,6 +247,7 @@ fn Witness.watch(edit self, event: Event) {
       expect actor == :widow and @gossip.take() == news and @rooms[:sweetheart] == here
       @follow_speech(actor, news)
     }
+    :murmured(news, listener) => @follow_murmur(listener, news)
     :explained(listener) => {
       expect @rooms[listener] == here
       @follow_explanation(listener)
@@ -237,7 +260,13 @@ fn Witness.watch(edit self, event: Event) {
 
       @owed.push((victim, :landed(:scullery)))
     }
-    :agreed(_) | :gave_up(_) | :took_offence | :declined(_) | :idled(_) | :waited => {}
+    :agreed(_)
+      | :believed(_)
+      | :gave_up(_)
+      | :took_offence
+      | :declined(_)
+      | :idled(_)
+      | :waited => {}
   }
 }
 
@@ -257,6 +286,7 @@ fn Witness.watch_move(edit self, edit events: List<Event>, person: Person, duty:
       | :pointed_at_pan
       | :asked(_, _)
       | :explained(_)
+      | :murmured(_, _)
       | :waited
   } else {
     expect event.deed is :went(_, _)
