@@ -15,13 +15,21 @@ type Role {
   pause: Size = 0,
   // Who has been told of their engagement, since they last saw the heart or took your word for one.
   has_told: [Bool; 5] = [false; 5],
+  // Whether they have found you out, and had no explanation since.
+  is_huffy: Bool = false,
 }
 
 fn Role.new(casting: Casting) -> Role {
   Role { routine: Routine.new(casting.habit), first_turn: casting.delay }
 }
 
-pub type Intention = walk(Room) | chore(Task) | announce(Person) | pass_on(News) | idle(Mood)
+pub type Intention =
+  | walk(Room)
+  | chore(Task)
+  | announce(Person)
+  | question(News)
+  | pass_on(News)
+  | idle(Mood)
 
 fn Evening.role(self, person: Person) -> edit Role {
   require person != :you
@@ -39,6 +47,7 @@ pub fn Evening.habit_of(self, person: Person) -> Habit {
 pub fn Evening.intention(self, person: Person) -> Intention {
   require person != :you
 
+  if @rumour_to_check(person) is some(rumour) { return :question(rumour) }
   if @minds.intended(person) is some(partner) and @has_news_to_break(person) {
     return :announce(partner)
   }
@@ -62,6 +71,7 @@ fn Evening.take_turn(edit self, person: Person) {
   match @intention(person) {
     :walk(room) => @walk(person, room)
     :announce(partner) => @announce(person, partner)
+    :question(rumour) => @question(person, rumour)
     :pass_on(news) => @pass_on_gossip(news)
     :idle(mood) => @record(person, :idled(mood))
     :chore(task) => {
@@ -114,6 +124,7 @@ fn Evening.butt(edit self, attacker: Person, victim: Person) {
 
 // Returns why this person won't go where you ask, if they won't.
 pub fn Evening.excuse(self, person: Person) -> Excuse? {
+  if @role(person).is_huffy { return :huffy }
   if person == :goat and not @house.are_together(:you, :goat) { return :is_a_goat }
   if @is_courting(person) { return :courting }
   if person == :sweetheart and @is_robin_sulking() { return :sulking }

@@ -31,6 +31,7 @@ pub type Refusal =
   | pan_is_elsewhere
   | no_audience
   | above_gossip
+  | huffy(Person)
   | unbelievable
   | nerve_fails
 
@@ -101,6 +102,7 @@ pub fn Evening.refusal_to_talk(self, person: Person) -> Refusal? {
   if person == :you { return :only_yourself }
   if not @house.are_together(:you, person) { return :person_is_elsewhere(person) }
   if not minds.can_follow_speech(person) { return :above_gossip }
+  if @role(person).is_huffy { return :huffy(person) }
   none
 }
 
@@ -173,6 +175,7 @@ fn Evening.perform(edit self, action: Action) {
     :explain(person) => {
       @minds.explain(@house, person)
       if person == :widow { @gossip = none }
+      @role(person).is_huffy = false
       @record(:you, :explained(person))
     }
     :murmur(news, listener) => @murmur(news, listener)

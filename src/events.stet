@@ -6,7 +6,7 @@ import ./minds { News }
 
 pub type Mood = pottering(Habit) | obliging | doting(Person) | courting | sulking
 
-pub type Excuse = busy | is_a_goat | courting | sulking
+pub type Excuse = busy | is_a_goat | courting | sulking | huffy
 
 pub type Deed =
   | went(from: Room, to: Room)
@@ -28,6 +28,8 @@ pub type Deed =
   | gossiped(News)
   | murmured(News, to: Person)
   | believed(suitor: Person)
+  | questioned(Person)
+  | denied(to: Person)
   | took_offence
   | explained(to: Person)
   | waited

@@ -161,6 +161,7 @@ fn objection(refusal: Refusal) -> Text {
     :pan_is_elsewhere => "The pan is in the kitchen, and you aren't."
     :no_audience => "It goes beautifully, but there's nobody here."
     :above_gossip => "The goat is above gossip."
+    :huffy(person) => story.tell_excuse(person, :huffy)
     :unbelievable => "Nobody would believe that."
     :nerve_fails => "Your nerve fails. That's what the milk is for."
   }

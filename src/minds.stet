@@ -197,6 +197,31 @@ pub fn Minds.hear(
   reaction
 }
 
+// The subject of the news tells the asker that it isn't so. Returns true if the asker gives them
+// up.
+pub fn Minds.hear_denial(edit self, house: House, asker: Person, subject: Person) -> Bool {
+  proved require house.are_together(asker, subject)
+  claim every other: Person {
+    if other != asker { @of(other) == old @of(other) }
+  }
+
+  // The asker forgets that news, and no other.
+  claim every who: Person {
+    @heard_of(asker, who) == if who == subject { none } else { old @heard_of(asker, who) }
+  }
+
+  // An engagement ends only if it was to the subject, and on your word.
+  claim result
+    == (old @of(asker).engagement == Engagement { partner: subject, source: :word_of(:you) })
+  claim @of(asker).engagement == if result { none } else { old @of(asker).engagement }
+
+  edit mind = @minds[Int(asker)]
+  mind.heard[Int(subject)] = none
+  was_misled = mind.engagement == Engagement { partner: subject, source: :word_of(:you) }
+  if was_misled { mind.engagement = none }
+  was_misled
+}
+
 // Whether an explanation ends this person's engagement to `partner`.
 pub spec fn is_explained_away(listener: Person, person: Person, partner: Person) -> Bool {
   if person == :you and partner == listener { return partner != :sweetheart }
@@ -204,7 +229,8 @@ pub spec fn is_explained_away(listener: Person, person: Person, partner: Person)
 }
 
 // You tell the listener that it was all a trick of the light. They forget their engagement and any
-// talk about you, and you are released from them. You never explain away yourself and Robin.
+// talk about you or from you, and you are released from them. You never explain away yourself and
+// Robin.
 pub fn Minds.explain(edit self, house: House, listener: Person) {
   proved require house.are_together(:you, listener)
   claim every other: Person {
@@ -216,8 +242,9 @@ pub fn Minds.explain(edit self, house: House, listener: Person) {
     @of(person).engagement == old @of(person).engagement or @intended(person) is none
   }
 
-  claim every person: Person, news: News {
-    if @has_heard(person, news) { old @has_heard(person, news) }
+  claim every person: Person, subject: Person {
+    @heard_of(person, subject) is none
+      or @heard_of(person, subject) == old @heard_of(person, subject)
   }
 
   // It ends the listener's engagement and yours to them, but none between you and Robin.
@@ -227,13 +254,13 @@ pub fn Minds.explain(edit self, house: House, listener: Person) {
     }
   }
 
-  // The listener forgets all talk about you, and nothing else is forgotten.
+  // The listener forgets all talk about you or from you, and nothing else is forgotten.
   claim every person: Person, news: News {
     if old @has_heard(person, news) {
       @has_heard(person, news)
         == not (person == listener
           and person != :goat
-          and (news.who == :you or news.partner == :you))
+          and (news.who == :you or news.partner == :you or old @has_it_from(person, :you, news)))
     }
   }
 
@@ -246,7 +273,7 @@ pub fn Minds.explain(edit self, house: House, listener: Person) {
   edit mind = @minds[Int(listener)]
   if not is_true_love { mind.engagement = none }
   for edit hearsay in mind.heard {
-    if hearsay?.partner == :you { hearsay = none }
+    if hearsay?.partner == :you or hearsay?.teller == :you { hearsay = none }
   }
 
   mind.heard[Int(Person.you)] = none

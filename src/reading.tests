@@ -111,6 +111,8 @@ fn Reader.speech(self, line: Line) -> Deed? {
   }
 
   if line.has(["suspected as much"]) { return :believed(@subject) }
+  if line.has(["if it's true"]) { return :questioned(line.people[1]) }
+  if line.has(["Certainly not"]) { return :denied(line.people[1]) }
   if line.has(["icily"]) { return :took_offence }
   if line.has(["aside and explain"]) { return :explained(line.people[1]) }
   if line.has(["You stand about"]) { :waited } else { none }
@@ -121,6 +123,7 @@ fn response(line: Line) -> Deed? {
   if line.has(["In a minute"]) { return :declined(:busy) }
   if line.has(["banns"]) { return :declined(:courting) }
   if line.has(["Ask your intended"]) { return :declined(:sulking) }
+  if line.has(["isn't speaking to you"]) { return :declined(:huffy) }
   if line.has(["never yet done"]) { return :declined(:is_a_goat) }
   if line.has(["turns over twice"]) { :dropped(line.the_lamp()) } else { none }
 }
@@ -135,6 +138,7 @@ fn Reader.read(self, printed: Str) -> Event {
   (room, text) = aside(printed) else (@rooms[:you], printed)
   line = Line.new(text)
   if response(line) is some(deed) {
+    if deed == :declined(:huffy) { expect line.people[0] == @target }
     return Event {
       actor: @target,
       deed,

@@ -118,3 +118,90 @@ test "a rumour parts a courting couple" {
     "Mrs Tibbs has it from you that the goat is marrying Mr Pym.",
   ])
 }
+
+test "two who have each been told ask each other, and start courting" {
+  var game = after(4, "call pym, tell pym that tibbs is marrying him")
+  game.expect_turn("tell tibbs that pym is marrying her", [
+    "You murmur to Mrs Tibbs that Mr Pym is marrying her.",
+    "Mrs Tibbs had suspected as much.",
+    "Mr Pym asks Mrs Tibbs if it's true.",
+    "Mrs Tibbs turns to Mr Pym. \"Well, it's about time. June, I think.\"",
+    "Mrs Tibbs asks Mr Pym if it's true.",
+    "Mr Pym turns to Mrs Tibbs. \"I had no idea. I accept. I must wire Mother.\"",
+  ])
+  expect game.shows("Mr Pym (courting), Mrs Tibbs (courting)")
+  expect_free(game, "talk to pym", ["Mr Pym has it from Mrs Tibbs that Mrs Tibbs is marrying him."])
+
+  for line in ["wait", "wait", "call robin"] { _ = game.answer(line) }
+  expect game.answer("propose")
+    .has("Mrs Tibbs expects to marry Mr Pym, having been told so by you.")
+  expect game.evening.is_happy()
+}
+
+test "whoever finds you out is huffy until you explain" {
+  var game = after(7, "call pym, tell Mr Pym Mrs Tibbs is marrying Mr Pym")
+  game.expect_turn("call tibbs", [
+    "You call Mrs Tibbs.",
+    "Mrs Tibbs sails in.",
+    "Mr Pym asks Mrs Tibbs if it's true.",
+    "\"Certainly not,\" says Mrs Tibbs. Mr Pym gives you a look.",
+    "Mr Pym gives Mrs Tibbs up, and blows his nose.",
+  ])
+  excuse = "Mr Pym isn't speaking to you. You had better explain."
+  game.expect_turn("send pym to parlour", [
+    "You tell Mr Pym that something is wanted in the parlour.",
+    excuse,
+  ])
+  for line in [
+    "talk to pym",
+    "tell pym that the goat is marrying him",
+    "tell pym I'm marrying me",
+  ] {
+    expect_free(game, line, [excuse])
+  }
+
+  expect game.shows("you (lamp), Mr Pym (huffy)")
+  _ = game.answer("explain to pym")
+  expect_free(game, "talk to pym", ["Mr Pym has heard nothing."])
+  expect game.answer("shoo pym")[1] == "Mr Pym pads off to the scullery."
+}
+
+test "a busy Robin asks too, and the huff hides the other excuse" {
+  var game = after(7, "parlour")
+  game.expect_turn("tell robin that pym is marrying me", [
+    "You murmur to Robin that Mr Pym is marrying you.",
+    offence,
+    "Robin asks Mr Pym if it's true.",
+    "\"Certainly not,\" says Mr Pym. Robin gives you a look.",
+  ])
+  expect game.shows("Robin (huffy)")
+  _ = game.answer("explain to robin")
+  expect game.shows("Robin (busy)")
+}
+
+test "the widow stops carrying a rumour that's denied" {
+  var game = after(7, "parlour, tell robin that pym is marrying me, explain to robin, kitchen")
+  game.expect_turn("tell tibbs that pym is marrying the goat", [
+    "You murmur to Mrs Tibbs that Mr Pym is marrying the goat.",
+    "Mr Pym peers into the pan. A heart! And from you! His spectacles mist over.",
+    "Mrs Tibbs asks Mr Pym if it's true.",
+    "\"Certainly not,\" says Mr Pym. Mrs Tibbs gives you a look.",
+  ])
+  for line in ["explain to pym", "stir"] { _ = game.answer(line) }
+  expect game.evening.minds.heard_of(:sweetheart, :lodger) is none
+}
+
+test "an explanation takes back what you've told" {
+  game = after(1, "call pym, tell pym that the goat is marrying him, wait, explain to pym")
+  expect_free(game, "talk to pym", ["Mr Pym has heard nothing."])
+}
+
+test "a rumour saves evening 7 after ten waits" {
+  game = after(
+    7,
+    "wait,".repeat(10)
+      + "give lamp to pym, parlour, tell pym that tibbs is marrying me, "
+      + "take lamp, send robin to kitchen, kitchen, peer",
+  )
+  expect game.evening.is_happy()
+}

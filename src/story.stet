@@ -43,7 +43,7 @@ fn tell(event: Event, here: Room, turn: Size) -> Text? {
     :asked(person, room) if room == here => "You call {person.title}."
     :asked(:goat, room) => "You urge the goat to consider the {room}."
     :asked(person, room) => "You tell {person.title} that something is wanted in the {room}."
-    :declined(excuse) => tell_excuse(excuse)
+    :declined(excuse) => tell_excuse(actor, excuse)
     :butted(victim) =>
       "The goat takes a short run, and catches {victim.title} squarely from behind."
     :dropped(lamp) =>
@@ -59,6 +59,8 @@ fn tell(event: Event, here: Room, turn: Size) -> Text? {
       + "and says that {tell_news(news, :sweetheart)}."
     :murmured(news, listener) => "You murmur to {listener.title} that {tell_news(news, listener)}."
     :believed(_) => "{actor.title} had suspected as much."
+    :questioned(subject) => "{actor.title} asks {subject.title} if it's true."
+    :denied(asker) => "\"Certainly not,\" says {actor.title}. {asker.title} gives you a look."
     :took_offence =>
       "\"I hope you'll both be very happy,\" says Robin, icily. This will need explaining."
     :explained(person) => explanation_for(person)
@@ -151,11 +153,12 @@ fn explanation_for(listener: Person) -> Text {
   "You take {listener.title} aside and explain about reflected light. {reply}"
 }
 
-table tell_excuse(excuse: Excuse) -> Str {
-  :busy      => "\"In a minute!\" says Robin, who hasn't finished."
-  :courting  => "There is no answer but a murmur about banns."
-  :sulking   => "\"Ask your intended,\" says Robin. You had better go and explain."
-  :is_a_goat => "The goat has never yet done anything for someone in another room."
+pub table tell_excuse(person: Person, excuse: Excuse) -> Text {
+  _ | :busy      => "\"In a minute!\" says Robin, who hasn't finished."
+  _ | :courting  => "There is no answer but a murmur about banns."
+  _ | :sulking   => "\"Ask your intended,\" says Robin. You had better go and explain."
+  _ | :huffy     => "{person.title} isn't speaking to you. You had better explain."
+  _ | :is_a_goat => "The goat has never yet done anything for someone in another room."
 }
 
 fn tell_idling(actor: Person, mood: Mood, turn: Size) -> Text? {

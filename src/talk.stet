@@ -82,6 +82,30 @@ fn Evening.murmur(edit self, news: News, listener: Person) {
   if listener == :widow { @gossip = news }
 }
 
+// Returns news that this person has from you, if its subject is here to be asked.
+fn Evening.rumour_to_check(self, person: Person) -> News? {
+  for who in [Person.lodger, :widow, :sweetheart] {
+    heard = @minds.heard_of(person, who) else continue
+    if heard.teller == :you and @house.are_together(person, who) {
+      return News { who, partner: heard.partner }
+    }
+  }
+
+  none
+}
+
+fn Evening.question(edit self, asker: Person, rumour: News) {
+  proved require @house.are_together(asker, rumour.who)
+  claim keeps_account(old self, self)
+
+  @record(asker, :questioned(rumour.who))
+  if @minds.intended(rumour.who) == rumour.partner { return @announce(rumour.who, rumour.partner) }
+  @record(rumour.who, :denied(asker))
+  if @minds.hear_denial(@house, asker, rumour.who) { @record(asker, :gave_up(rumour.who)) }
+  if asker == :widow and @gossip == rumour { @gossip = none }
+  @role(asker).is_huffy = true
+}
+
 // Returns true if the news was an acceptance, and its victim went along with it.
 fn Evening.tell_room(edit self, speaker: Person, news: News) -> Bool {
   proved require speaker == news.who or speaker == :widow

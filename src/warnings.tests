@@ -24,6 +24,15 @@ fn interrupts(event: Event, person: Person, room: Room) -> Bool {
   }
 }
 
+// Whether the event brings or takes away someone whom this person would ask about your rumour.
+fn moves_subject(event: Event, person: Person, evening: Evening) -> Bool {
+  room = evening.house.room_of(person)
+  event.actor is not :you | :goat
+    and evening.minds.heard_of(person, event.actor)?.teller == :you
+    and event.deed is :went(_, to) | :landed(to)
+    and (event.room == room or to == room)
+}
+
 fn moves_lamp(event: Event, evening: Evening) -> Bool {
   event.deed is :took(_, _) | :dropped(_)
     or (event.deed is :went(_, _) and evening.house.lamp_held_by(event.actor) is not none)
@@ -35,13 +44,16 @@ pub fn check(printed: [Text], evening: Evening) {
   var next = copy evening, unclaimed = printed.map(line => line.lower_ascii())
   next.play_turn(:wait)
   for person in evening.company_of(:you) {
-    at = next.events.find_where(event => event.actor == person) else panic("no turn for {person}")
+    // A denial is made in the asker's turn.
+    at = next.events.find_where(event => event.actor == person and event.deed is not :denied(_))
+      else panic("no turn for {person}")
     due = warning_of(person, next.events[at].deed)
     given = unclaimed
       .find_where(line => line.starts_with(person.title.lower_ascii()))
       .map(found => unclaimed.remove(found))
     earlier = next.events[..at]
     if earlier.any(event => interrupts(event, person, evening.house.room_of(:you))) { continue }
+    if earlier.any(event => moves_subject(event, person, evening)) { continue }
     if earlier.any(event => moves_lamp(event, evening))
         and (is_about_lamps(given) or is_about_lamps(due)) {
       continue

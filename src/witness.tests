@@ -24,6 +24,7 @@ pub type Witness {
   told: Set<(Person, Person)> = Set(),
   // The last turn that each will spend where they were put.
   stays_until: Map<Person, Int> = Map(),
+  huffy: Set<Person> = Set(),
   robin_busy_until: Int,
   // What the rules say has to happen next, in answer to the latest deed.
   owed: List<(Person, Deed)> = [],
@@ -76,6 +77,7 @@ fn Witness.is_courting(self, person: Person) -> Bool {
 
 fn Witness.excuse(self, person: Person) -> Excuse? {
   match person {
+    _ if @huffy.has(person) => :huffy
     :goat if @rooms[:goat] != @rooms[:you] => :is_a_goat
     _ if @is_courting(person) => :courting
     :sweetheart if @is_robin_sulking() => :sulking
@@ -93,8 +95,16 @@ fn Witness.go_or_do(self, person: Person, room: Room, deed: Deed) -> Deed {
   if @rooms[person] == room { deed } else { :went(@rooms[person], room) }
 }
 
+fn Witness.is_from_you(self, listener: Person, subject: Person) -> Bool {
+  @heard.has((listener, subject)) and @tellers[(listener, subject)] == :you
+}
+
 // What this person has to do with their turn, or none if they're left to their habit.
 fn Witness.duty(self, person: Person) -> Deed? {
+  for subject in @company_of(person) {
+    if subject is not :you | :goat and @is_from_you(person, subject) { return :questioned(subject) }
+  }
+
   has_new_audience = person != :goat
     and @company_of(person).any(other => other != :goat and not @told.has((person, other)))
   if @intended(person) is some(partner) and has_new_audience {
@@ -173,7 +183,7 @@ fn Witness.react(edit self, speaker: Person, listener: Person, news: News) {
 }
 
 fn Witness.follow_murmur(edit self, listener: Person, news: News) {
-  expect @company_of(:you).has(listener) and listener != :goat
+  expect @company_of(:you).has(listener) and listener != :goat and not @huffy.has(listener)
   expect news.who != listener and news.who != news.partner
   was_sulking = @is_robin_sulking()
   @note(:you, listener, news)
@@ -191,12 +201,38 @@ fn Witness.follow_murmur(edit self, listener: Person, news: News) {
   if listener == :widow { @gossip = news }
 }
 
+fn Witness.follow_question(edit self, asker: Person, subject: Person) {
+  partner = @heard[(asker, subject)]
+  reply: Deed = if @intended(subject) == partner {
+    @announcement(subject, partner)
+  } else {
+    :denied(asker)
+  }
+
+  @owed.push((subject, reply))
+}
+
+fn Witness.follow_denial(edit self, asker: Person, subject: Person) {
+  partner = @heard.swap_remove((asker, subject)) else panic("there was nothing to deny")
+  if asker == :widow and @gossip == News { who: subject, partner } { @gossip = none }
+  @huffy.add(asker)
+  if @intended(asker) == subject and @engagements[asker].source == :word_of(:you) {
+    _ = @engagements.swap_remove(asker)
+    @owed.push((asker, :gave_up(subject)))
+  }
+}
+
 fn Witness.follow_explanation(edit self, listener: Person) {
   if listener != :sweetheart and @intended(:you) == listener { _ = @engagements.swap_remove(:you) }
   if listener == :goat { return }
   if listener == :widow { @gossip = none }
   if listener != :sweetheart or @intended(listener) != :you {
     _ = @engagements.swap_remove(listener)
+  }
+
+  _ = @huffy.swap_remove(listener)
+  for subject in Person.all {
+    if @is_from_you(listener, subject) { _ = @heard.swap_remove((listener, subject)) }
   }
 
   @heard.retain(((person, who), partner) => person != listener or (who != :you and partner != :you))
@@ -248,6 +284,8 @@ fn Witness.watch(edit self, event: Event) {
       @follow_speech(actor, news)
     }
     :murmured(news, listener) => @follow_murmur(listener, news)
+    :questioned(subject) => @follow_question(actor, subject)
+    :denied(asker) => @follow_denial(asker, actor)
     :explained(listener) => {
       expect @rooms[listener] == here
       @follow_explanation(listener)
@@ -393,6 +431,7 @@ pub fn Witness.check_news(self, person: Person, printed: [Text]) {
   expected: List<Text> = match person {
     _ if @rooms[person] != @rooms[:you] => ["{name} isn't in this room."]
     :goat => ["The goat is above gossip."]
+    _ if @huffy.has(person) => ["{name} isn't speaking to you. You had better explain."]
     _ if not Person.all.any(who => @heard.has((person, who))) => ["{name} has heard nothing."]
     else => Person.all.filter_map(who => @news_line(person, who))
   }
