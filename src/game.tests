@@ -210,6 +210,19 @@ test "hints win other evenings on which you've stood about too long" {
   expect_hints_to_win(after_waiting(seed, turns))
 }
 
+test "hints win evenings that only a rumour can save" {
+  set_time_limit(300s)
+  var sitting = Sitting.new(each(7, 30, 49)), rumours = 0
+  for _ in 0..10 { sitting.enter("wait") }
+  while not sitting.game.is_finished {
+    line = sitting.game.hinted_line()
+    if line.starts_with("TELL") { rumours += 1 }
+    sitting.enter(line)
+  }
+
+  expect sitting.witness.curtain() == :happy and rumours > 0
+}
+
 test "a hint admits when it has nothing" {
   var game = Game.new(habits.setup_numbered(0))
   for _ in 0..17 { _ = game.answer("stir") }

@@ -2,14 +2,21 @@
 // promising positions, a turn at a time. It may miss a way that exists.
 import ./cast { Lamp, Person, Room }
 import ./evening { Action, Evening, Position }
+import ./house { Heat }
+import ./minds { News }
 
 // A narrow beam is quick and usually enough. The wider ones are for evenings that have gone wrong.
-// The widest sets what a hint can cost, which has to stay within about three seconds and a few
-// hundred megabytes.
 const beam_widths = [8, 100, 2000, 20_000]
 
+// Rumours are a last resort. Both rounds together have to stay within about five seconds and a few
+// hundred megabytes, so the widest beam is narrower while there are many turns left to search.
+table beam_widths_with_rumours(heat: Heat) -> List<Int> {
+  0..=9 => [100, 1000, 5000]
+  else  => [100, 1000, 12_000]
+}
+
 // Of two actions that look equally good, the search prefers the earlier.
-const every_action: List<Action> = list_actions()
+const honest_actions: List<Action> = list_actions()
 
 fn list_actions() -> List<Action> {
   var actions: List<Action> = [:wait, :stir]
@@ -22,6 +29,19 @@ fn list_actions() -> List<Action> {
   }
 
   actions + [Action.propose, :peer]
+}
+
+const actions_with_rumours: List<Action> = honest_actions + list_rumours()
+
+fn list_rumours() -> List<Action> {
+  var rumours = List<Action>()
+  for listener in [Person.lodger, :widow, :sweetheart] {
+    for who in Person.all {
+      for partner in Person.all { rumours.push(:murmur(News { who, partner }, listener)) }
+    }
+  }
+
+  rumours
 }
 
 // Plays the plan out, by the same rules as a typed game.
@@ -37,10 +57,15 @@ pub fn ends_happily(start: Evening, plan: [Action]) -> Bool {
 pub fn find_plan(start: Evening) -> List<Action>? {
   claim if result is some(plan) { ends_happily(start, plan) }
 
-  for width in beam_widths {
-    plan = search(start, width) else continue
-    if not ends_happily(start, plan) { panic("a plan that was found doesn't replay") }
-    return plan
+  plan = try (search_ever_wider(start, honest_actions, beam_widths)
+    else search_ever_wider(start, actions_with_rumours, beam_widths_with_rumours(start.house.heat)))
+  if not ends_happily(start, plan) { panic("a plan that was found doesn't replay") }
+  plan
+}
+
+fn search_ever_wider(start: Evening, actions: [Action], widths: [Int]) -> List<Action>? {
+  for width in widths {
+    if search(start, actions, width) is some(plan) { return plan }
   }
 
   none
@@ -48,12 +73,12 @@ pub fn find_plan(start: Evening) -> List<Action>? {
 
 data Attempt { evening: Evening, plan: List<Action> }
 
-fn search(start: Evening, beam_width: Size) -> List<Action>? {
+fn search(start: Evening, actions: [Action], beam_width: Size) -> List<Action>? {
   var beam: List<Attempt> = [Attempt { evening: start, plan: [] }]
-  while not beam.is_empty() {
+  while not beam.all(attempt => is_too_late(attempt.evening)) {
     var next = List<Attempt>(), seen = Set<Position>()
     for attempt in beam {
-      for action in every_action {
+      for action in actions {
         if attempt.evening.refusal(action) is not none { continue }
         var evening = attempt.evening
         evening.play_turn(action) catch _ { panic("an action with no refusal was refused") }
@@ -70,6 +95,13 @@ fn search(start: Evening, beam_width: Size) -> List<Action>? {
   }
 
   none
+}
+
+// Simmering milk shows no heart, and no amount of talk can stand in for one.
+fn is_too_late(evening: Evening) -> Bool {
+  evening.house.is_simmering()
+    and evening.minds.intended(:you) != :sweetheart
+    and evening.minds.intended(:sweetheart) != :you
 }
 
 // A rough score for how near a position is to a happy ending.

@@ -1,3 +1,4 @@
+import ./commands
 import ./habits
 
 fn after(actions: [Action]) -> Evening {
@@ -21,4 +22,14 @@ test "there's a way back from being engaged to the lodger on turn six" {
 
 test "there's no way once the milk simmers unseen" {
   expect find_plan(after([Action.stir; 17])) is none
+}
+
+test "any hint fits on one line" {
+  for action in actions_with_rumours {
+    if action is :murmur(news, listener) and (news.who == listener or news.who == news.partner) {
+      continue
+    }
+
+    expect "The stuffed pike seems to suggest: {commands.wording(action)}".size <= 79
+  }
 }

@@ -53,12 +53,13 @@ fn person_called(word: Str) -> Person? {
   }
 }
 
-// This leaves out "that", so that any hint fits on one line.
+// This uses a pronoun and leaves out "that", so that any hint fits on one line.
 fn rumour_wording(news: News, listener: Person) -> Text {
   subject: Text = if news.who == :you { "I am" } else { "{news.who.title} is" }
-  "tell {typed_name(listener)} {subject} marrying {typed_name(news.partner)}"
+  pronoun = if news.partner == listener { pronoun_for(listener) } else { none }
+  "tell {typed_name(listener)} {subject} marrying {pronoun else typed_name(news.partner)}"
 }
 
-fn typed_name(person: Person) -> Text {
+fn typed_name(person: Person) -> Str {
   if person == :you { "me" } else { person.title }
 }

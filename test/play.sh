@@ -9,12 +9,12 @@ grep -q '^Robin expects to marry you' won.txt
 grep -q '^Mr Pym expects to marry Mrs Tibbs' won.txt
 test "$(awk 'length > 79' won.txt)" = ""
 
-# A hint takes longest when it finds nothing, with many turns to go. This one takes about two
+# A hint takes longest when it finds nothing, with many turns to go. This one takes about four
 # seconds, and the limit leaves room for a slow and busy machine.
 {
   yes wait | head -n 7
   echo hint
-} | timeout 20 "$PROGRAM" --seed 3004 > stuck.txt
+} | timeout 40 "$PROGRAM" --seed 1085 > stuck.txt
 grep -q "can't see a way" stuck.txt
 
 # Neither a line of a million words, even ones that mean something, nor 100,000 lines of nonsense
@@ -24,6 +24,12 @@ grep -q "can't see a way" stuck.txt
   echo
   printf 'call '
   yes 'pym away from parlour with lamp in here' | head -n 125000 | tr '\n' ' '
+  echo
+  printf 'tell pym that '
+  yes 'mrs tibbs is marrying him' | head -n 200000 | tr '\n' ' '
+  echo
+  printf 'ask pym '
+  yes 'for news' | head -n 500000 | tr '\n' ' '
   echo
   yes frolic | head -n 100000
   echo wait

@@ -1,4 +1,5 @@
-// Lets evenings go wrong, and then tries every sequence of moves. If one wins, so must the hints.
+// Lets evenings go wrong, and then tries every sequence of moves other than rumours. If one wins,
+// so must the hints.
 import /src/cast { Lamp, Person, Room }
 import /src/evening { Action, Evening, Position }
 import /src/game { Game }
