@@ -54,6 +54,10 @@ spec fn engagement_after(start: Evening, events: [Event], person: Person) -> Eng
       partner: suitor,
       source: :word_of(suitor),
     }
+    :believed(suitor) if event.actor == person => Engagement {
+      partner: suitor,
+      source: :word_of(:you),
+    }
     :gave_up(_) if event.actor == person => none
     :explained(listener)
       if earlier is some(engagement)
@@ -62,11 +66,13 @@ spec fn engagement_after(start: Evening, events: [Event], person: Person) -> Eng
   }
 }
 
-// What the event says aloud. To agree to a marriage is to say that you're marrying.
-spec fn news_in(event: Event) -> News? {
+// What the event says to a listener in its room. To agree to a marriage is to say that you're
+// marrying, and a murmur says nothing to anyone else.
+spec fn news_in(event: Event, listener: Person) -> News? {
   match event.deed {
     :announced(partner, _) | :agreed(partner) => News { who: event.actor, partner }
     :gossiped(news) => news
+    :murmured(news, to) if to == listener => news
     else => none
   }
 }
@@ -84,26 +90,37 @@ spec fn has_said(
   has_said(start, earlier, speaker, listener, news)
     or (event.actor == speaker
       and speaker != listener
-      and news_in(event) == news
+      and news_in(event, listener) == news
       and room_after(start, earlier, listener) == event.room)
 }
 
-// Only the widow passes on other people's news.
+// Only you and the widow pass on other people's news.
 spec fn was_told(start: Evening, events: [Event], listener: Person, news: News) -> Bool {
   has_said(start, events, news.who, listener, news)
     or has_said(start, events, :widow, listener, news)
+    or has_said(start, events, :you, listener, news)
 }
 
-spec fn is_widow_put_right_in(events: [Event]) -> Bool {
+spec fn has_deed(events: [Event], deed: Deed) -> Bool {
   event = events.last() else return false
-  event.deed == :explained(:widow) or is_widow_put_right_in(events[..events.size - 1])
+  event.deed == deed or has_deed(events[..events.size - 1], deed)
 }
 
 // Whether the widow had this to tell when the turn began and has had no explanation, or has since
-// had it at first hand. An explanation opens its turn, so whatever is said in the turn comes later.
+// had it at first hand or in a murmur. An explanation opens its turn, so whatever is said in the
+// turn comes later.
 spec fn is_fair_gossip(start: Evening, events: [Event], news: News) -> Bool {
-  (start.gossip == news and not is_widow_put_right_in(events))
+  (start.gossip == news and not has_deed(events, :explained(:widow)))
+    or has_deed(events, :murmured(news, :widow))
     or (news.partner == :you and has_said(start, events, news.who, :widow, news))
+}
+
+// Whether this person is engaged on your word, and has just had a denial from `partner`.
+spec fn is_undeceived(start: Evening, events: [Event], person: Person, partner: Person) -> Bool {
+  event = events.last() else return false
+  event.actor == partner
+    and event.deed == :denied(person)
+    and engagement_after(start, events, person)?.source == :word_of(:you)
 }
 
 // Whether the event could come next.
@@ -116,10 +133,17 @@ spec fn can_follow(start: Evening, events: [Event], event: Event) -> Bool {
     :agreed(suitor) =>
       has_said(start, events, suitor, event.actor, News { who: suitor, partner: event.actor })
     :gave_up(partner) => engagement_after(start, events, event.actor)?.partner == partner
-      and any news: News {
+      and (is_undeceived(start, events, event.actor, partner) or any news: News {
         was_told(start, events, event.actor, news)
           and minds.is_news_of_rival(news, event.actor, partner)
-      }
+      })
+    :murmured(news, listener) => events.is_empty()
+      and event.actor == :you
+      and room_after(start, events, listener) == event.room
+      and not (listener == :sweetheart and news == News { who: :you, partner: :sweetheart })
+    :believed(suitor) => event.actor is :lodger | :widow
+      and has_deed(events, :murmured(News { who: suitor, partner: event.actor }, event.actor))
+    :denied(asker) => room_after(start, events, asker) == event.room
     :explained(listener) => events.is_empty()
       and event.actor == :you
       and room_after(start, events, listener) == event.room
@@ -155,9 +179,10 @@ spec fn are_engagements_accounted_for(start: Evening, now: Evening) -> Bool {
 }
 
 spec fn is_hearsay_accounted_for(start: Evening, now: Evening) -> Bool {
-  (every person: Person, news: News {
-    if now.minds.has_heard(person, news) {
-      start.minds.has_heard(person, news) or was_told(start, now.events, person, news)
+  (every person: Person, who: Person {
+    if now.minds.heard_of(person, who) is some(heard) {
+      start.minds.heard_of(person, who) == heard
+        or has_said(start, now.events, heard.teller, person, News { who, partner: heard.partner })
     }
   }) and (if now.gossip is some(news) { is_fair_gossip(start, now.events, news) })
 }
@@ -205,4 +230,36 @@ spec fn keeps_account_of_speech(
         })
     }
   }
+}
+
+spec fn are_sweethearts(one: Person, other: Person) -> Bool {
+  (one == :you and other == :sweetheart) or (one == :sweetheart and other == :you)
+}
+
+spec fn has_either_sweetheart_fallen(evening: Evening) -> Bool {
+  evening.minds.intended(:you) == :sweetheart or evening.minds.intended(:sweetheart) == :you
+}
+
+// Whether you or Robin see the other's heart.
+spec fn is_true_heart_seen_in(events: [Event]) -> Bool {
+  event = events.last() else return false
+  (event.deed is :looked(:heart(some(holder))) and are_sweethearts(event.actor, holder))
+    or is_true_heart_seen_in(events[..events.size - 1])
+}
+
+// Whether `one` neither expects to marry `other`, nor has said so to them.
+spec fn is_uncommitted(start: Evening, events: [Event], one: Person, other: Person) -> Bool {
+  engagement_after(start, events, one)?.partner != other
+    and not has_said(start, events, one, other, News { who: one, partner: other })
+}
+
+proof fn words_are_not_enough(start: Evening, events: [Event]) {
+  claim if are_possible(start, events)
+      and not has_either_sweetheart_fallen(start)
+      and not is_true_heart_seen_in(events) {
+    is_uncommitted(start, events, :you, :sweetheart)
+      and is_uncommitted(start, events, :sweetheart, :you)
+  }
+
+  if not events.is_empty() { words_are_not_enough(start, events[..events.size - 1]) }
 }

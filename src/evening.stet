@@ -118,12 +118,21 @@ pub fn Evening.play_turn(edit self, action: Action) {
   // Engagements begin and end just as the events say, on the grounds that they give.
   claim if succeeds { are_engagements_accounted_for(old self, self) }
 
-  // Whatever anyone has newly heard, or the widow newly means to pass on, was said in their room.
-  // She is left with nothing to pass on from before an explanation to her.
+  // Whatever anyone newly has from a teller, that teller said in their room, and not in a murmur to
+  // another. The widow has likewise been told whatever she newly means to pass on, and is left with
+  // nothing to pass on from before an explanation to her.
   claim if succeeds { is_hearsay_accounted_for(old self, self) }
 
   // Each look, speech, agreement and giving up has its grounds in the events before it.
   claim if succeeds { are_possible(old self, @events) }
+
+  // Neither you nor Robin expects to marry the other until one has seen the other's heart. Nobody
+  // begins engaged, so no evening ends happily without that.
+  claim if succeeds
+      and not has_either_sweetheart_fallen(old self)
+      and not is_true_heart_seen_in(@events) {
+    not has_either_sweetheart_fallen(self) and not @is_happy()
+  }
 
   // The next turn begins with still milk unless this one stirred it, or it's simmering.
   claim if succeeds { turns_to_settle(@house) <= 1 }
@@ -144,6 +153,7 @@ pub fn Evening.play_turn(edit self, action: Action) {
   // You find your voice only when everyone else has had their say.
   if is_smitten and @minds.intended(:you) is some(partner) { @announce(:you, partner) }
   @house.warm_milk()
+  proof words_are_not_enough(old self, @events)
 }
 
 fn Evening.perform(edit self, action: Action) {

@@ -84,7 +84,7 @@ fn reaction_to(news: News, speaker: Person, listener: Person, intended: Person?)
   if news.partner == listener {
     // Anyone free is too polite to refuse, and for Robin you would break any engagement.
     is_willing = intended is none or (listener == :you and speaker == :sweetheart)
-    is_credible = speaker == news.who or (speaker == :you and listener != :sweetheart)
+    is_credible = speaker == news.who or (speaker == :you and listener is :lodger | :widow)
     is_accepted = is_credible and intended != news.who
     return if is_willing and is_accepted { :agrees } else { :unmoved }
   }

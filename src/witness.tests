@@ -25,6 +25,8 @@ pub type Witness {
   // The last turn that each will spend where they were put.
   stays_until: Map<Person, Int> = Map(),
   huffy: Set<Person> = Set(),
+  // Whether you or Robin have seen the other's heart.
+  is_true_heart_seen: Bool = false,
   robin_busy_until: Int,
   // What the rules say has to happen next, in answer to the latest deed.
   owed: List<(Person, Deed)> = [],
@@ -269,6 +271,9 @@ fn Witness.watch(edit self, event: Event) {
       if sight is :heart(some(holder)) and holder != actor {
         @engagements[actor] = Engagement { partner: holder, source: :heart }
         @told.retain(((speaker, _)) => speaker != actor)
+        if actor is :you | :sweetheart and holder is :you | :sweetheart {
+          @is_true_heart_seen = true
+        }
       }
 
       if actor == :you { @crowd_round_pan() }
@@ -367,6 +372,7 @@ pub fn Witness.check_turn(edit self, after: Evening) {
     }
   }
 
+  expect @is_true_heart_seen or not after.is_happy()
   expect after.house.heat == @turn
   @turn += 1
   expect after.house.sight() == @sight()
