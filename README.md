@@ -13,8 +13,15 @@ Type `help` for the commands, `look at pym` to learn someone's habit, and `hint`
 You win when you and Robin expect to marry each other, and neither Mr Pym nor Mrs Tibbs expects to
 marry either of you. The goat may think what she likes.
 
-A hint usually comes at once. On an evening that has gone badly wrong, it may think for up to about
-three seconds and use about 150 MB, and it can still miss a way that exists.
+A hint usually comes at once. On an evening that has gone badly wrong, it tries rumours as a
+last resort. It may then think for up to about five seconds and use about 250 MB, and it can still
+miss a way that exists.
+
+`tell pym that tibbs is marrying him` starts a rumour, which only he hears, and takes a turn. A free
+Mr Pym or Mrs Tibbs will believe that someone is marrying them, and Mrs Tibbs carries whatever you
+tell her to Robin. But your listener asks the rumour's subject when they meet, unless that's you or
+the goat, and after a denial is huffy until you explain. `talk to pym`, or `ask pym for news`, is
+free, and says what he has heard and from whom.
 
 The game understands a verb followed by the people, rooms, lamps, pan and direction that it's about,
 as in `tell pym to go away` or `fetch tibbs from the scullery`, and it doesn't guess. A line that
@@ -37,13 +44,18 @@ All that's printed is only tested, and so is that the events are what you asked 
   the events before it have left in the pan.
 - Everyone begins with no beliefs. An engagement then begins only when someone looks at the heart
   while another holds the lamp, which always engages them to the holder, or when they agree to a
-  suitor who has just said yes in their room. It's kept with those grounds.
+  suitor who has just said yes in their room, or when you murmur to Mr Pym or Mrs Tibbs that someone
+  is marrying them. It's kept with those grounds.
 - An engagement ends only by a new one, by news of a rival that was spoken in the same room in that
-  turn, or by your explanation.
-- Whatever anyone has heard was said in their room. People announce only an engagement that they
-  have, and the widow gossips only what she was told at first hand. That everyone in the room does
-  hear, and that she does carry the news, is only tested.
-- On hearing news or an explanation, a listener agrees, gives up or forgets just as NOTES.md says.
+  turn, by your explanation or, if it rests on your word, by the intended's denial.
+- No evening ends happily unless you or Robin have seen the other's heart.
+- Whoever has news from someone was told it by them, in the same room, and nobody overhears a
+  murmur. People announce only an engagement that they have, and the widow gossips only what she was
+  told at first hand or by you. That everyone in the room does hear what's said aloud, and that she
+  does carry the news, is only tested.
+- On hearing news, a denial or an explanation, a listener agrees, gives up or forgets just as
+  NOTES.md says. News heard again keeps its teller, unless its subject now tells it. Who asks whom,
+  what answer they get and who is huffy are only tested.
 - Once you've explained to the widow, she never passes on anything that she heard before that. That
   she goes back to her habit, and that no other explanation stops her, is only tested.
 - Every turn brings the milk one step nearer the boil, and a refused action changes nothing.
@@ -56,20 +68,23 @@ All that's printed is only tested, and so is that the events are what you asked 
 - test/every_evening.stet plays all of those setups, by typing what the hints say, and each ends
   happily. None can be won by standing still.
 - test/ways_back.stet wastes ten turns of each of a hundred evenings, and then tries every sequence
-  of moves. Wherever one wins, so does following the hints.
-- Over a thousand evenings are played, at random and along the hints. At each turn:
+  of moves other than rumours. Wherever one wins, so does following the hints. They also win
+  evenings 7, 30 and 49 from there, which takes a rumour.
+- Over a thousand evenings are played, at random, with rumours and along the hints. At each turn:
   - A witness who knows only the rules and the events works out who has to hear, agree, give up,
-    sulk, gossip, follow or stay put, and in what order. The game has to match.
+    sulk, gossip, ask, deny, follow or stay put, and in what order. The game has to match.
   - The printed story is read back, and has to give those same events, apart from idling and walks
     between two rooms that you aren't in.
-  - The rows for the rooms, the milk and the pan have to match the witness. So do `who` and the
-    closing lines, with their grounds and the curtain line, whether the evening ends or you quit.
+  - The rows for the rooms, the milk and the pan have to match the witness. So do `talk`, `who` and
+    the closing lines, with their grounds and the curtain line, whether the evening ends or you
+    quit.
   - If you then wait, each warning has to come true, and nobody in your room may peer, take a lamp
     or butt without one. This lets off anyone whose plan an earlier mover could have upset.
 - The program prints each of those answers whole and in order, within 79 columns.
 - A line takes a turn only if that turn does what the line says. Made-up sentences are typed at each
   stage of over a hundred random evenings, and any turn that one takes is checked against every
-  phrase in it. One that takes no turn has to change nothing.
+  phrase in it. One that takes no turn has to change nothing. Rumours are checked apart from those,
+  by examples and by reading back the hints' wording of them.
 - What each habit makes its owner do, and the wording.
 
 **Checked as it runs:** a hint's whole plan is replayed to a happy ending before it's offered. That
@@ -80,6 +95,7 @@ In src/, `house` has the physical facts and `minds` the beliefs. `evening`, with
 and `talk`, plays a turn and records `events`, which `story` tells. `habits` has the routines that a
 seed chooses among, `solver` finds the hints, and `game` answers each typed line. `commands` reads
 that line: its part `mentions` gathers what's named, and `fit` lists what each action can go with.
+A rumour has a fixed word order, and is read by a third part, `telling`.
 
 `accounts`, a third part of `evening`, has the terms for the claims about a turn. `game.tests` plays
 the random evenings, and `witness.tests`, `reading.tests` and `warnings.tests` check them. A new

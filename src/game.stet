@@ -33,7 +33,8 @@ const help: List<Text> = [
   "  propose                       everyone else in the kitchen looks in the pan",
   "  peer                          so do you",
   "  explain to pym                that it was all a trick of the light",
-  "  tell pym that tibbs is marrying him    or any other rumour of a marriage",
+  "  tell pym that tibbs is marrying him",
+  "                                or any such rumour, but you may be found out",
   "  wait",
   "These are free:",
   "  look, look at pym             everybody has a habit",
