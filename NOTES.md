@@ -15,6 +15,9 @@ None.
 9. Whenever the pike makes a suggestion, following its hints ends the evening happily.
 10. No evening ends happily unless you or Robin have seen the other's heart.
 11. Whoever "has it from" someone really was told it by them, and nobody overhears a murmur.
+12. Nobody in the house remembers a turn that you took back. Whatever moves you make next tell the
+    same story as if you had never played it.
+13. Apart from `undo`, no line changes the evening without taking a turn.
 
 ## Other rules that a player would notice
 - The ending is happy when you and Robin each think you are marrying the other, and neither the
@@ -87,5 +90,9 @@ None.
 - A hint tries its quick searches first, and thinks for longer only if they find nothing. It tries
   rumours last. Its five seconds are a fixed amount of searching, so the same seed and lines give
   the same hint, however fast the machine is.
+- The pike forgets an undone turn too. It goes back to the plan that it had just before that turn,
+  even if the turn ignored its hint.
+- `undo` can be followed only by "please", "the", "a" or "my". Anywhere but at the start of a line,
+  it gets "You aren't sure", as other verbs do.
 - Quitting, or the end of the input, prints the closing lines. Every ending exits with 0. A line
   that says more, such as `exit kitchen`, is refused.
