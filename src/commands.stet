@@ -7,7 +7,16 @@ import ./evening { Action }
 import ./house { House }
 import ./minds { News }
 
-pub type Command = act(Action) | look | look_at(Person) | talk_to(Person) | who | hint | help | quit
+pub type Command =
+  | act(Action)
+  | look
+  | look_at(Person)
+  | talk_to(Person)
+  | who
+  | hint
+  | undo
+  | help
+  | quit
 
 pub type Confusion =
   | blank
@@ -49,6 +58,7 @@ table Verb | words: Str {
   talk     | "talk"
   who      | "who score"
   hint     | "hint"
+  undo     | "undo"
   help     | "help h ?"
   quit     | "quit q exit"
 }
@@ -79,6 +89,11 @@ pub fn parse(line: Str, house: House) -> Command {
 
   // Quitting can't be undone, and "exit kitchen" doesn't ask for it.
   if command == :quit and (is_cut_short(words) or mentions != Mentions {}) {
+    fail Confusion.unclear(none)
+  }
+
+  // Nor is there a redo, and "undo lamp" may not mean the latest turn.
+  if command == :undo and words[1..].any(word => meaning_of(word) != :filler) {
     fail Confusion.unclear(none)
   }
 
@@ -128,7 +143,7 @@ fn takes_turn(verb: Verb, mentions: Mentions) -> Bool {
   match verb {
     :talk if mentions.names_another() => false
     :look | :talk => mentions.has_pan
-    else => verb is not :who | :hint | :help | :quit
+    else => verb is not :who | :hint | :undo | :help | :quit
   }
 }
 
@@ -198,6 +213,7 @@ fn command_for(verb: Verb, mentions: Mentions, house: House) -> Command {
     }
     :who => :who
     :hint => :hint
+    :undo => :undo
     :help => :help
     :quit => :quit
   }

@@ -25,6 +25,7 @@ test read_at_start {
   "talk with tibbs by the pan"          => :talk_to(:widow)
   "ask robin for the news"              => :talk_to(:sweetheart)
   "talk"                                => :look
+  "undo"                                => :undo
   "?"                                   => :help
   "exit"                                => :quit
   "Quit, please."                       => :quit

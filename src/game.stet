@@ -40,14 +40,20 @@ const help: List<Text> = [
   "  look, look at pym             everybody has a habit",
   "  talk to pym                   or: ask pym for news",
   "  who                           expects to marry whom",
+  "  undo                          take back your latest turn",
   "  hint, help, quit",
 ]
+
+// How a game stood just before a turn. It has the plan, so that an undo can't lose a hinted way.
+type Snapshot { evening: Evening, plan: List<Action> }
 
 pub type Game {
   pub readonly evening: Evening,
   // What's left of the last hint's plan, for as long as you follow it. A fresh search might not
   // find the same way again.
   plan: List<Action> = [],
+  // One for each turn that can be taken back, with the latest last.
+  past: List<Snapshot> = [],
   pub readonly is_finished: Bool = false,
 }
   // Between turns, the milk is still unless the latest turn stirred it, or it's simmering.
@@ -64,8 +70,10 @@ pub fn Game.answer(edit self, line: Str) -> List<Text> uses nothing {
   // A line that the reader refuses changes nothing, not even the hints.
   claim if commands.parse(line, old @evening.house) fails { identical(self, old self) }
 
-  // No line changes the evening without taking a turn.
-  claim identical(@evening, old @evening) or @evening.house.heat == old @evening.house.heat + 1
+  // Apart from an undo, no line changes the evening without taking a turn.
+  claim identical(@evening, old @evening)
+    or @evening.house.heat == old @evening.house.heat + 1
+    or commands.parse(line, old @evening.house) == :undo
 
   // A line ends the sitting only if it's read as quitting, or the evening is over.
   claim if @is_finished and not old @is_finished and not @evening.is_over() {
@@ -81,6 +89,7 @@ pub fn Game.answer(edit self, line: Str) -> List<Text> uses nothing {
     :talk_to(person) => @talk_to(person)
     :who => view.engagements(@evening.minds)
     :hint => [@hint()]
+    :undo => @undo()
     :help => help
     :quit => @finish()
   }
@@ -106,10 +115,19 @@ fn Game.hint(edit self) -> Text {
 
 fn Game.play(edit self, action: Action) -> List<Text> {
   first_room = @evening.house.room_of(:you)
+  before = Snapshot { evening: @evening, plan: @plan }
   @evening.play_turn(action) catch refusal { return [objection(refusal)] }
+  @past.push(before)
   if @plan.first() == action { _ = @plan.remove(0) } else { @plan.clear() }
   lines = story.tell_turn(@evening.events, first_room, @evening.house.heat)
   if @evening.is_over() { lines + [""] + @finish() } else { lines + view.status(@evening) }
+}
+
+fn Game.undo(edit self) -> List<Text> {
+  before = @past.pop() else return ["You haven't done anything to regret yet."]
+  @evening = before.evening
+  @plan = before.plan
+  ["You think better of it, and so does the milk."] + view.status(@evening)
 }
 
 // Ends the sitting, whether or not the evening is over, and returns the closing lines.

@@ -25,6 +25,21 @@ test "the milk boils over after twenty turns" with scenarios {
   })
 }
 
+test "an ending can't be taken back" with scenarios {
+  won =
+    "wait\ncall tibbs\ngive lamp to tibbs\npropose\ntake lamp\nwait\nwait\ncall robin\npropose\n"
+  (input, curtain) = each(
+    ("wait\n".repeat(20), "goes over the side"),
+    (won, "engaged, on purpose"),
+    ("wait\nquit\n", "There will be other evenings"),
+  )
+  scenarios.run(main, autostart: false, () => {
+    ended = run_command("--seed 7", input: input)
+    expect ended.stdout.contains(curtain)
+    expect run_command("--seed 7", input: "{input}undo\n") == ended
+  })
+}
+
 test "nonsense, refusals and questions cost no turn" with scenarios {
   scenarios.run(main, autostart: false, () => {
     input = concat(["\nfrolic\nkitchen\ntake lantern\nhelp\nwho\nlook\n", [0xff, 0x1b], "\nwait\n"])
