@@ -185,6 +185,22 @@ test "hints find a new way after you've ignored one" {
   expect_hints_to_win(game)
 }
 
+test "hints keep to their way through detours that you take back" {
+  var game = Game.new(habits.setup_for_seed(each(1..=5))), direct = copy game
+  while not game.is_finished {
+    line = game.hinted_line()
+    expect line == direct.hinted_line()
+
+    _ = game.answer(if game.evening.house.room_of(:you) == :kitchen { "stir" } else { "wait" })
+    _ = game.answer("hint")
+    _ = game.answer("undo")
+    expect game.hinted_line() == line
+    expect game.answer(line) == direct.answer(line)
+  }
+
+  expect game.evening.is_happy()
+}
+
 fn after_waiting(seed: Int, turns: Int) -> Game {
   var game = Game.new(habits.setup_for_seed(seed))
   for _ in 0..turns { _ = game.answer("wait") }

@@ -70,7 +70,7 @@ test "any whole number is a seed, and nothing else is" with scenarios {
 
 const lines_to_type: List<Text> = [
   "wait", "parlour", "kitchen", "call pym", "call robin", "give tibbs", "take lamp", "propose",
-  "peer", "who", "look", "help", "frolic",
+  "peer", "who", "look", "help", "frolic", "undo",
 ]
 
 fn words_of(text: Str) -> List<Text> { text.words().map(word => "{word}") }

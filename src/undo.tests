@@ -1,4 +1,5 @@
 // Takes turns back, as a player would.
+import random
 import ./game { Game }
 import ./habits
 
@@ -109,4 +110,48 @@ test "HELP lists undo among the free commands" {
   help = game.answer("help")
   heading = help.find("These are free:") else panic("nothing is free")
   expect help[heading..].any(line => line.starts_with("  undo "))
+}
+
+const typed_lines: List<Text> = [
+  "kitchen", "kitchen", "parlour", "scullery", "take lamp", "take lantern", "drop", "stir", "peer",
+  "propose", "propose", "wait", "look", "who", "frolic", "undo lamp",
+]
+  + ["pym", "tibbs", "goat", "robin"].flat_map(name => [
+    "give {name}",
+    "call {name}",
+    "shoo {name}",
+    "explain {name}",
+    "talk to {name}",
+    "tell pym that {name} is marrying him",
+    "tell tibbs that {name} is marrying me",
+  ])
+
+// The model never undoes anything. For each line, it starts afresh and types the turns that stand.
+fn dither_at_random(seed: Int) {
+  var game = after(seed, ""), rng = random.new(seed), turns = List<Text>()
+  while not game.is_finished {
+    if rng.below(12) == 0 {
+      for _ in 0..=rng.below(4) {
+        if turns.pop() is none {
+          expect_refusal(game, "undo", no_regrets)
+        } else {
+          game.expect_undo(after(seed, turns.join(",")))
+        }
+      }
+    }
+
+    line = typed_lines[rng.below(typed_lines.size)]
+    var model = after(seed, turns.join(","))
+    expect game.answer(line) == model.answer(line)
+    if model.evening.house.heat > turns.size { turns.push(line) }
+  }
+}
+
+test "the story goes on as if the undone turns had never been played" (seed: Int) {
+  dither_at_random(seed)
+}
+
+test "and it does on two hundred fixed evenings" {
+  set_time_limit(120s)
+  for seed in 0..200 { dither_at_random(seed) }
 }

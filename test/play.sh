@@ -35,3 +35,11 @@ grep -q "can't see a way" stuck.txt
   echo wait
 } | "$PROGRAM" --seed 7 | tail -n 20 > nonsense.txt
 grep -q 'boils in 19 turns' nonsense.txt
+
+# 50,000 turns that are taken back leave the milk where it was.
+{
+  yes 'stir undo' | head -n 50000 | tr ' ' '\n'
+  echo wait
+} | "$PROGRAM" --seed 7 | tail -n 20 > undone.txt
+grep -q 'boils in 19 turns' undone.txt
+grep -q 'a heart, from you' undone.txt
