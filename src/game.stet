@@ -56,10 +56,28 @@ pub type Game {
   past: List<Snapshot> = [],
   pub readonly is_finished: Bool = false,
 }
-  // Between turns, the milk is still unless the latest turn stirred it, or it's simmering.
-  claim turns_to_settle(@evening.house) <= 1
-  claim is_still(@evening.house)
-    == (not is_stirred_in(@evening.events) and @evening.house.heat < 17)
+  claim is_milk_accounted_for(@evening)
+  claim every before in @past { is_milk_accounted_for(before.evening) }
+
+  // The past goes back one turn at a time, to the start of the evening.
+  claim @past.size == @evening.house.heat
+  claim every turn, before in @past { before.evening.house.heat == turn }
+
+// Between turns, the milk is still unless the latest turn stirred it, or it's simmering.
+spec fn is_milk_accounted_for(evening: Evening) -> Bool {
+  turns_to_settle(evening.house) <= 1
+    and is_still(evening.house) == (not is_stirred_in(evening.events) and evening.house.heat < 17)
+}
+
+// Whether the past of `later` is that of `earlier`, and then `earlier` itself.
+spec fn is_one_turn_before(earlier: Game, later: Game) -> Bool {
+  identical(later.past, earlier.past + [Snapshot { evening: earlier.evening, plan: earlier.plan }])
+}
+
+spec fn reads_as_undo(line: Str, game: Game) -> Bool {
+  command = commands.parse(line, game.evening.house) catch _ { return false }
+  command == :undo
+}
 
 // A game uses no clock and no chance, so the same setup and lines always print the same.
 pub fn Game.new(setup: Setup) -> Game uses nothing { Game { evening: Evening.new(setup) } }
@@ -70,10 +88,24 @@ pub fn Game.answer(edit self, line: Str) -> List<Text> uses nothing {
   // A line that the reader refuses changes nothing, not even the hints.
   claim if commands.parse(line, old @evening.house) fails { identical(self, old self) }
 
-  // Apart from an undo, no line changes the evening without taking a turn.
-  claim identical(@evening, old @evening)
-    or @evening.house.heat == old @evening.house.heat + 1
-    or commands.parse(line, old @evening.house) == :undo
+  spec is_undo = reads_as_undo(line, old self)
+
+  // Apart from an undo, no line changes the evening or its past without taking a turn.
+  claim is_undo
+    or (identical(@evening, old @evening) and identical(@past, old @past))
+    or (@evening.house.heat == old @evening.house.heat + 1 and is_one_turn_before(old self, self))
+
+  // An undo does just the opposite of the latest turn that stands, if there is one.
+  claim if is_undo {
+    if old @evening.house.heat == 0 {
+      identical(self, old self)
+    } else {
+      is_one_turn_before(self, old self)
+    }
+  }
+
+  // An ending is final.
+  claim if old @is_finished { @is_finished }
 
   // A line ends the sitting only if it's read as quitting, or the evening is over.
   claim if @is_finished and not old @is_finished and not @evening.is_over() {
@@ -93,6 +125,24 @@ pub fn Game.answer(edit self, line: Str) -> List<Text> uses nothing {
     :help => help
     :quit => @finish()
   }
+}
+
+// Whatever turn you take, short of an ending, an undo leaves no trace of it in the game.
+pub fn is_undone_turn_forgotten(start: Game, line: Str, undo_line: Str) -> ProofOnly<Bool> {
+  claim result
+
+  var game = copy start
+  _ = game.answer(line)
+  spec played = game
+  _ = game.answer(undo_line)
+  proof_only(
+    if played.evening != start.evening
+        and not played.is_finished
+        and not reads_as_undo(line, start)
+        and reads_as_undo(undo_line, played) {
+      identical(game, start)
+    }
+  )
 }
 
 fn Game.look(self) -> List<Text> {
