@@ -13,6 +13,11 @@ Type `help` for the commands, `look at pym` to learn someone's habit, and `hint`
 You win when you and Robin expect to marry each other, and neither Mr Pym nor Mrs Tibbs expects to
 marry either of you. The goat may think what she likes.
 
+`undo` takes back your latest turn, with all that the others did in it, and isn't a turn itself.
+Type it again to go further back, as far as the start of the evening. It passes over free commands
+and refused lines, but a wasted turn still counts. There is no redo, a line that says more, such as
+`undo 2`, is refused, and an ending is final.
+
 A hint usually comes at once. On an evening that has gone badly wrong, it tries rumours as a
 last resort. It may then think for up to about five seconds and use about 250 MB, and it can still
 miss a way that exists.
@@ -59,9 +64,12 @@ All that's printed is only tested, and so is that the events are what you asked 
 - Once you've explained to the widow, she never passes on anything that she heard before that. That
   she goes back to her habit, and that no other explanation stops her, is only tested.
 - Every turn brings the milk one step nearer the boil, and a refused action changes nothing.
-- A line that can't be understood changes nothing, and no line changes the evening without taking a
-  turn. Only a line that's read as quitting ends the game early. Which lines are understood, and as
-  what, is only tested.
+- A line that can't be understood changes nothing, and apart from an undo, no line changes the
+  evening without taking a turn. Only a line that's read as quitting ends the game early. Which
+  lines are understood, and as what, is only tested.
+- An undo puts the whole evening, and the hints' plan, back as they were just before the latest turn
+  that still stands, so nobody remembers that turn. With no turn left, it changes nothing. No line
+  reopens a finished game. That the program then exits is only tested.
 - Every seed picks one of 6,561 setups, and a game uses no clock and no other chance.
 
 **Tested**
@@ -81,6 +89,8 @@ All that's printed is only tested, and so is that the events are what you asked 
   - If you then wait, each warning has to come true, and nobody in your room may peer, take a lamp
     or butt without one. This lets off anyone whose plan an earlier mover could have upset.
 - The program prints each of those answers whole and in order, within 79 columns.
+- Over two hundred random evenings are played with undos. Each other line has to print what it would
+  in a fresh game that had only the turns that still stand, and each undo has to show that status.
 - A line takes a turn only if that turn does what the line says. Made-up sentences are typed at each
   stage of over a hundred random evenings, and any turn that one takes is checked against every
   phrase in it. One that takes no turn has to change nothing. Rumours are checked apart from those,
@@ -93,9 +103,10 @@ the later hints keep to that plan is only tested.
 ## The code
 In src/, `house` has the physical facts and `minds` the beliefs. `evening`, with its parts `company`
 and `talk`, plays a turn and records `events`, which `story` tells. `habits` has the routines that a
-seed chooses among, `solver` finds the hints, and `game` answers each typed line. `commands` reads
-that line: its part `mentions` gathers what's named, and `fit` lists what each action can go with.
-A rumour has a fixed word order, and is read by a third part, `telling`.
+seed chooses among, `solver` finds the hints, and `game` answers each typed line, keeping a snapshot
+from before each turn for `undo`. `commands` reads the line: its part `mentions` gathers what's
+named, and `fit` lists what each action can go with. A rumour has a fixed word order, and is read by
+a third part, `telling`.
 
 `accounts`, a third part of `evening`, has the terms for the claims about a turn. `game.tests` plays
 the random evenings, and `witness.tests`, `reading.tests` and `warnings.tests` check them. A new
