@@ -40,36 +40,42 @@ Pairing off the bystanders is one way to clear the kitchen. This wins evening 7:
 ## How sure it is
 **Proved**
 
-A turn records events, from which its story is then written. The proofs go as far as those events.
-All that's printed is only tested, and so is that the events are what you asked for.
+A turn records events, such as who moved, looked or spoke, and its story is written from them. The
+proofs go as far as those events. These are only tested: all that's printed, how a typed line is
+read, which actions are refused, and that a turn does what you asked for. REVIEWS.md has some lines
+that are known to be misread.
 - The heart shows exactly when the milk is still and a single lamp is in the kitchen. The milk is
   still unless it was stirred or lapped earlier in this turn or in the one before, or is in its last
   three turns.
-- People and lamps move just as the events say. Each look is made from the kitchen, and shows what
-  the events before it have left in the pan.
-- Everyone begins with no beliefs. An engagement then begins only when someone looks at the heart
-  while another holds the lamp, which always engages them to the holder, or when they agree to a
-  suitor who has just said yes in their room, or when you murmur to Mr Pym or Mrs Tibbs that someone
-  is marrying them. It's kept with those grounds.
+- People and lamps move just as the events say. Only someone in the kitchen can look in the pan, and
+  they see what's there at that moment.
+- Whoever sees the heart while someone else holds the lamp then expects to marry the holder.
+- Everyone begins with no beliefs. They come to expect a marriage only by seeing such a heart, by
+  agreeing to a suitor who has just said yes in their room, or, for Mr Pym and Mrs Tibbs, by your
+  murmur that someone is marrying them. The game remembers which it was.
 - An engagement ends only by a new one, by news of a rival that was spoken in the same room in that
   turn, by your explanation or, if it rests on your word, by the intended's denial.
-- No evening ends happily unless you or Robin have seen the other's heart.
+- No evening ends happily unless you or Robin have seen the other's heart. The rest of the rule for
+  winning is only tested.
 - Whoever has news from someone was told it by them, in the same room, and nobody overhears a
   murmur. People announce only an engagement that they have, and the widow gossips only what she was
-  told at first hand or by you. That everyone in the room does hear what's said aloud, and that she
-  does carry the news, is only tested.
-- On hearing news, a denial or an explanation, a listener agrees, gives up or forgets just as
-  NOTES.md says. News heard again keeps its teller, unless its subject now tells it. Who asks whom,
-  what answer they get and who is huffy are only tested.
+  told at first hand or by you. That she does carry the news, and drops it if it's denied, is only
+  tested.
+- Whoever hears news, a denial or an explanation agrees, gives up or forgets just as NOTES.md says.
+  Someone who hears the same news twice still has it from the first teller, unless the second is the
+  person it's about. That everyone does hear what's said to them or aloud in their room, and forgets
+  nothing otherwise, is only tested. So are who asks whom about a rumour, what answer they get, and
+  who sulks or is huffy.
 - Once you've explained to the widow, she never passes on anything that she heard before that. That
   she goes back to her habit, and that no other explanation stops her, is only tested.
-- Every turn brings the milk one step nearer the boil, and a refused action changes nothing.
-- A line that can't be understood changes nothing, and apart from an undo, no line changes the
-  evening without taking a turn. Only a line that's read as quitting ends the game early. Which
-  lines are understood, and as what, is only tested.
-- An undo puts the whole evening, and the hints' plan, back as they were just before the latest turn
-  that still stands, so nobody remembers that turn. With no turn left, it changes nothing. No line
-  reopens a finished game. That the program then exits is only tested.
+- Every turn brings the milk one step nearer the boil. Apart from an undo, no line changes the
+  evening without taking a turn, so a refused line leaves it as it was.
+- An undo puts the whole evening, and the way that the hints were leading you, back as they were
+  just before the latest turn that you haven't undone, so nobody remembers that turn. With no turn
+  left, it changes nothing.
+- Until you win or the milk boils, only a line that's read as quitting ends the game, and no line
+  reopens a game that has ended. That winning or boiling does end it, and that the program then
+  exits, is only tested.
 - Every seed picks one of 6,561 setups, and a game uses no clock and no other chance.
 
 **Tested**
