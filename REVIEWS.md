@@ -50,3 +50,63 @@ All of it was on the built program.
   `explain pym`. It prints "Mr Pym, who was only holding it", though he has held no lamp. Likewise,
   "Robin sees that the heart was meant for someone else" even if Robin was only told of the
   engagement. The engagements themselves are right. Should those cases have lines of their own?
+
+## 2027-01-06, at 6e3cc39 (a second look at the same code)
+Three more bugs, each a line that takes a turn which it didn't ask for. They are small, since `undo`
+takes the turn back unless it ended the evening. The two bugs above are still open.
+
+### What was tried
+- The rules for hearts, news, rumours, sulks and explanations were read against the code. No
+  difference was found. All the rest was on the built program.
+- Every line of one verb and up to three more words, from 25 verbs and 32 words, in three positions
+  of evening 7. That is 2.5 million lines, with no panic. Only a sample of the short ones that took
+  a turn was read for meaning.
+- About fifty handwritten lines, such as two commands on one line, speech to a character, and a room
+  that says where someone is.
+- Hints from 1,235 evenings that were led to one move from a win, and then upset by rumours and
+  other moves. All 848 suggestions won when followed, with free and refused lines between the moves.
+  The worst hints took 2.1 s and 243 MB.
+- Play a line at a time, with each mix of terminal and pipe for input and output. That included
+  pasted lines, half-typed lines, an arrow key and Ctrl-D. Ten forms of the arguments were tried too.
+
+### Bugs
+Each breaks NOTES.md's rule 7, that "a line takes a turn only if that turn does what the line says".
+
+**1. Someone who is told to come is sent elsewhere, and someone who is told to go is sent to the pan.**
+
+    printf '%s\n' 'tell tibbs in the parlour to come' | tmp/main --seed 7
+    printf '%s\n' parlour 'tell tibbs in the kitchen to go away' | tmp/main --seed 7
+
+- Right answer: a refusal that costs no turn. She is in the scullery, so each line is wrong about
+  where she is. `fetch tibbs from the parlour` is refused for that mistake.
+- What it did: each line took a turn, and sent her to the room that it said she was in. Told to come
+  to you in the kitchen, she went to the parlour. Told to go away, she went into the kitchen.
+
+**2. Two commands on one line can become a third, which is neither of them.**
+
+    printf '%s\n' parlour 'shoo pym. go to the kitchen' | tmp/main --seed 7
+    printf '%s\n' 'call tibbs. go to the parlour' | tmp/main --seed 7
+
+- Right answer: a refusal that costs no turn, as `drop lamp. go to the parlour` and
+  `call tibbs. wait` get. README.md says that the game "doesn't guess".
+- What it did: the first sent Mr Pym to the kitchen, where a shoo never sends anyone, and left you
+  in the parlour. The second sent Mrs Tibbs to the parlour, and left you in the kitchen.
+
+**3. Giving the goat back gives her your lamp.**
+
+    printf '%s\n' wait wait 'give the goat back' | tmp/main --seed 7
+
+- Right answer: a refusal that costs no turn, as `give the goat away` gets there. The goat is what's
+  being given, and the line names no lamp.
+- What it did: took a turn, and printed "You hang the lamp on the goat's horn. It suits her."
+  `hand over the goat` does the same.
+
+### For the owner to decide
+These are all on evening 7.
+- **An order that begins with "wait" is only a wait.** `wait, pym, come here!` uses up a turn and
+  calls nobody. After `call pym`, `wait, pym, go away!` leaves him at the stove. They could be curt
+  forms of `wait for pym to come here` and `wait for pym to go away`. Should they be refused?
+- **Some clear lines are refused, in words that don't help.** After `parlour`,
+  `explain to pym in the parlour` gets "Mr Pym is already in the parlour." `who?` and
+  `ask pym for news?` get "Nobody here knows the word", and `please wait` gets "You aren't sure".
+  None costs a turn. Should they be understood?
