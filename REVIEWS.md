@@ -110,3 +110,80 @@ These are all on evening 7.
   `explain to pym in the parlour` gets "Mr Pym is already in the parlour." `who?` and
   `ask pym for news?` get "Nobody here knows the word", and `please wait` gets "You aren't sure".
   None costs a turn. Should they be understood?
+
+## 2027-01-07, at 284bf1a (a third look at the same code)
+Four more bugs, again all in the reading of a line. The five above are still open. None was found in
+how a turn plays out.
+
+### What was tried
+All of it was on the built program, and checked against the earlier tickets as well as the notes.
+- 10,000 random evenings without `undo`, a fifth of them with a hint, print just what they did
+  before `undo` was added. The half that had no rumours also print what they did before rumours,
+  leaving aside any where the pike used to give up.
+- 39,780 wordings of a rumour, against the ticket's rules. Each was told or refused rightly, though
+  `tell the widow tibbs is marrying me` and its like get "You aren't sure" as their refusal.
+- 30,000 random evenings with many rumours, searched for people who ask, announce or gossip without
+  end, for sulks that the story never tells, and for wrong endings. Only 146 of them were won.
+- About seventy handwritten lines: idioms, orders spoken to a character, and verbs that HELP omits.
+- 300 evenings with no seed, each replayed by the seed that it printed. Twenty hints that give up,
+  in one sitting, took no more memory than one.
+- A full or closed output, a closed input, a byte-order mark, and a last line with no newline.
+
+### Bugs
+Each breaks NOTES.md's rule 7, that "a line takes a turn only if that turn does what the line says".
+
+**1. Telling Mr Pym to go, and then looking round, proposes to him.**
+
+    printf '%s\n' 'call pym' 'tell pym to go. look' | tmp/main --seed 7
+
+- Right answer: a refusal that costs no turn, as `tell pym to go. wait` gets. By themselves, the
+  first half sends him to the scullery, and the second is free.
+- What it did: printed "Would you just look in the pan?" He stayed, saw the heart, and you were
+  engaged to him. It's like the last review's bug 2, but needs no room on the line.
+
+**2. `jilt robin` takes a turn and jilts nobody. It can even end the evening with you two engaged.**
+
+    printf '%s\n' wait 'shoo pym' 'call pym' wait wait 'shoo tibbs' 'shoo pym' wait \
+      'shoo tibbs' 'jilt robin' | tmp/main --seed 11
+
+- Right answer: a refusal that costs no turn. The game knows the verb, and `jilt pym` does end an
+  engagement to him. But NOTES.md says that you never give Robin up, short of seeing another's
+  heart.
+- What it did: took a turn to reassure Robin, who said "So you're not marrying anyone else". The
+  engagement stood, and that turn ended with "You and Robin are engaged, on purpose."
+
+**3. Someone who is told to back off is called to the stove.**
+
+    printf '%s\n' 'ask pym to back up' | tmp/main --seed 7
+    printf '%s\n' 'get pym to the back' | tmp/main --seed 7
+    printf '%s\n' 'drop lamp' 'take the lamp to the back' | tmp/main --seed 7
+
+- Right answer: a refusal that costs no turn, as `ask pym to back away`, `send pym to the back` and
+  `take lamp to parlour` get there. README.md says that a line is refused if the action would ignore
+  or go against a direction that it names.
+- What it did: the first two printed "You call Mr Pym.", and he came from the parlour to the
+  kitchen, where your heart was showing. The third picked up the lamp, and took it nowhere.
+
+**4. Asking for a lamp gives yours away, and asking someone to hold one takes it off them.**
+
+    printf '%s\n' scullery 'take lantern' parlour 'give lamp to robin' 'give it here, robin' |
+      tmp/main --seed 7
+    printf '%s\n' parlour 'give lamp to robin' 'hold the lamp for me, robin' | tmp/main --seed 7
+
+- Right answer: a refusal that costs no turn, as `give it to me, robin` and `hold it for me, robin`
+  get.
+- What it did: each took a turn to do the opposite. The first handed Robin your lantern, so that
+  Robin had both lamps, and `pass it over here, robin` does the same. The second printed "You ease
+  the lamp away from Robin."
+
+### For the owner to decide
+These are both on evening 7.
+- **A fib that was once true is never checked.** Type `wait`, `call tibbs`, `give lamp to tibbs`,
+  `propose`, `scullery`, `explain tibbs`, `explain pym` and `kitchen`, so that both are free again.
+  Then `tell pym that tibbs is marrying him`. He doesn't ask her, though she's in the room, and they
+  are courting at once. That follows from the rule that news heard again keeps its first teller. But
+  README.md says that "your listener asks the rumour's subject when they meet". Should he ask?
+- **Some more clear lines are refused, in words that don't help.** `put it down beside the pan` gets
+  "The pan stays on the stove", though `put it down by the stove` works. `help undo` is told to "Try
+  HELP", and `send robin to me` gets "You aren't sure". None costs a turn. Should they be
+  understood?
