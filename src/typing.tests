@@ -276,3 +276,20 @@ test "you can look at yourself as me" {
   expect game.answer(each("look at me", "x me", "examine me")) == ["You have your good boots on."]
   expect game.answer("look around me") == game.answer("look")
 }
+
+test "a quit that says more doesn't end the evening" {
+  line = each("exit from the back", "quit from over", "exit from in")
+  expect_refusal(after(["wait"]), line, unsure)
+}
+
+test "from has to lead to more than a direction" {
+  line = each(
+    "wait from back",
+    "stir from out",
+    "send tibbs from out back to me",
+    "send pym from the back to the kitchen",
+  )
+  expect_refusal(after(["call pym"]), line, unsure)
+  expect_refusal(after([]), "take lamp from the back", "You already have the lamp.")
+  expect_same_turn(after([]), "call pym from over in the parlour", "call pym")
+}
