@@ -381,3 +381,55 @@ test "saying where someone is from changes nothing if it's true, and is refused 
     }
   }
 }
+
+// Every run of up to `size` of these words.
+fn runs_of(words: [Text], size: Int) -> List<List<Text>> {
+  if size == 0 { return [[]] }
+  [[]] + runs_of(words, size - 1).flat_map(run => words.map(word => [word] + run))
+}
+
+const headings: List<Text> = ["in", "out", "away", "up", "down", "back", "over", "around"]
+
+const courtesies: List<Text> = ["the", "a", "my", "please"]
+
+test "only a plain quit ends the evening early" {
+  start = Game.new(habits.setup_for_seed(7))
+  others: List<Text> = ["pym", "kitchen", "lamp", "pan", "me", "here", "it", "go", "quit"]
+  verb = each("quit", "q", "exit", "undo", "who", "wait")
+  for run in runs_of(prepositions + headings + courtesies + others, 3) {
+    line = "{verb} {run.join(" ")}"
+    is_plain_quit = verb is "quit" | "q" | "exit" and run.all(word => courtesies.has(word))
+    expect outcome(start, line).1.is_finished == is_plain_quit
+  }
+}
+
+const sequels: List<Text> = [
+  "",
+  "please",
+  "for me",
+  "for robin",
+  "with the lamp",
+  "to me",
+  "to come",
+  "to go away",
+  "robin",
+  "to the kitchen",
+  "to the parlour",
+  "into the scullery",
+  "to the pan",
+  "from the kitchen",
+  "from the parlour",
+  "come in the scullery",
+]
+
+test "a line whose from leads only to a direction changes nothing, whatever follows" (seed: Int) {
+  var rng = random.new(seed)
+  starts = verbs + plain_lines + errands.map(errand => errand.1)
+  for game in stages_of(seed) {
+    for start in starts {
+      heading = "{draw(edit rng, ["", "the", "out"])} {draw(edit rng, headings)}"
+      line = "{start} from {heading} {draw(edit rng, sequels)}"
+      expect outcome(game, line).1 == game
+    }
+  }
+}
