@@ -18,6 +18,7 @@ None.
 12. Nobody in the house remembers a turn that you took back. Whatever moves you make next tell the
     same story as if you had never played it.
 13. Apart from `undo`, no line changes the evening without taking a turn.
+14. Short of a win or the boil, only a plain quit or the end of the input ends the evening.
 
 ## Other rules that a player would notice
 - The ending is happy when you and Robin each think you are marrying the other, and neither the
@@ -49,6 +50,9 @@ None.
 - As a place to go, the pan and the stove both mean the kitchen.
 - A room after "from" is where someone is now. If that's true, the line does what it would without
   those words, and if not it's refused. With `go`, that someone is you.
+- "From" can pass a direction on its way to a place, as in `from over by the stove` or
+  `from out here`. A line takes no turn if its "from" meets "to", "into", "for", "with", "come", "go"
+  or the end of the line first. Nor does `take lamp from the back, robin`.
 - `propose` has everyone else in the kitchen look in the pan, and `peer` has you look as well.
 - A new heart replaces an old engagement.
 - Whoever sees a heart says so to each person they meet, and follows their intended about. You say
@@ -92,7 +96,6 @@ None.
   the same hint, however fast the machine is.
 - The pike forgets an undone turn too. It goes back to the plan that it had just before that turn,
   even if the turn ignored its hint.
-- `undo` can be followed only by "please", "the", "a" or "my". Anywhere but at the start of a line,
-  it gets "You aren't sure", as other verbs do.
-- Quitting, or the end of the input, prints the closing lines. Every ending exits with 0. A line
-  that says more, such as `exit kitchen`, is refused.
+- `undo` and `quit` can be followed only by "please", "the", "a" or "my". Anywhere but at the start
+  of a line, they get "You aren't sure", as other verbs do.
+- Quitting, or the end of the input, prints the closing lines. Every ending exits with 0.

@@ -1,6 +1,6 @@
 // Reads a typed line. A command is a verb, and then the people and things it's about, in any order.
 // The verb suggests an action, which has to fit all the rest of the line.
-part fit, mentions, telling
+part fit, mentions, order, telling
 
 import ./cast { Lamp, Person, Room, pronoun_for }
 import ./evening { Action }
@@ -78,7 +78,7 @@ pub fn parse(line: Str, house: House) -> Command {
   command = command_for(verb, mentions, house)
   if command is :act(action) {
     reading = Reading { verb, mentions, house, action }
-    is_clear = not is_cut_short(words) and reading.fits()
+    is_clear = not is_cut_short(words) and not has_loose_from(words) and reading.fits()
     if action is :ask(person, room) and room == house.room_of(person) and reading.is_shoo() {
       // An unclear line gets no guess here, or it would be refused for a room that it never named.
       fail if is_clear { Confusion.already_out_of_the_way(person) } else { Confusion.unclear(none) }
@@ -87,13 +87,9 @@ pub fn parse(line: Str, house: House) -> Command {
     if not is_clear { fail Confusion.unclear(action) }
   }
 
-  // Quitting can't be undone, and "exit kitchen" doesn't ask for it.
-  if command == :quit and (is_cut_short(words) or mentions != Mentions {}) {
-    fail Confusion.unclear(none)
-  }
-
-  // Nor is there a redo, and "undo lamp" may not mean the latest turn.
-  if command == :undo and words[1..].any(word => meaning_of(word) != :filler) {
+  // Neither can be taken back. "Exit kitchen" doesn't ask to quit, and "undo lamp" may not mean the
+  // latest turn.
+  if command is :quit | :undo and words[1..].any(word => meaning_of(word) != :filler) {
     fail Confusion.unclear(none)
   }
 

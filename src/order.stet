@@ -1,0 +1,33 @@
+// The few rules that go by the order of a line's words, which `Mentions` doesn't keep.
+part of commands
+
+// What the words mean, without the verbs and fillers. "Mr Pym" and "milk pan" count once each.
+fn meanings_in(words: [Str]) -> List<Word> {
+  var meanings = words.filter_map(meaning_of).filter(meaning => meaning != :filler)
+  meanings.dedup()
+  meanings
+}
+
+// Whether some "from" leads to no name, as in "from the back" or "from out back to me". It may pass
+// a direction on its way to a place, as in "from over in the parlour".
+fn has_loose_from(words: [Str]) -> Bool {
+  var is_leading = false, previous = Word.filler
+  for meaning in meanings_in(words) {
+    if is_leading {
+      match meaning {
+        // "From the back, Robin" isn't from Robin.
+        :thing(:person(_) | :lamp(_)) if previous is :direction(_) | :link(:inside) => return true
+        :thing(_) => is_leading = false
+        :link(link) => if link is not :inside | :at | :on | :beside { return true }
+        :direction(direction) => if direction is :come | :go { return true }
+        :filler => {}
+      }
+    } else {
+      is_leading = meaning == :link(:from)
+    }
+
+    previous = meaning
+  }
+
+  is_leading
+}
