@@ -4,10 +4,11 @@ import ./habits
 
 const unsure = "You aren't sure what you meant by that, so you do nothing. Try HELP."
 const lamps_stay_lit = "The lamps stay lit. To be rid of one, take it to another room."
+const no_jilting = "You could no more jilt Robin than fly."
 
-// Evening 7, after these lines.
-fn after(lines: [Str]) -> Game {
-  var game = Game.new(habits.setup_for_seed(7))
+// The evening after these lines.
+fn after(lines: [Str], seed: Int = 7) -> Game {
+  var game = Game.new(habits.setup_for_seed(seed))
   for line in lines { _ = game.answer(line) }
   game
 }
@@ -292,4 +293,23 @@ test "from has to lead to more than a direction" {
   expect_refusal(after(["call pym"]), line, unsure)
   expect_refusal(after([]), "take lamp from the back", "You already have the lamp.")
   expect_same_turn(after([]), "call pym from over in the parlour", "call pym")
+}
+
+test "jilting Robin doesn't engage you to Robin" {
+  var game = after(
+    [
+      "wait", "shoo pym", "call pym", "wait", "wait", "shoo tibbs", "shoo pym", "wait",
+      "shoo tibbs",
+    ],
+    seed: 11,
+  )
+  expect_refusal(game, "jilt robin", no_jilting)
+  expect_refusal(after([]), "jilt robin", no_jilting)
+
+  _ = game.answer("explain to robin")
+  expect game.evening.is_happy()
+}
+
+test "anyone else can be jilted" {
+  expect_same_turn(after(["call pym", "propose"]), "jilt pym", "explain to pym")
 }
