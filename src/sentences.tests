@@ -30,7 +30,7 @@ const directions: List<Text> = ["away", "out", "to go away", "here", "to come he
 const verbs: List<Text> = [
   "go", "run", "take", "grab", "drop", "put", "give", "pass", "stir", "blow", "peek", "look",
   "propose", "marry", "show", "point", "call", "ask", "get", "fetch", "send", "shoo", "tell",
-  "apologise", "wait", "who", "help", "quit", "exit",
+  "apologise", "jilt", "wait", "who", "help", "quit", "exit",
 ]
 
 // What you did with a turn, and how the house stood when you began it.
@@ -142,7 +142,8 @@ fn Turn.suits_verb(self, verb: Str) -> Bool {
     :looked(_) => verb is "peek" | "look"
     :pointed_at_pan => verb is "propose" | "marry" | "show" | "point"
     :asked(_, _) => verb is "call" | "ask" | "get" | "fetch" | "send" | "shoo" | "tell"
-    :explained(_) => verb is "tell" | "apologise"
+    // An explanation never parts you from Robin.
+    :explained(person) => verb is "tell" | "apologise" or (verb == "jilt" and person != :sweetheart)
     :waited => verb == "wait"
     else => false
   }
@@ -430,6 +431,19 @@ test "a line whose from leads only to a direction changes nothing, whatever foll
       heading = "{draw(edit rng, ["", "the", "out"])} {draw(edit rng, headings)}"
       line = "{start} from {heading} {draw(edit rng, sequels)}"
       expect outcome(game, line).1 == game
+    }
+  }
+}
+
+test "a jilt is an explanation to anyone but Robin, wherever they are" (seed: Int) {
+  refusal: List<Text> = ["You could no more jilt Robin than fly."]
+  for game in stages_of(seed) {
+    for name in ["robin", "my sweetheart", "robin here", "robin in the parlour"] {
+      expect outcome(game, "jilt {name}") == (refusal, game)
+    }
+
+    for name in ["pym", "tibbs", "the goat", "myself", "pym in the parlour", ""] {
+      expect outcome(game, "jilt {name}") == outcome(game, "explain {name}")
     }
   }
 }
