@@ -71,6 +71,7 @@ None.
 - An explanation is private. It ends the listener's engagement, unless that is Robin's to you, and
   yours to the listener, unless that is Robin. The listener also forgets any talk about you and
   whatever they have from you, and stops being huffy.
+- `jilt` is an explanation, except that `jilt robin` is refused, wherever Robin is.
 - An explanation to the widow, free or engaged, makes her drop the news that she's carrying and go
   back to her habit. She carries it again if she hears it again. Explaining to anyone else doesn't
   stop her, and Robin keeps whatever she has already told.

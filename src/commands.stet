@@ -28,6 +28,7 @@ pub type Confusion =
   | too_many_things
   | pan_stays_put
   | lamps_stay_lit
+  | cannot_jilt_robin
   | absent(Person)
   | already_out_of_the_way(Person)
   // The line says something that `guess`, the action that its verb suggests, wouldn't do.
@@ -52,7 +53,8 @@ table Verb | words: Str {
   ask      | "ask"
   send     | "send shoo push"
   tell     | "tell"
-  explain  | "explain apologise apologize jilt"
+  explain  | "explain apologise apologize"
+  jilt     | "jilt"
   wait     | "wait z"
   look     | "look l examine x watch inventory i"
   talk     | "talk"
@@ -197,8 +199,10 @@ fn command_for(verb: Verb, mentions: Mentions, house: House) -> Command {
     :call | :fetch | :get | :ask | :send => :act(request(verb, mentions, house))
     :tell if mentions.says(:come) or mentions.says(:go) or mentions.has(:to, :pan) =>
       :act(request(verb, mentions, house))
-    :tell | :explain if mentions.room is not none => :act(request(verb, mentions, house))
-    :tell | :explain => :act(:explain(mentions.named_person()))
+    // An explanation would only reassure Robin.
+    :jilt if mentions.person == :sweetheart => fail Confusion.cannot_jilt_robin
+    :tell | :explain | :jilt if mentions.room is not none => :act(request(verb, mentions, house))
+    :tell | :explain | :jilt => :act(:explain(mentions.named_person()))
     :wait => :act(:wait)
     :talk if mentions.names_another() => :talk_to(mentions.named_person())
     :look | :talk => {

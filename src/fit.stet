@@ -73,7 +73,7 @@ fn Reading.fits_going(self, phrase: Phrase, destination: Room) -> Bool {
 
 fn Reading.fits_request(self, phrase: Phrase, person: Person, destination: Room) -> Bool {
   // "Apologise to Pym in the parlour" doesn't ask him to go there.
-  if @verb == :explain { return false }
+  if @verb is :explain | :jilt { return false }
   match (phrase.link, phrase.thing) {
     (:bare, :person(_)) => true
     // "Call for Pym" and "bring in Pym" are requests to him, unlike "send for" and "get to".

@@ -209,6 +209,7 @@ fn Game.puzzled(self, confusion: Confusion) -> Text {
     :too_many_things => "One at a time, please."
     :pan_stays_put => "The pan stays on the stove. It's the only plan you have."
     :lamps_stay_lit => "The lamps stay lit. To be rid of one, take it to another room."
+    :cannot_jilt_robin => "You could no more jilt Robin than fly."
     :absent(person) => objection(:person_is_elsewhere(person))
     :already_out_of_the_way(person) => "{capitalized(person.title)} is out of your way already."
     // If the action couldn't be done anyway, that's the more useful thing to hear.
