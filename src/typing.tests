@@ -313,3 +313,26 @@ test "jilting Robin doesn't engage you to Robin" {
 test "anyone else can be jilted" {
   expect_same_turn(after(["call pym", "propose"]), "jilt pym", "explain to pym")
 }
+
+test "two commands on one line don't become a third" {
+  line = each(
+    "tell pym to go. look",
+    "tell pym to go! look",
+    "tell pym to go? look",
+    "call tibbs. go to the parlour",
+  )
+  expect_refusal(after(each([], ["call pym"])), line, unsure)
+}
+
+test "a title's stop doesn't end a command, and nor does a comma" {
+  (line, plain_line) = each(
+    ("Call Mrs. Tibbs.", "call tibbs"),
+    (
+      "Tell Mr. Pym that Mrs. Tibbs is marrying the goat.",
+      "tell pym that tibbs is marrying the goat",
+    ),
+    ("tell pym to go, please!", "shoo pym"),
+    ("\"Wait...\"", "wait"),
+  )
+  expect_same_turn(after(["call pym"]), line, plain_line)
+}
