@@ -349,6 +349,8 @@ test "a line says that someone is out of your way just if it would shoo them fro
   }
 }
 
+const unsure: List<Text> = ["You aren't sure what you meant by that, so you do nothing. Try HELP."]
+
 const errands: List<(Person, Text, Text)> = [
   (:lodger, "call pym", ""),
   (:lodger, "shoo pym", ""),
@@ -368,12 +370,11 @@ const errands: List<(Person, Text, Text)> = [
 test "saying where someone is from changes nothing if it's true, and is refused if not" (
   seed: Int,
 ) {
-  refusal: List<Text> = ["You aren't sure what you meant by that, so you do nothing. Try HELP."]
   for game in stages_of(seed) {
     for (person, start, end) in errands {
       for room in Room.all {
         is_true = game.evening.house.room_of(person) == room
-        expected = if is_true { outcome(game, "{start} {end}") } else { (refusal, game) }
+        expected = if is_true { outcome(game, "{start} {end}") } else { (unsure, game) }
         expect outcome(game, "{start} from the {room} {end}") == expected
         for detour in ["over in", "around", "back by"] {
           expect outcome(game, "{start} {end} from {detour} the {room}") == expected
@@ -444,6 +445,39 @@ test "a jilt is an explanation to anyone but Robin, wherever they are" (seed: In
 
     for name in ["pym", "tibbs", "the goat", "myself", "pym in the parlour", ""] {
       expect outcome(game, "jilt {name}") == outcome(game, "explain {name}")
+    }
+  }
+}
+
+// Commands of every kind but the hint, which is slow.
+const whole_lines: List<Text> = verbs + plain_lines + [
+  "go to the parlour",
+  "tell pym to go away",
+  "ask pym to look in the pan",
+  "give robin the lamp",
+  "call out to mr. pym",
+  "tell mr. pym that mrs. tibbs is marrying him",
+  "ask pym for news",
+  "look at mrs. tibbs",
+  "undo",
+  "undo please",
+  "quit please",
+  "the pan",
+  "frolic",
+]
+
+test "a stop between any two words refuses a line, and a comma changes nothing" (seed: Int) {
+  var rng = random.new(seed)
+  for game in stages_of(seed) {
+    for first in whole_lines {
+      second = draw(edit rng, ["", draw(edit rng, whole_lines)])
+      words = "{first} {second}".words().map(word => "{word}")
+      if words.size == 1 { continue }
+      gap = 1 + rng.below(words.size - 1)
+      (before, after) = (words[..gap].join(" "), words[gap..].join(" "))
+      stop = draw(edit rng, [". ", "! ", "? ", ".", " . ", "... ", "?! ", ".\" ", "., "])
+      expect outcome(game, "{before}{stop}{after}") == (unsure, game)
+      expect outcome(game, "{before}, {after}") == outcome(game, "{before} {after}")
     }
   }
 }
