@@ -39,6 +39,8 @@ None.
 - A line that doesn't fit its action, where that action couldn't be done anyway, gets the more exact
   refusal. So `take lamp to parlour`, while you hold it, says that you already have it. A wrong room
   after "from", and `run from pym`, always get "You aren't sure".
+- A line with words after a stop always gets "You aren't sure" too, even if it would be free, or has
+  an unknown word. That includes `wait. please` and `... wait`.
 - A line that ends in a preposition other than "in", such as `hold on`, takes no turn.
 - `look` describes your own room, whichever room or lamp it names. Looking at the pan, the milk or
   the heart is `peer`, and takes a turn.

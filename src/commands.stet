@@ -70,7 +70,8 @@ fn verb_called(word: Str) -> Verb? { Verb.all.first_where(verb => verb.words.wor
 // The house settles what the line leaves unsaid, such as which lamp "drop" means.
 pub fn parse(line: Str, house: House) -> Command {
   lowered = line.lower_ascii()
-  words = lowered.words().map(word => word.trim_chars(punctuation)).filter(word => word != "")
+  if runs_on(lowered) { fail Confusion.unclear(none) }
+  words = words_in(lowered)
   if words is ["tell", ..] and words.any(is_rumour_word) { return :act(rumour_in(words[1..])) }
   (verb, mentions) = split_verb(words)
   if takes_turn(verb, mentions) and not are_origins_true(verb, mentions, house) {
@@ -96,6 +97,20 @@ pub fn parse(line: Str, house: House) -> Command {
   }
 
   command
+}
+
+const punctuation = ascii_set(".,!\"'")
+const stops = ascii_set(".!?")
+
+fn words_in(line: Str) -> List<Str> {
+  line.words().map(word => word.trim_chars(punctuation)).filter(word => word != "")
+}
+
+// Whether more words follow the end of a sentence. They may be a second command.
+fn runs_on(line: Str) -> Bool {
+  plain = line.replace("mr.", "mr").replace("mrs.", "mrs")
+  stop = plain.find_in(stops) else return false
+  not words_in(plain[stop + 1..]).is_empty()
 }
 
 // Whether the line ends in a preposition. "In" can stand by itself, as in "call Pym in".
@@ -157,8 +172,6 @@ fn are_origins_true(verb: Verb, mentions: Mentions, house: House) -> Bool {
 }
 
 fn is_invitation(word: Str) -> Bool { word is "marry" | "look" | "peer" }
-
-const punctuation = ascii_set(".,!\"'")
 
 fn command_for(verb: Verb, mentions: Mentions, house: House) -> Command {
   here = house.room_of(:you)
