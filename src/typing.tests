@@ -336,3 +336,41 @@ test "a title's stop doesn't end a command, and nor does a comma" {
   )
   expect_same_turn(after(["call pym"]), line, plain_line)
 }
+
+// You have the lantern, and Robin has the lamp.
+fn with_a_lamp_each() -> Game {
+  after(["scullery", "take lantern", "parlour", "give lamp to robin"])
+}
+
+test "a lamp doesn't change hands the wrong way" {
+  line = each(
+    "give it here, robin",
+    "pass it over here robin",
+    "pass the lantern, robin",
+    "give it, robin",
+    "hold the lamp for me, robin",
+    "take the lamp, robin",
+    "take robin the lamp",
+  )
+  expect_refusal(with_a_lamp_each(), line, unsure)
+}
+
+test "whoever is being given back doesn't get your lamp" {
+  expect_refusal(after(["wait", "wait"]), each("give the goat back", "hand over the goat"), unsure)
+}
+
+test "a lamp changes hands when it's clear which way" {
+  (line, plain_line) = each(
+    ("give robin the lantern", "give lantern to robin"),
+    ("hand my sweetheart it back", "give lantern to robin"),
+    ("pass it over to robin", "give lantern to robin"),
+    ("give robin", "give lantern to robin"),
+    ("give lantern robin", "give lantern to robin"),
+    ("lend tin lantern my sweetheart please", "give lantern to robin"),
+    ("take the lamp back from robin", "take lamp"),
+    ("ask robin for the lamp", "take lamp"),
+    ("ask for the lamp from robin", "take lamp"),
+    ("take lamp robin", "take lamp"),
+  )
+  expect_same_turn(with_a_lamp_each(), line, plain_line)
+}
