@@ -481,3 +481,57 @@ test "a stop between any two words refuses a line, and a comma changes nothing" 
     }
   }
 }
+
+// The words without "the" or a stutter, and with a space on both sides of each.
+fn spaced(run: [Text]) -> Text {
+  var words = run.filter(word => word != "the")
+  words.dedup()
+  " {words.join(" ")} "
+}
+
+// Whether the words say that Robin is to have the lamp.
+fn names_receiver(run: [Text]) -> Bool {
+  words = spaced(run)
+  [" to robin ", " robin lamp ", " robin it "].any(phrase => words.contains(phrase))
+    or is_curt(run, " robin ")
+    or is_curt(run, " lamp robin ")
+}
+
+// Whether the words say that Robin is to part with the lamp, or don't name Robin at all.
+fn names_loser(verb: Str, run: [Text]) -> Bool {
+  words = spaced(run)
+  not words.replace(" from robin ", " ").replace(" from by robin ", " ").contains("robin")
+    or (verb == "ask" and words.starts_with(" robin ") and words.contains(" for lamp "))
+    or (verb != "ask" and is_curt(run, " lamp robin "))
+}
+
+// "Take the lamp, Robin" isn't curt. It's an order to Robin.
+fn is_curt(run: [Text], form: Str) -> Bool {
+  spaced(run) == form and not (run.has("lamp") and run[0] == "the")
+}
+
+test "a lamp passes between you and Robin only the way that the words say" {
+  set_time_limit(120s)
+  words: List<Text> = [
+    "robin", "lamp", "it", "the", "to", "from", "for", "by", "me", "here", "back",
+  ]
+  verb = each("give", "take", "hold", "ask", "get")
+  (_, with_lamp) = outcome(Game.new(habits.setup_for_seed(7)), "parlour")
+  start = if verb == "give" { with_lamp } else { outcome(with_lamp, "give lamp to robin").1 }
+  var handovers = 0
+  for run in runs_of(words, 4) {
+    line = "{verb} {run.join(" ")}"
+    (_, next) = outcome(start, line)
+    if next == start { continue }
+    is_as_typed = match next.evening.events[0].deed {
+      :gave(_, _) => names_receiver(run)
+      :took(_, _) => names_loser(verb, run)
+      else => continue
+    }
+
+    if not is_as_typed { panic("\"{line}\" moved the lamp") }
+    handovers += 1
+  }
+
+  expect handovers > 20
+}
