@@ -36,6 +36,10 @@ None.
   a turn, so Mr Pym may look again straight after an explanation.
 - The goat butts you if you're there, and otherwise whoever comes first in the order of a turn.
 - Where a line names no lamp and either would do, it means the lamp and not the lantern.
+- The curt `give robin`, `give lamp robin` and `take lamp robin` work with any word for giving or
+  taking, and any name for the person or the lamp, but with nothing else added except "please". So
+  `take the lamp, robin` and `give it robin` are refused. So is `give robin back the lamp`, where the
+  name isn't just before the lamp.
 - A line that doesn't fit its action, where that action couldn't be done anyway, gets the more exact
   refusal. So `take lamp to parlour`, while you hold it, says that you already have it. A wrong room
   after "from", and `run from pym`, always get "You aren't sure".

@@ -80,7 +80,7 @@ pub fn parse(line: Str, house: House) -> Command {
 
   command = command_for(verb, mentions, house)
   if command is :act(action) {
-    reading = Reading { verb, mentions, house, action }
+    reading = Reading { words, verb, mentions, house, action }
     is_clear = not is_cut_short(words) and not has_loose_from(words) and reading.fits()
     if action is :ask(person, room) and room == house.room_of(person) and reading.is_shoo() {
       // An unclear line gets no guess here, or it would be refused for a room that it never named.

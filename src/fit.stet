@@ -3,7 +3,7 @@
 part of commands
 
 // A line, and the action that its verb suggests.
-data Reading { verb: Verb, mentions: Mentions, house: House, action: Action }
+data Reading { words: [Str], verb: Verb, mentions: Mentions, house: House, action: Action }
 
 fn Reading.fits(self) -> Bool {
   @mentions.phrases.all(phrase => @fits_phrase(phrase))
@@ -96,18 +96,31 @@ fn Reading.fits_taking(self, phrase: Phrase, lamp: Lamp) -> Bool {
     (:bare | :to | :along_with, :me) => @mentions.is_about_lamp()
     (:bare, :person(:you)) => @is_setting(phrase)
     (:from, :person(person)) => @house.is_holding(person, lamp)
-    // "Ask Pym for the lamp" gets it from him, but "fetch Pym the lamp" and "grab Pym" don't.
     (:bare, :person(person)) =>
-      @verb is :pick_up | :ask and @mentions.lamp == lamp and @house.is_holding(person, lamp)
+      @mentions.lamp == lamp and @house.is_holding(person, lamp) and @takes_it_off(person, lamp)
+    (:beside, :person(person)) if @house.is_holding(person, lamp) => false
     (:from, :pan) => @is_here(:pan)
     else => @is_setting(phrase)
+  }
+}
+
+// "Ask Pym for the lamp" and "take lamp Pym" get it from him, though they have no "from". "Fetch
+// Pym the lamp" and "hold the lamp for me, Pym" don't.
+fn Reading.takes_it_off(self, person: Person, lamp: Lamp) -> Bool {
+  match @verb {
+    :pick_up => is_curt(@words)
+    :ask => meanings_in(@words).first() == :thing(:person(person))
+      and @mentions.has(:intended_for, :lamp(lamp))
+    else => false
   }
 }
 
 fn Reading.fits_giving(self, phrase: Phrase) -> Bool {
   match phrase.thing {
     :lamp(_) | :pronoun => phrase.link == :bare
-    :person(_) => phrase.link is :bare | :to
+    // "Give it here, Robin" asks for a lamp, and "give the goat back" isn't about one.
+    :person(_) if phrase.link == :bare => is_named_before_lamp(@words) or is_curt(@words)
+    :person(_) => phrase.link == :to
     else => @is_setting(phrase)
   }
 }

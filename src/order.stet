@@ -31,3 +31,24 @@ fn has_loose_from(words: [Str]) -> Bool {
 
   is_leading
 }
+
+// As in "give Robin the lamp".
+fn is_named_before_lamp(words: [Str]) -> Bool {
+  var previous = Word.filler
+  for meaning in meanings_in(words) {
+    if previous is :thing(:person(_)) and meaning is :thing(:lamp(_) | :pronoun) { return true }
+    previous = meaning
+  }
+
+  false
+}
+
+// As in "give Robin" and "take lamp Robin". "Take the lamp, Robin" isn't curt, but an order to
+// Robin.
+fn is_curt(words: [Str]) -> Bool {
+  match meanings_in(words)[..] {
+    [:thing(:person(_))] => true
+    [:thing(:lamp(_)), :thing(:person(_))] => meaning_of(words[1]) != :filler
+    else => false
+  }
+}

@@ -500,7 +500,9 @@ fn names_receiver(run: [Text]) -> Bool {
 // Whether the words say that Robin is to part with the lamp, or don't name Robin at all.
 fn names_loser(verb: Str, run: [Text]) -> Bool {
   words = spaced(run)
-  not words.replace(" from robin ", " ").replace(" from by robin ", " ").contains("robin")
+  not spaced(run.filter(word => word is not "by" | "back"))
+      .replace("from robin", "")
+      .contains("robin")
     or (verb == "ask" and words.starts_with(" robin ") and words.contains(" for lamp "))
     or (verb != "ask" and is_curt(run, " lamp robin "))
 }
