@@ -374,3 +374,17 @@ test "a lamp changes hands when it's clear which way" {
   )
   expect_same_turn(with_a_lamp_each(), line, plain_line)
 }
+
+test "a room that says where someone is isn't where they're sent" {
+  expect_refusal(after([]), "tell tibbs in the parlour to come", unsure)
+  expect_same_turn(after([]), "tell tibbs in the scullery to come", "call tibbs")
+
+  game = after(["call tibbs", "parlour"])
+  expect_refusal(game, "tell tibbs in the scullery to go away", unsure)
+  expect_same_turn(game, "tell tibbs in the kitchen to go away", "shoo tibbs")
+}
+
+test "any other room after in is still where they're to go" {
+  line = each("get pym in the kitchen", "tell pym to come in the kitchen")
+  expect_same_turn(after(each([], ["scullery"])), line, "send pym to kitchen")
+}
