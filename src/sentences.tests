@@ -537,3 +537,35 @@ test "a lamp passes between you and Robin only the way that the words say" {
 
   expect handovers > 20
 }
+
+const orders: List<Text> = [
+  "to come",
+  "to come here",
+  "to please come in",
+  "to come to the stove",
+  "to go",
+  "to go away",
+  "to go in the scullery",
+  "to go to the parlour",
+  "to come look in the pan",
+]
+
+test "saying which room someone is in, before an order, is like saying where they're from" (
+  seed: Int,
+) {
+  var rng = random.new(seed)
+  for game in stages_of(seed) {
+    for person in Person.all[1..] {
+      for order in orders {
+        verb = draw(edit rng, ["tell", "ask", "get", "send", "call", "wait for", "go to"])
+        if order.contains("look") and verb is not "tell" | "ask" { continue }
+        start = "{verb} {person.title} {draw(edit rng, ["", "", "over", "for me"])}"
+        for room in Room.all {
+          is_true = game.evening.house.room_of(person) == room
+          expected = if is_true { outcome(game, "{start} {order}") } else { (unsure, game) }
+          expect outcome(game, "{start} in the {room} {order}") == expected
+        }
+      }
+    }
+  }
+}
