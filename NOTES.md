@@ -55,7 +55,8 @@ None.
   or `shoo tibbs from here`, still gets "You aren't sure" there.
 - As a place to go, the pan and the stove both mean the kitchen.
 - A room after "from" is where someone is now. If that's true, the line does what it would without
-  those words, and if not it's refused. With `go`, that someone is you.
+  those words, and if not it's refused. With `go`, that someone is you. The same goes for a room
+  after "in", between a name and the first "to come" or "to go", which is where that person is.
 - "From" can pass a direction on its way to a place, as in `from over by the stove` or
   `from out here`. A line takes no turn if its "from" meets "to", "into", "for", "with", "come", "go"
   or the end of the line first. Nor does `take lamp from the back, robin`.

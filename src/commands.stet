@@ -125,10 +125,9 @@ fn split_verb(words: [Str]) -> (Verb, Mentions) {
   // "Ask Robin to marry me" and "tell Robin to come look in the pan" are both proposals.
   if first is "ask" | "tell" and words.any(is_invitation) {
     verb: Verb = if words.has("marry") { :marry } else { :show }
-    return (
-      verb,
-      mentions_in(words[1..].filter(word => not is_invitation(word) and word is not "come" | "go")),
-    )
+    var mentions = mentions_in(words[1..].filter(word => not is_invitation(word)))
+    mentions.directions.retain(direction => direction is not :come | :go)
+    return (verb, mentions)
   }
 
   if first is "ask" | "talk" and words.has("news") {
@@ -160,8 +159,13 @@ fn takes_turn(verb: Verb, mentions: Mentions) -> Bool {
   }
 }
 
-// A room after "from" says where the line's subject is now.
+// Whether the line is right about where its subject is now.
 fn are_origins_true(verb: Verb, mentions: Mentions, house: House) -> Bool {
+  if mentions.person is some(person)
+      and mentions.whereabouts.any(place => place != house.room_of(person)) {
+    return false
+  }
+
   room = match (verb, mentions.person, mentions.lamp) {
     (:go, _, _) | (_, none, none) => house.room_of(:you)
     (_, some(person), _) => house.room_of(person)

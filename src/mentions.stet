@@ -58,18 +58,27 @@ data Mentions {
   has_pan: Bool = false,
   // The rooms that follow "from", which are left out of `room` and `phrases`.
   origins: List<Room> = [],
+  // Likewise those that say where `person` is, as in "tell Pym in the parlour to come".
+  whereabouts: List<Room> = [],
   phrases: List<Phrase> = [],
   directions: List<Direction> = [],
 }
 
 fn mentions_in(words: [Str]) -> Mentions {
   var mentions = Mentions {}, link = Link.bare, latest: Thing? = none
-  for word in words {
+  order_at = find_to_come_or_go(words)
+  for at, word in words {
     match meaning_of(word) else fail confusion_over(word) {
       :thing(thing) => {
         // "Mr Pym" and "milk pan" are one name each.
         is_same_name = link == :bare and latest == thing
-        if not is_same_name { mentions.add(Phrase { link, thing }) }
+        is_before_order = mentions.person is not none and order_at is some(end) and at < end
+        if is_before_order and link == :inside and thing is :room(room) {
+          mentions.whereabouts.push_unique(room)
+        } else if not is_same_name {
+          mentions.add(Phrase { link, thing })
+        }
+
         link = :bare
         latest = thing
       }

@@ -52,3 +52,9 @@ fn is_curt(words: [Str]) -> Bool {
     else => false
   }
 }
+
+// The position of the line's first "come" or "go", if that follows "to".
+fn find_to_come_or_go(words: [Str]) -> Int? {
+  at = try words.find_where(word => word is "come" | "go")
+  if meanings_in(words[..at]).last() == :link(:to) { at } else { none }
+}
