@@ -388,3 +388,13 @@ test "any other room after in is still where they're to go" {
   line = each("get pym in the kitchen", "tell pym to come in the kitchen")
   expect_same_turn(after(each([], ["scullery"])), line, "send pym to kitchen")
 }
+
+test "backing off isn't coming here, and the back is no place to take a lamp" {
+  line = each("ask pym to back up", "get pym to the back", "take the lamp to the back")
+  expect_refusal(after(["drop lamp"]), line, unsure)
+}
+
+test "someone can still come back, or back into a room" {
+  line = each("tell pym to come back", "call pym back in", "ask pym to back into the kitchen")
+  expect_same_turn(after([]), line, "call pym")
+}
