@@ -569,3 +569,16 @@ test "saying which room someone is in, before an order, is like saying where the
     }
   }
 }
+
+test "nobody and no lamp is moved to the back, since no room is called that" (seed: Int) {
+  var rng = random.new(seed)
+  for game in stages_of(seed) {
+    for verb in verbs {
+      for (name, _) in nouns.filter(noun => noun.1 is :person(_) | :lamp(_)) {
+        place = draw(edit rng, ["to the back", "into the back", "in the back", "to back up"])
+        (_, next) = outcome(game, "{verb} {name} {draw(edit rng, ["", "over", "down"])} {place}")
+        expect next == game or next.evening.events[0].deed is :went(_, _)
+      }
+    }
+  }
+}
