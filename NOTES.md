@@ -46,6 +46,8 @@ None.
 - A line with words after a stop always gets "You aren't sure" too, even if it would be free, or has
   an unknown word. That includes `wait. please` and `... wait`.
 - A line that ends in a preposition other than "in", such as `hold on`, takes no turn.
+- "The back" is no room, so `get pym to the back` and `take the lamp to the back` are refused. So is
+  `ask pym to back up`, unless it says where to.
 - `look` describes your own room, whichever room or lamp it names. Looking at the pan, the milk or
   the heart is `peer`, and takes a turn.
 - Lamps can't be put out. Trying to blow or put one out, wherever it is, says so and costs no turn.

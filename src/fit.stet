@@ -207,6 +207,7 @@ fn Reading.fits_request_direction(self, direction: Direction, destination: Room)
   is_shoo = @is_shoo()
   match direction {
     :go => is_shoo or @mentions.has_destination()
+    :rearward => not is_shoo and @mentions.has_destination()
     // "Out the parlour" isn't out to the parlour.
     :out | :away =>
       is_shoo or not (@is_here(:room(destination)) or @mentions.has(:bare, :room(destination)))

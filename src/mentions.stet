@@ -6,7 +6,8 @@ type Thing = person(Person) | room(Room) | lamp(Lamp) | pan | me | here | pronou
 // The preposition that leads to a thing, or `bare` if there is none.
 type Link = bare | to | into | inside | at | on | beside | from | along_with | intended_for
 
-type Direction = come | go | inward | out | away | up | down | back | over | around
+// To go `back` is to return, unlike going `rearward`, as in "to the back" or "to back up".
+type Direction = come | go | inward | out | away | up | down | back | rearward | over | around
 
 type Word = thing(Thing) | link(Link) | direction(Direction) | filler
 
@@ -83,6 +84,10 @@ fn mentions_in(words: [Str]) -> Mentions {
         latest = thing
       }
       :direction(:over | :around | :back | :out | :up | :down) if link == :from => {}
+      :direction(:back) if link is :to | :into | :inside => {
+        link = mentions.relink(link, :bare)
+        mentions.directions.push_unique(:rearward)
+      }
       :link(next) => link = mentions.relink(link, next)
       :direction(direction) => {
         link = mentions.relink(link, :bare)
