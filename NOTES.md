@@ -45,6 +45,7 @@ None.
   after "from", and `run from pym`, always get "You aren't sure".
 - A line with words after a stop always gets "You aren't sure" too, even if it would be free, or has
   an unknown word. That includes `wait. please` and `... wait`.
+- A question mark with no word before it but "please" is HELP. "Please" by itself asks for a verb.
 - A line that ends in a preposition other than "in", such as `hold on`, takes no turn.
 - "The back" is no room, so `get pym to the back` and `take the lamp to the back` are refused. So is
   `ask pym to back up`, unless it says where to.
@@ -106,6 +107,6 @@ None.
   the same hint, however fast the machine is.
 - The pike forgets an undone turn too. It goes back to the plan that it had just before that turn,
   even if the turn ignored its hint.
-- `undo` and `quit` can be followed only by "please", "the", "a" or "my". Anywhere but at the start
-  of a line, they get "You aren't sure", as other verbs do.
+- `undo` and `quit` can be followed only by "please", "the", "a" or "my". After any word but
+  "please", they get "You aren't sure", as other verbs do.
 - Quitting, or the end of the input, prints the closing lines. Every ending exits with 0.

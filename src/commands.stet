@@ -61,7 +61,7 @@ table Verb | words: Str {
   who      | "who score"
   hint     | "hint"
   undo     | "undo"
-  help     | "help h ?"
+  help     | "help h"
   quit     | "quit q exit"
 }
 
@@ -71,7 +71,13 @@ fn verb_called(word: Str) -> Verb? { Verb.all.first_where(verb => verb.words.wor
 pub fn parse(line: Str, house: House) -> Command {
   lowered = line.lower_ascii()
   if runs_on(lowered) { fail Confusion.unclear(none) }
-  words = words_in(lowered)
+  all_words = words_in(lowered)
+  start = all_words.find_where(word => word != "please") else {
+    if line.has('?') { return :help }
+    fail if all_words.is_empty() { Confusion.blank } else { Confusion.no_verb }
+  }
+
+  words = all_words[start..]
   if words is ["tell", ..] and words.any(is_rumour_word) { return :act(rumour_in(words[1..])) }
   (verb, mentions) = split_verb(words)
   if takes_turn(verb, mentions) and not are_origins_true(verb, mentions, house) {
@@ -99,7 +105,7 @@ pub fn parse(line: Str, house: House) -> Command {
   command
 }
 
-const punctuation = ascii_set(".,!\"'")
+const punctuation = ascii_set(".,!?\"'")
 const stops = ascii_set(".!?")
 
 fn words_in(line: Str) -> List<Str> {
@@ -120,7 +126,7 @@ fn is_cut_short(words: [Str]) -> Bool {
 }
 
 fn split_verb(words: [Str]) -> (Verb, Mentions) {
-  first = words.first() else fail Confusion.blank
+  first = words[0]
 
   // "Ask Robin to marry me" and "tell Robin to come look in the pan" are both proposals.
   if first is "ask" | "tell" and words.any(is_invitation) {

@@ -29,6 +29,12 @@ test read_at_start {
   "?"                                   => :help
   "exit"                                => :quit
   "Quit, please."                       => :quit
+  "Please quit?"                        => :quit
+  "who?"                                => :who
+  "ask pym for news?"                   => :talk_to(:lodger)
+  "please call robin"                   => :act(:ask(:sweetheart, :kitchen))
+  "please undo"                         => :undo
+  "undo?"                               => :undo
 }
 
 test "a line that makes no sense says why" {
@@ -36,6 +42,8 @@ test "a line that makes no sense says why" {
   expect read_at_start("dance") fails :unknown_word("dance")
   expect read_at_start("take spoon") fails :unknown_word("spoon")
   expect read_at_start("robin kitchen") fails :no_verb
+  expect read_at_start("please") fails :no_verb
+  expect read_at_start("? wait") fails :unclear(none)
   expect read_at_start("call") fails :needs_person
   expect read_at_start("ask for news") fails :needs_person
   expect read_at_start("send pym for news") fails :unclear(none)
@@ -113,6 +121,7 @@ test "a rumour can be worded in several ways" {
     ("tell the widow tibbs that I am marrying her", :widow, :you, :widow),
     ("tell tibbs I'm marrying my sweetheart", :widow, :you, :sweetheart),
     ("tell robin that pym is marrying me, please", :sweetheart, :lodger, :you),
+    ("Please, tell pym that tibbs is marrying him?", :lodger, :widow, :lodger),
     ("tell mr pym mr pym is marrying robin", :lodger, :lodger, :sweetheart),
   )
   expect read_at_start(line) == :act(:murmur(News { who, partner }, listener))

@@ -582,3 +582,14 @@ test "nobody and no lamp is moved to the back, since no room is called that" (se
     }
   }
 }
+
+test "an opening please or a closing question mark counts for nothing" (seed: Int) {
+  var rng = random.new(seed)
+  for game in stages_of(seed) {
+    for line in whole_lines {
+      opening = draw(edit rng, ["", "please ", "Please, ", "please please "])
+      closing = draw(edit rng, ["", "?", " ?", "??", "?!", "?\""])
+      expect outcome(game, "{opening}{line}{closing}") == outcome(game, line)
+    }
+  }
+}

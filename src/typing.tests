@@ -268,7 +268,7 @@ test "a line that stops short of a name isn't finished for you" {
 }
 
 test "a verb in the wrong place isn't called an unknown word" {
-  line = each("please call robin", "help propose", "tell pym to stir", "robin, wait")
+  line = each("robin please call", "help propose", "tell pym to stir", "robin, wait")
   expect_refusal(after([]), line, unsure)
 }
 
