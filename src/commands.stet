@@ -131,9 +131,8 @@ fn split_verb(words: [Str]) -> (Verb, Mentions) {
   // "Ask Robin to marry me" and "tell Robin to come look in the pan" are both proposals.
   if first is "ask" | "tell" and words.any(is_invitation) {
     verb: Verb = if words.has("marry") { :marry } else { :show }
-    var mentions = mentions_in(words[1..].filter(word => not is_invitation(word)))
-    mentions.directions.retain(direction => direction is not :come | :go)
-    return (verb, mentions)
+    rest = words[1..].filter(word => not is_invitation(word))
+    return (verb, mentions_in(rest, skips_come_and_go: true))
   }
 
   if first is "ask" | "talk" and words.has("news") {

@@ -65,7 +65,7 @@ data Mentions {
   directions: List<Direction> = [],
 }
 
-fn mentions_in(words: [Str]) -> Mentions {
+fn mentions_in(words: [Str], skips_come_and_go: Bool = false) -> Mentions {
   var mentions = Mentions {}, link = Link.bare, latest: Thing? = none
   order_at = find_to_come_or_go(words)
   for at, word in words {
@@ -84,6 +84,7 @@ fn mentions_in(words: [Str]) -> Mentions {
         latest = thing
       }
       :direction(:over | :around | :back | :out | :up | :down) if link == :from => {}
+      :direction(:come | :go) if skips_come_and_go => {}
       :direction(:back) if link is :to | :into | :inside => {
         link = mentions.relink(link, :bare)
         mentions.directions.push_unique(:rearward)

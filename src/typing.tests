@@ -212,8 +212,12 @@ test "a free command doesn't mind what else the line says" {
 }
 
 test "a name isn't made to fit by the words around it" {
-  line =
-    each("hold me", "tell pym to go look in the kitchen", "fetch tibbs from around the parlour")
+  line = each(
+    "hold me",
+    "tell pym to go look in the kitchen",
+    "ask for come pym to look",
+    "fetch tibbs from around the parlour",
+  )
   expect_refusal(after(["call pym", "give lamp to pym"]), line, unsure)
 }
 
