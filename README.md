@@ -76,6 +76,8 @@ that are known to be misread.
 - Until you win or the milk boils, only a line that's read as quitting ends the game, and no line
   reopens a game that has ended. That winning or boiling does end it, and that the program then
   exits, is only tested.
+- A line is read as quitting only if it's a single word, leaving aside "please", "the", "a" and
+  "my". Which words quit, and how a line is split into words, is only tested.
 - Every seed picks one of 6,561 setups, and a game uses no clock and no other chance.
 
 **Tested**

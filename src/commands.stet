@@ -69,6 +69,9 @@ fn verb_called(word: Str) -> Verb? { Verb.all.first_where(verb => verb.words.wor
 
 // The house settles what the line leaves unsaid, such as which lamp "drop" means.
 pub fn parse(line: Str, house: House) -> Command {
+  // A line that's read as quitting says nothing else.
+  claim if succeeds and result == :quit { is_lone_word(words_in(line.lower_ascii())) }
+
   lowered = line.lower_ascii()
   if runs_on(lowered) { fail Confusion.unclear(none) }
   all_words = words_in(lowered)
@@ -103,6 +106,13 @@ pub fn parse(line: Str, house: House) -> Command {
   }
 
   command
+}
+
+// Whether there's just one word, after any "please" and before any "please", "the", "a" or "my".
+spec fn is_lone_word(words: [Str]) -> Bool {
+  every first in 0..words.size, later in first + 1..words.size {
+    words[first] == "please" or words[later] is "please" | "the" | "a" | "my"
+  }
 }
 
 const punctuation = ascii_set(".,!?\"'")
