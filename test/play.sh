@@ -31,6 +31,16 @@ grep -q "can't see a way" stuck.txt
   printf 'ask pym '
   yes 'for news' | head -n 500000 | tr '\n' ' '
   echo
+  printf 'tell tibbs '
+  yes 'in the parlour' | head -n 333333 | tr '\n' ' '
+  echo to come
+  printf 'give it '
+  yes 'here robin' | head -n 500000 | tr '\n' ' '
+  echo
+  yes please | head -n 1000000 | tr '\n' ' '
+  echo wait from back
+  yes 'mr. pym.' | head -n 500000 | tr '\n' ' '
+  echo
   yes frolic | head -n 100000
   echo wait
 } | "$PROGRAM" --seed 7 | tail -n 20 > nonsense.txt
