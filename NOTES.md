@@ -1,7 +1,11 @@
 # Notes
 
 ## Open questions about the spec
-None.
+- Is `give robin back the lamp` meant to be refused? It's clear English, but the name is neither
+  after "to" nor just before the lamp, so for now it is.
+- Should `wait, pym, come here!` and `ask pym to look for me` be refused? Commas count for nothing,
+  so the first is a wait, like `wait for pym to come here`. The second is a proposal, like
+  `ask pym to look`. Either could be meant otherwise, and would then go against rule 7.
 
 ## Rules that must always hold
 1. The heart shows exactly when the milk is still and a single lamp is beside it.
@@ -38,11 +42,10 @@ None.
 - Where a line names no lamp and either would do, it means the lamp and not the lantern.
 - The curt `give robin`, `give lamp robin` and `take lamp robin` work with any word for giving or
   taking, and any name for the person or the lamp, but with nothing else added except "please". So
-  `take the lamp, robin` and `give it robin` are refused. So is `give robin back the lamp`, where the
-  name isn't just before the lamp.
+  `take the lamp, robin` and `give it robin` are refused.
 - A line that doesn't fit its action, where that action couldn't be done anyway, gets the more exact
   refusal. So `take lamp to parlour`, while you hold it, says that you already have it. A wrong room
-  after "from", and `run from pym`, always get "You aren't sure".
+  for where someone is, and `run from pym`, always get "You aren't sure".
 - A line with words after a stop always gets "You aren't sure" too, even if it would be free, or has
   an unknown word. That includes `wait. please` and `... wait`.
 - A question mark with no word before it but "please" is HELP. "Please" by itself asks for a verb.
@@ -61,8 +64,8 @@ None.
   those words, and if not it's refused. With `go`, that someone is you. The same goes for a room
   after "in", between a name and the first "to come" or "to go", which is where that person is.
 - "From" can pass a direction on its way to a place, as in `from over by the stove` or
-  `from out here`. A line takes no turn if its "from" meets "to", "into", "for", "with", "come", "go"
-  or the end of the line first. Nor does `take lamp from the back, robin`.
+  `from out here`. A line takes no turn if its "from" meets "to", "into", "for", "with", "come",
+  "go" or the end of the line first. Nor does `take lamp from the back, robin`.
 - `propose` has everyone else in the kitchen look in the pan, and `peer` has you look as well.
 - A new heart replaces an old engagement.
 - Whoever sees a heart says so to each person they meet, and follows their intended about. You say
@@ -107,6 +110,6 @@ None.
   the same hint, however fast the machine is.
 - The pike forgets an undone turn too. It goes back to the plan that it had just before that turn,
   even if the turn ignored its hint.
-- `undo` and `quit` can be followed only by "please", "the", "a" or "my". After any word but
-  "please", they get "You aren't sure", as other verbs do.
+- `undo` and `quit` can be followed only by "please", "the", "a" or "my". Like other verbs,
+  they get "You aren't sure" unless they come first, or after an opening "please".
 - Quitting, or the end of the input, prints the closing lines. Every ending exits with 0.

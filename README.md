@@ -32,6 +32,14 @@ The game understands a verb followed by the people, rooms, lamps, pan and direct
 as in `tell pym to go away` or `fetch tibbs from the scullery`, and it doesn't guess. A line that
 names one of those which the action would ignore or go against is refused, and costs no turn.
 
+Type one command to a line: more words after a full stop, "!" or "?" are refused, though "Mr." and
+"Mrs." are fine. Commas, an opening "please" and a closing "?" count for nothing. A room after
+"from", or after "in" as in `tell tibbs in the scullery to come`, has to be where that person is
+now, and a mere direction, as in "from the back", won't do. A lamp is given only to someone who is
+named after "to", or just before the lamp or "it", as in `give robin the lamp`. To take one, name
+its holder only after "from", or as in `ask robin for the lamp`. The curt `give robin`,
+`give lamp robin` and `take lamp robin` work too.
+
 Pairing off the bystanders is one way to clear the kitchen. This wins evening 7:
 
     printf '%s\n' wait 'call tibbs' 'give lamp to tibbs' propose 'take lamp' \
@@ -42,8 +50,7 @@ Pairing off the bystanders is one way to clear the kitchen. This wins evening 7:
 
 A turn records events, such as who moved, looked or spoke, and its story is written from them. The
 proofs go as far as those events. These are only tested: all that's printed, how a typed line is
-read, which actions are refused, and that a turn does what you asked for. REVIEWS.md has some lines
-that are known to be misread.
+read, which actions are refused, and that a turn does what you asked for.
 - The heart shows exactly when the milk is still and a single lamp is in the kitchen. The milk is
   still unless it was stirred or lapped earlier in this turn or in the one before, or is in its last
   three turns.
@@ -102,7 +109,8 @@ that are known to be misread.
 - A line takes a turn only if that turn does what the line says. Made-up sentences are typed at each
   stage of over a hundred random evenings, and any turn that one takes is checked against every
   phrase in it. One that takes no turn has to change nothing. Rumours are checked apart from those,
-  by examples and by reading back the hints' wording of them.
+  by examples and by reading back the hints' wording of them. So are stops, commas and courtesies,
+  and the order of the words that pass a lamp or say where someone is, by lines made up for each.
 - What each habit makes its owner do, and the wording.
 
 **Checked as it runs:** a hint's whole plan is replayed to a happy ending before it's offered. That
@@ -113,8 +121,8 @@ In src/, `house` has the physical facts and `minds` the beliefs. `evening`, with
 and `talk`, plays a turn and records `events`, which `story` tells. `habits` has the routines that a
 seed chooses among, `solver` finds the hints, and `game` answers each typed line, keeping a snapshot
 from before each turn for `undo`. `commands` reads the line: its part `mentions` gathers what's
-named, and `fit` lists what each action can go with. A rumour has a fixed word order, and is read by
-a third part, `telling`.
+named, `fit` lists what each action can go with, and `order` has the few rules that go by the order
+of the words. A rumour has a fixed word order, and is read by a fourth part, `telling`.
 
 `accounts`, a third part of `evening`, has the terms for the claims about a turn. `game.tests` plays
 the random evenings, and `witness.tests`, `reading.tests` and `warnings.tests` check them. A new

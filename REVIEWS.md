@@ -1,4 +1,5 @@
 # Reviews
+The nine bugs in these three reviews have since been fixed.
 
 ## 2027-01-06, at 490fe52 (after `undo`)
 Two bugs, both in the reading of unusual lines. None was found in `undo`.
