@@ -40,6 +40,10 @@ named after "to", or just before the lamp or "it", as in `give robin the lamp`. 
 its holder only after "from", or as in `ask robin for the lamp`. The curt `give robin`,
 `give lamp robin` and `take lamp robin` work too.
 
+A few lines may not do what you expect. `give robin back the lamp` is refused, because the name
+isn't just before the lamp. `wait, pym, come here!` is a wait, like `wait for pym to come here`.
+`ask pym to look for me` is a proposal, like `ask pym to look`.
+
 Pairing off the bystanders is one way to clear the kitchen. This wins evening 7:
 
     printf '%s\n' wait 'call tibbs' 'give lamp to tibbs' propose 'take lamp' \
