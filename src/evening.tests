@@ -1,5 +1,6 @@
 import ./habits { Casting }
 import ./minds { Engagement }
+import ./player { evening_after }
 
 // Plays an evening on which only the owners of these habits do anything unasked, and Robin is free.
 fn after(actions: [Action], active: [Habit] = []) -> Evening {
@@ -11,9 +12,7 @@ fn after(actions: [Action], active: [Habit] = []) -> Evening {
   ]
   for habit in active { setup[Int(habit.owner) - 1] = Casting { habit, delay: 0 } }
 
-  var evening = Evening.new(setup)
-  for action in actions { evening.play_turn(action) }
-  evening
+  evening_after(actions, setup)
 }
 
 test "what can't be done is refused" {

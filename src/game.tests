@@ -1,20 +1,10 @@
 // Plays random evenings beside a witness.
 import random
 import ./habits
+import ./player { after, hinted_line, moves, outcome, printed_by, type_lines }
 import ./reading
 import ./warnings
 import ./witness { Curtain, Witness }
-
-const typed_lines: List<Text> = [
-  "kitchen", "kitchen", "kitchen", "parlour", "scullery", "take lamp", "take lantern", "drop",
-  "stir", "peer", "propose", "propose", "wait",
-]
-  + ["pym", "tibbs", "goat", "robin"].flat_map(name => [
-    "give {name}",
-    "call {name}",
-    "shoo {name}",
-    "explain {name}",
-  ])
 
 type Sitting { game: Game, witness: Witness }
 
@@ -23,10 +13,7 @@ fn Sitting.new(seed: Int) -> Sitting {
   Sitting { game: Game.new(setup), witness: Witness.new(robin_busy_until: setup[3].delay) }
 }
 
-fn Sitting.answer_to(self, line: Str) -> List<Text> {
-  var game = copy @game
-  game.answer(line)
-}
+fn Sitting.answer_to(self, line: Str) -> List<Text> { outcome(@game, line).0 }
 
 // The status is any warnings, then a blank line, and then the rows. LOOK repeats it.
 fn Sitting.check_status(self, printed: [Text]) {
@@ -66,7 +53,7 @@ fn Sitting.enter(edit self, line: Str) {
 
 fn play_at_random(take sitting: Sitting, seed: Int) -> Curtain {
   var rng = random.new(seed)
-  while not sitting.game.is_finished { sitting.enter(typed_lines[rng.below(typed_lines.size)]) }
+  while not sitting.game.is_finished { sitting.enter(moves[rng.below(moves.size)]) }
   sitting.witness.curtain()
 }
 
@@ -102,7 +89,7 @@ fn gossip_at_random(take sitting: Sitting, seed: Int) {
   var rng = random.new(seed)
   while not sitting.game.is_finished {
     line: Text = if rng.below(2) == 0 {
-      typed_lines[rng.below(typed_lines.size)]
+      moves[rng.below(moves.size)]
     } else {
       "tell {names[1 + rng.below(4)]} {names[rng.below(5)]} is marrying {names[rng.below(5)]}"
     }
@@ -125,7 +112,7 @@ test "and on evenings that follow the hints, or stray from them at any point" {
     var sitting = Sitting.new(seed)
     while not sitting.game.is_finished {
       _ = play_at_random(sitting, seed * 100 + sitting.witness.turn)
-      sitting.enter(sitting.game.hinted_line())
+      sitting.enter(hinted_line(edit sitting.game))
     }
 
     expect sitting.witness.curtain() == :happy
@@ -171,40 +158,29 @@ test "Robin's yes isn't a happy ending while a bystander has a claim on either o
   expect endings == Set.of([Curtain.happy, :crowded, :boiled])
 }
 
-fn Game.hinted_line(edit self) -> Text {
-  (_, some(line)) = @answer("hint")[0].cut_text("suggest: ") else panic("no hint")
-  line
-}
-
-fn Game.follow_hint(edit self) { _ = @answer(@hinted_line()) }
+fn Game.follow_hint(edit self) { _ = @answer(hinted_line(edit self)) }
 
 test "hints find a new way after you've ignored one" {
-  var game = Game.new(habits.setup_for_seed(each(1..=5)))
+  var game = after("", seed: each(1..=5))
   game.follow_hint()
-  for line in ["scullery", "drop", "wait"] { _ = game.answer(line) }
+  _ = type_lines(edit game, "scullery, drop, wait")
   expect_hints_to_win(game)
 }
 
 test "hints keep to their way through detours that you take back" {
-  var game = Game.new(habits.setup_for_seed(each(1..=5))), direct = copy game
+  var game = after("", seed: each(1..=5)), direct = copy game
   while not game.is_finished {
-    line = game.hinted_line()
-    expect line == direct.hinted_line()
+    line = hinted_line(edit game)
+    expect line == hinted_line(edit direct)
 
     _ = game.answer(if game.evening.house.room_of(:you) == :kitchen { "stir" } else { "wait" })
     _ = game.answer("hint")
     _ = game.answer("undo")
-    expect game.hinted_line() == line
+    expect hinted_line(edit game) == line
     expect game.answer(line) == direct.answer(line)
   }
 
   expect game.evening.is_happy()
-}
-
-fn after_waiting(seed: Int, turns: Int) -> Game {
-  var game = Game.new(habits.setup_for_seed(seed))
-  for _ in 0..turns { _ = game.answer("wait") }
-  game
 }
 
 fn expect_hints_to_win(take game: Game) {
@@ -215,7 +191,7 @@ fn expect_hints_to_win(take game: Game) {
 test "a hint finds the only way back from an evening that has gone wrong" {
   set_time_limit(120s)
   (seed, turns, move) = each((15, 11, "GO TO SCULLERY"), (73, 10, "GO TO KITCHEN"))
-  var game = after_waiting(seed, turns)
+  var game = after("wait,".repeat(turns), seed)
   expect game.answer("hint") == ["The stuffed pike seems to suggest: {move}"]
   expect_hints_to_win(game)
 }
@@ -223,7 +199,7 @@ test "a hint finds the only way back from an evening that has gone wrong" {
 test "hints win other evenings on which you've stood about too long" {
   set_time_limit(120s)
   (seed, turns) = each((37, 10), (44, 10), (58, 10), (45, 9), (107, 9), (128, 9))
-  expect_hints_to_win(after_waiting(seed, turns))
+  expect_hints_to_win(after("wait,".repeat(turns), seed))
 }
 
 test "hints win evenings that only a rumour can save" {
@@ -231,7 +207,7 @@ test "hints win evenings that only a rumour can save" {
   var sitting = Sitting.new(each(7, 30, 49)), rumours = 0
   for _ in 0..10 { sitting.enter("wait") }
   while not sitting.game.is_finished {
-    line = sitting.game.hinted_line()
+    line = hinted_line(edit sitting.game)
     if line.starts_with("TELL") { rumours += 1 }
     sitting.enter(line)
   }
@@ -247,28 +223,22 @@ test "a hint admits when it has nothing" {
 
 test "the lodger accepts you once, and after that he only announces it" {
   var game = Game.new(habits.setup_numbered(0))
-  printed = ["wait", "wait", "wait", "wait", "parlour", "wait"].flat_map(line => game.answer(line))
+  printed = type_lines(edit game, "wait, wait, wait, wait, parlour, wait")
   expect printed.count(line => line.contains("I must wire Mother")) == 1
   expect printed.has("Mr Pym announces his engagement to you.")
 }
 
 test "someone who is butted into your room arrives in front of you" {
-  var game = Game.new(habits.setup_for_seed(7))
-  printed = ["scullery", "wait", "wait", "wait", "wait"].flat_map(line => game.answer(line))
+  var game = after("")
+  printed = type_lines(edit game, "scullery, wait, wait, wait, wait")
   expect printed.filter(line => line.contains("buckets"))
     == ["Mr Pym arrives in the scullery, among the buckets."]
-}
-
-// Returns all that these lines print, as one long line.
-fn transcript(seed: Int, lines: Str) -> Text {
-  var game = Game.new(habits.setup_for_seed(seed))
-  lines.split(',').list().flat_map(line => game.answer(line)).join(" ")
 }
 
 const tale = "Mrs Tibbs tells Robin, and says that Mr Pym is marrying you."
 
 test "an explanation makes the widow drop her news, and go back to her habit" {
-  printed = transcript(1506, "call pym, explain pym, parlour, explain tibbs, explain pym")
+  printed = printed_by("call pym, explain pym, parlour, explain tibbs, explain pym", seed: 1506)
   expect printed.contains(
     "she takes the point. Mr Pym sidles in. Mrs Tibbs sweeps out to the kitchen."
   )
@@ -276,24 +246,25 @@ test "an explanation makes the widow drop her news, and go back to her habit" {
 }
 
 test "it does so while she's engaged, too" {
-  printed = transcript(
-    10,
+  printed = printed_by(
     "call pym, propose, give lamp to pym, call tibbs, propose, explain tibbs, wait, wait",
+    seed: 10,
   )
   expect printed.contains("she takes the point. Mrs Tibbs weighs your spoon in her hand")
   expect not printed.contains(tale) and not printed.contains("sulking")
 }
 
 test "she carries the news if she hears it again" {
-  expect transcript(2, "call pym, propose, explain tibbs, propose, wait, wait").contains(tale)
+  expect printed_by("call pym, propose, explain tibbs, propose, wait, wait", seed: 2).contains(tale)
 }
 
 test "explaining to someone else doesn't stop her" {
-  expect transcript(0, "call pym, call tibbs, wait, explain pym").contains(tale)
+  expect printed_by("call pym, call tibbs, wait, explain pym", seed: 0).contains(tale)
 }
 
 test "Robin keeps what she has already told" {
-  printed = transcript(0, "call pym, call tibbs, wait, explain pym, call tibbs, explain tibbs")
+  printed =
+    printed_by("call pym, call tibbs, wait, explain pym, call tibbs, explain tibbs", seed: 0)
   (_, some(afterwards)) = printed.cut_text("she takes the point") else panic("no explanation")
   expect afterwards.contains("Robin (sulking)")
 }

@@ -1,32 +1,18 @@
 // Starts rumours and asks for news, as a player would.
 import ./game { Game }
-import ./habits
-
-// The evening after these lines, which have commas between them.
-fn after(seed: Int, lines: Str) -> Game {
-  var game = Game.new(habits.setup_for_seed(seed))
-  for line in lines.split(',') { _ = game.answer(line) }
-  game
-}
-
-// The line has to print just this, and change nothing.
-fn expect_free(start: Game, line: Str, printed: [Text]) {
-  var game = copy start
-  expect game.answer(line) == printed
-  expect game == start
-}
+import ./player { after, expect_free }
 
 test "asking for news is free, and says who told it" {
   line = each("talk to robin", "ask robin for news")
-  expect_free(after(7, "parlour"), line, ["Robin has heard nothing."])
-  expect_free(after(7, "wait,".repeat(7) + "parlour"), line, [
+  expect_free(after("parlour"), line, ["Robin has heard nothing."])
+  expect_free(after("wait,".repeat(7) + "parlour"), line, [
     "Robin has it from Mrs Tibbs that Mr Pym is marrying you.",
   ])
 }
 
 test "there's no news from another room, or from the goat" {
-  expect_free(after(7, ""), "talk to goat", ["The goat isn't in this room."])
-  expect_free(after(7, "wait, wait"), "talk to the goat", ["The goat is above gossip."])
+  expect_free(after(""), "talk to goat", ["The goat isn't in this room."])
+  expect_free(after("wait, wait"), "talk to the goat", ["The goat is above gossip."])
 }
 
 // The line has to take a turn, whose story begins with these lines.
@@ -47,18 +33,18 @@ test "a rumour gets the first refusal that fits" {
     ("parlour", "tell pym that tibbs is marrying tibbs", "Nobody would believe that."),
     ("parlour", "tell robin I am marrying robin", "Your nerve fails. That's what the milk is for."),
   )
-  expect_free(after(7, lines), line, [refusal])
+  expect_free(after(lines), line, [refusal])
 }
 
 test "only the listener hears a murmur, and Robin isn't matched by one" {
-  game = after(7, "parlour, tell robin that the goat is marrying robin")
+  game = after("parlour, tell robin that the goat is marrying robin")
   expect_free(game, "talk to robin", ["Robin has it from you that the goat is marrying Robin."])
   expect_free(game, "talk to pym", ["Mr Pym has heard nothing."])
   expect game.evening.minds.intended(:sweetheart) is none
 }
 
 test "a free bystander believes that someone is marrying them, but isn't courting" {
-  var game = after(1, "call pym")
+  var game = after("call pym", seed: 1)
   game.expect_turn("tell pym that the goat is marrying him", [
     "You murmur to Mr Pym that the goat is marrying him.",
     "Mr Pym had suspected as much.",
@@ -75,7 +61,7 @@ const offence =
   "\"I hope you'll both be very happy,\" says Robin, icily. This will need explaining."
 
 test "the widow carries a rumour to Robin, which can start a sulk or end one" {
-  var game = after(1, "scullery, tell tibbs I'm marrying the goat")
+  var game = after("scullery, tell tibbs I'm marrying the goat", seed: 1)
   game.expect_turn("parlour", [
     "You go into the parlour.",
     "{gossip} you are marrying the goat.",
@@ -99,9 +85,8 @@ test "the widow carries a rumour to Robin, which can start a sulk or end one" {
 
 test "a rumour parts a courting couple" {
   var game = after(
-    7,
     "wait, call tibbs, give lamp to tibbs, propose, parlour, "
-      + "tell robin that pym is marrying tibbs, scullery, call robin",
+      + "tell robin that pym is marrying tibbs, scullery, call robin"
   )
   expect_free(game, "talk to robin", [
     "Robin has it from Mr Pym that Mr Pym is marrying Mrs Tibbs.",
@@ -120,7 +105,7 @@ test "a rumour parts a courting couple" {
 }
 
 test "two who have each been told ask each other, and start courting" {
-  var game = after(4, "call pym, tell pym that tibbs is marrying him")
+  var game = after("call pym, tell pym that tibbs is marrying him", seed: 4)
   game.expect_turn("tell tibbs that pym is marrying her", [
     "You murmur to Mrs Tibbs that Mr Pym is marrying her.",
     "Mrs Tibbs had suspected as much.",
@@ -139,7 +124,7 @@ test "two who have each been told ask each other, and start courting" {
 }
 
 test "whoever finds you out is huffy until you explain" {
-  var game = after(7, "call pym, tell Mr Pym Mrs Tibbs is marrying Mr Pym")
+  var game = after("call pym, tell Mr Pym Mrs Tibbs is marrying Mr Pym")
   game.expect_turn("call tibbs", [
     "You call Mrs Tibbs.",
     "Mrs Tibbs sails in.",
@@ -167,7 +152,7 @@ test "whoever finds you out is huffy until you explain" {
 }
 
 test "a busy Robin asks too, and the huff hides the other excuse" {
-  var game = after(7, "parlour")
+  var game = after("parlour")
   game.expect_turn("tell robin that pym is marrying me", [
     "You murmur to Robin that Mr Pym is marrying you.",
     offence,
@@ -180,7 +165,7 @@ test "a busy Robin asks too, and the huff hides the other excuse" {
 }
 
 test "the widow stops carrying a rumour that's denied" {
-  var game = after(7, "parlour, tell robin that pym is marrying me, explain to robin, kitchen")
+  var game = after("parlour, tell robin that pym is marrying me, explain to robin, kitchen")
   game.expect_turn("tell tibbs that pym is marrying the goat", [
     "You murmur to Mrs Tibbs that Mr Pym is marrying the goat.",
     "Mr Pym peers into the pan. A heart! And from you! His spectacles mist over.",
@@ -192,16 +177,15 @@ test "the widow stops carrying a rumour that's denied" {
 }
 
 test "an explanation takes back what you've told" {
-  game = after(1, "call pym, tell pym that the goat is marrying him, wait, explain to pym")
+  game = after("call pym, tell pym that the goat is marrying him, wait, explain to pym", seed: 1)
   expect_free(game, "talk to pym", ["Mr Pym has heard nothing."])
 }
 
 test "a rumour saves evening 7 after ten waits" {
   game = after(
-    7,
     "wait,".repeat(10)
       + "give lamp to pym, parlour, tell pym that tibbs is marrying me, "
-      + "take lamp, send robin to kitchen, kitchen, peer",
+      + "take lamp, send robin to kitchen, kitchen, peer"
   )
   expect game.evening.is_happy()
 }

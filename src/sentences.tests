@@ -6,6 +6,7 @@ import ./events { Deed }
 import ./game { Game }
 import ./habits
 import ./house { House }
+import ./player { after, outcome, unsure }
 
 type Noun = person(Person) | room(Room) | lamp(Lamp) | pan
 
@@ -239,12 +240,6 @@ test "and that holds on a hundred fixed evenings, where plenty of lines do take 
   expect turns > 3000
 }
 
-// Returns what the line prints, and the game that it leaves.
-fn outcome(take game: Game, line: Str) -> (List<Text>, Game) {
-  printed = game.answer(line)
-  (printed, game)
-}
-
 test "a sentence that's cut off before a name changes nothing" (seed: Int) {
   var rng = random.new(seed)
   for game in stages_of(seed) {
@@ -329,8 +324,8 @@ const afterthoughts: List<Text> = [
 test "a line says that someone is out of your way just if it would shoo them from the kitchen" {
   (person, your_room) =
     each((Person.lodger, Room.scullery), (Person.widow, Room.parlour), (Person.goat, Room.parlour))
-  in_kitchen = Game.new(habits.setup_for_seed(7))
-  (_, apart) = outcome(in_kitchen, your_room.name)
+  in_kitchen = after("")
+  apart = after(your_room.name)
   expect apart.evening.house.room_of(person) == in_kitchen.evening.house.room_of(person)
 
   for verb in verbs {
@@ -348,8 +343,6 @@ test "a line says that someone is out of your way just if it would shoo them fro
     }
   }
 }
-
-const unsure: List<Text> = ["You aren't sure what you meant by that, so you do nothing. Try HELP."]
 
 const errands: List<(Person, Text, Text)> = [
   (:lodger, "call pym", ""),
@@ -395,7 +388,7 @@ const headings: List<Text> = ["in", "out", "away", "up", "down", "back", "over",
 const courtesies: List<Text> = ["the", "a", "my", "please"]
 
 test "only a plain quit ends the evening early" {
-  start = Game.new(habits.setup_for_seed(7))
+  start = after("")
   others: List<Text> = ["pym", "kitchen", "lamp", "pan", "me", "here", "it", "go", "quit"]
   verb = each("quit", "q", "exit", "undo", "who", "wait")
   for run in runs_of(prepositions + headings + courtesies + others, 3) {
@@ -474,10 +467,10 @@ test "a stop between any two words refuses a line, and a comma changes nothing" 
       words = "{first} {second}".words().map(word => "{word}")
       if words.size == 1 { continue }
       gap = 1 + rng.below(words.size - 1)
-      (before, after) = (words[..gap].join(" "), words[gap..].join(" "))
+      (start, end) = (words[..gap].join(" "), words[gap..].join(" "))
       stop = draw(edit rng, [". ", "! ", "? ", ".", " . ", "... ", "?! ", ".\" ", "., "])
-      expect outcome(game, "{before}{stop}{after}") == (unsure, game)
-      expect outcome(game, "{before}, {after}") == outcome(game, "{before} {after}")
+      expect outcome(game, "{start}{stop}{end}") == (unsure, game)
+      expect outcome(game, "{start}, {end}") == outcome(game, "{start} {end}")
     }
   }
 }
@@ -518,8 +511,7 @@ test "a lamp passes between you and Robin only the way that the words say" {
     "robin", "lamp", "it", "the", "to", "from", "for", "by", "me", "here", "back",
   ]
   verb = each("give", "take", "hold", "ask", "get")
-  (_, with_lamp) = outcome(Game.new(habits.setup_for_seed(7)), "parlour")
-  start = if verb == "give" { with_lamp } else { outcome(with_lamp, "give lamp to robin").1 }
+  start = after(if verb == "give" { "parlour" } else { "parlour, give lamp to robin" })
   var handovers = 0
   for run in runs_of(words, 4) {
     line = "{verb} {run.join(" ")}"

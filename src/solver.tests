@@ -1,27 +1,21 @@
 import ./commands
-import ./habits
-
-fn after(actions: [Action]) -> Evening {
-  var evening = Evening.new(habits.setup_numbered(0))
-  for action in actions { evening.play_turn(action) }
-  evening
-}
+import ./player { evening_after }
 
 test "the check accepts a whole plan, but not part of one, or one with a refused action" {
-  plan = find_plan(after([])) else panic("no plan")
-  expect ends_happily(after([]), plan)
-  expect not ends_happily(after([]), plan[..plan.size - 1])
-  expect not ends_happily(after([]), [Action.go(:kitchen)] + plan)
+  plan = find_plan(evening_after([])) else panic("no plan")
+  expect ends_happily(evening_after([]), plan)
+  expect not ends_happily(evening_after([]), plan[..plan.size - 1])
+  expect not ends_happily(evening_after([]), [Action.go(:kitchen)] + plan)
 }
 
 test "there's a way back from being engaged to the lodger on turn six" {
-  evening = after([Action.wait; 6])
+  evening = evening_after([Action.wait; 6])
   expect evening.minds.intended(:you) == :lodger
   expect find_plan(evening) is not none
 }
 
 test "there's no way once the milk simmers unseen" {
-  expect find_plan(after([Action.stir; 17])) is none
+  expect find_plan(evening_after([Action.stir; 17])) is none
 }
 
 test "any hint fits on one line" {

@@ -1,42 +1,22 @@
 // Types whole sentences into the game, and checks what each turn is spent on.
 import ./game { Game }
-import ./habits
+import ./player { after, expect_free, expect_same_turn, unsure }
 
-const unsure = "You aren't sure what you meant by that, so you do nothing. Try HELP."
 const lamps_stay_lit = "The lamps stay lit. To be rid of one, take it to another room."
 const no_jilting = "You could no more jilt Robin than fly."
 
-// The evening after these lines.
-fn after(lines: [Str], seed: Int = 7) -> Game {
-  var game = Game.new(habits.setup_for_seed(seed))
-  for line in lines { _ = game.answer(line) }
-  game
-}
-
-fn expect_refusal(start: Game, line: Str, message: Str) {
-  var game = copy start
-  expect game.answer(line) == [message]
-  expect game == start
-}
-
-fn expect_same_turn(start: Game, line: Str, plain_line: Str) {
-  var game = copy start, plain_game = copy start
-  expect game.answer(line) == plain_game.answer(plain_line)
-  expect game == plain_game and game.evening.house.heat == start.evening.house.heat + 1
-}
-
 test "a line is refused if it names something that the turn would ignore" {
-  expect_refusal(after([]), each("put lamp in parlour", "run from pym"), unsure)
+  expect_free(after(""), each("put lamp in parlour", "run from pym"), unsure)
 }
 
 test "nobody looks in the pan when you meant something else" {
   line = each("peek in parlour", "peer at pym", "point at lamp", "show pym the parlour")
-  expect_refusal(after(["call pym"]), line, unsure)
+  expect_free(after("call pym"), line, unsure)
 }
 
 test "asking someone to carry the lamp off doesn't take it from them" {
-  game = after(["call pym", "give lamp to pym"])
-  expect_refusal(game, "ask pym to go to parlour with the lamp", unsure)
+  game = after("call pym, give lamp to pym")
+  expect_free(game, "ask pym to go to parlour with the lamp", unsure)
   expect_same_turn(game, "ask pym for the lamp", "take lamp")
 }
 
@@ -62,14 +42,11 @@ test "naming something that fits is fine" {
     ("bring tibbs to me", "call tibbs"),
     ("explain the heart to pym", "explain to pym"),
   )
-  expect_same_turn(after(["call pym"]), line, plain_line)
+  expect_same_turn(after("call pym"), line, plain_line)
 }
 
 test "so is naming Robin in a proposal" {
-  game = after([
-    "wait", "call tibbs", "give lamp to tibbs", "propose", "take lamp", "wait", "wait",
-    "call robin",
-  ])
+  game = after("wait, call tibbs, give lamp to tibbs, propose, take lamp, wait, wait, call robin")
   expect_same_turn(game, each("propose to robin", "show robin the heart"), "propose")
 }
 
@@ -89,13 +66,13 @@ test "a name has to play the right part in the turn" {
     "point to pym",
     "wait in the parlour",
   )
-  expect_refusal(after(["call pym"]), line, unsure)
+  expect_free(after("call pym"), line, unsure)
 }
 
 test "a lamp is taken from someone only if that's what was asked" {
-  game = after(["call tibbs", "call pym", "give lamp to pym"])
+  game = after("call tibbs, call pym, give lamp to pym")
   line = each("grab pym", "take lamp to pym", "fetch pym the lamp", "ask tibbs for the lamp")
-  expect_refusal(game, line, unsure)
+  expect_free(game, line, unsure)
   expect_same_turn(game, "take it from pym", "take lamp")
   expect_same_turn(game, "send pym to parlour with the lamp", "send pym to parlour")
 }
@@ -109,24 +86,24 @@ test "what can't be done anyway still says why" {
     ("give lamp to me", "Say who: Robin, Pym, Tibbs or the goat."),
     ("send pym to tibbs", "One at a time, please."),
   )
-  expect_refusal(after([]), line, message)
+  expect_free(after(""), line, [message])
 }
 
 test "telling someone to go away shoos them" {
-  matched = after(["wait", "call tibbs", "give lamp to tibbs", "propose"])
-  game = each(after([]), after(["call pym", "scullery"]), matched)
+  matched = after("wait, call tibbs, give lamp to tibbs, propose")
+  game = each(after(""), after("call pym, scullery"), matched)
   line = each("tell pym to go away", "ask pym to go away", "get pym out", "tell pym to go")
   expect_same_turn(game, line, "shoo pym")
 }
 
 test "so does getting them out, once they've come" {
-  game = after(["ask pym to go away", "tell tibbs to come here"])
+  game = after("ask pym to go away, tell tibbs to come here")
   expect_same_turn(game, "get tibbs out", "shoo tibbs")
 }
 
 test "telling someone to come calls them" {
   line = each("tell tibbs to come here", "tell tibbs to come in", "ask tibbs to come here")
-  expect_same_turn(each(after([]), after(["parlour"])), line, "call tibbs")
+  expect_same_turn(each(after(""), after("parlour")), line, "call tibbs")
 }
 
 test "a line is refused if the turn would go against its direction" {
@@ -146,7 +123,7 @@ test "a line is refused if the turn would go against its direction" {
     "ask pym to look away",
     "peer around",
   )
-  expect_refusal(after(["call pym"]), line, unsure)
+  expect_free(after("call pym"), line, unsure)
 }
 
 test "a direction that fits is fine" {
@@ -168,44 +145,44 @@ test "a direction that fits is fine" {
     ("ask pym to come look in the pan", "propose"),
     ("wait here for robin to come to the stove", "wait"),
   )
-  expect_same_turn(after(["call pym"]), line, plain_line)
+  expect_same_turn(after("call pym"), line, plain_line)
 }
 
 test "a lamp can't be put out" {
   line = each("blow out lamp", "put out the lamp", "blow out the lantern")
-  expect_refusal(after([]), line, lamps_stay_lit)
-  expect_refusal(after([]), each("blow out the milk", "put pym out", "set out the lamp"), unsure)
-  expect_same_turn(after([]), "blow on the milk", "stir")
+  expect_free(after(""), line, [lamps_stay_lit])
+  expect_free(after(""), each("blow out the milk", "put pym out", "set out the lamp"), unsure)
+  expect_same_turn(after(""), "blow on the milk", "stir")
 }
 
 test "the pan is a place to go" {
-  expect_same_turn(after([]), "send pym to the pan", "call pym")
-  game = after(["call pym", "parlour"])
+  expect_same_turn(after(""), "send pym to the pan", "call pym")
+  game = after("call pym, parlour")
   expect_same_turn(game, "call tibbs to the pan", "send tibbs to kitchen")
 }
 
 test "a room after from is where someone is now" {
-  expect_refusal(after([]), "fetch tibbs from the parlour", unsure)
-  expect_same_turn(after([]), "call pym from parlour", "call pym")
-  expect_same_turn(after(["call pym"]), "shoo pym from kitchen", "shoo pym")
-  expect_same_turn(after(["call pym", "shoo pym from kitchen"]), "wait for robin", "wait")
+  expect_free(after(""), "fetch tibbs from the parlour", unsure)
+  expect_same_turn(after(""), "call pym from parlour", "call pym")
+  expect_same_turn(after("call pym"), "shoo pym from kitchen", "shoo pym")
+  expect_same_turn(after("call pym, shoo pym from kitchen"), "wait for robin", "wait")
 }
 
 test "or where a lamp is, even in an empty room" {
-  game = after(["wait", "call tibbs"])
+  game = after("wait, call tibbs")
   expect_same_turn(game, "wait from the scullery for the tin lantern", "wait")
-  expect_refusal(game, "wait for the lantern from the parlour", unsure)
+  expect_free(game, "wait for the lantern from the parlour", unsure)
 }
 
 test "the same goes for from here, and from the pan" {
   place = each("here", "the pan")
-  expect_same_turn(after(["call pym"]), "get pym away from {place}", "shoo pym")
-  expect_refusal(after([]), "shoo pym from {place}", unsure)
-  expect_refusal(after(["parlour"]), "run from the pan", unsure)
+  expect_same_turn(after("call pym"), "get pym away from {place}", "shoo pym")
+  expect_free(after(""), "shoo pym from {place}", unsure)
+  expect_free(after("parlour"), "run from the pan", unsure)
 }
 
 test "a free command doesn't mind what else the line says" {
-  var game = after([])
+  var game = after("")
   expect game.answer("look at pym from the scullery") == game.answer("look at pym")
   expect game.answer("look around in the parlour") == game.answer("look")
   expect game.answer("help me with the lamp") == game.answer("help")
@@ -218,7 +195,7 @@ test "a name isn't made to fit by the words around it" {
     "ask for come pym to look",
     "fetch tibbs from around the parlour",
   )
-  expect_refusal(after(["call pym", "give lamp to pym"]), line, unsure)
+  expect_free(after("call pym, give lamp to pym"), line, unsure)
 }
 
 test "nor is it refused for them" {
@@ -230,12 +207,12 @@ test "nor is it refused for them" {
     ("ask pym to marry me in the kitchen", "propose"),
     ("blow into the pan", "stir"),
   )
-  expect_same_turn(after(["call pym", "give lamp to pym"]), line, plain_line)
+  expect_same_turn(after("call pym, give lamp to pym"), line, plain_line)
 }
 
 test "leaving a room doesn't end the evening" {
   line = each("exit kitchen", "exit to the parlour", "quit the kitchen", "exit from the kitchen")
-  expect_refusal(after([]), line, unsure)
+  expect_free(after(""), line, unsure)
 }
 
 test "nobody comes to you for being told to go away" {
@@ -249,8 +226,8 @@ test "nobody comes to you for being told to go away" {
     ("scullery", "tell pym to go away", "Mr Pym"),
     ("scullery", "shoo robin", "Robin"),
   )
-  expect_refusal(after([room]), line, "{name} is out of your way already.")
-  expect_same_turn(after(["call pym", "scullery"]), "shoo pym", "send pym to parlour")
+  expect_free(after(room), line, ["{name} is out of your way already."])
+  expect_same_turn(after("call pym, scullery"), "shoo pym", "send pym to parlour")
 }
 
 test "a line that isn't just a shoo is still unclear, though they're out of your way" {
@@ -263,28 +240,28 @@ test "a line that isn't just a shoo is still unclear, though they're out of your
     "send tibbs in",
     "send tibbs to",
   )
-  expect_refusal(after(["parlour"]), line, unsure)
+  expect_free(after("parlour"), line, unsure)
 }
 
 test "a line that stops short of a name isn't finished for you" {
   line = each("hold on", "tell pym to", "send pym to the")
-  expect_refusal(after(["call pym", "give lamp to pym"]), line, unsure)
+  expect_free(after("call pym, give lamp to pym"), line, unsure)
 }
 
 test "a verb in the wrong place isn't called an unknown word" {
   line = each("robin please call", "help propose", "tell pym to stir", "robin, wait")
-  expect_refusal(after([]), line, unsure)
+  expect_free(after(""), line, unsure)
 }
 
 test "you can look at yourself as me" {
-  var game = after([])
+  var game = after("")
   expect game.answer(each("look at me", "x me", "examine me")) == ["You have your good boots on."]
   expect game.answer("look around me") == game.answer("look")
 }
 
 test "a quit that says more doesn't end the evening" {
   line = each("exit from the back", "quit from over", "exit from in")
-  expect_refusal(after(["wait"]), line, unsure)
+  expect_free(after("wait"), line, unsure)
 }
 
 test "from has to lead to more than a direction" {
@@ -294,28 +271,23 @@ test "from has to lead to more than a direction" {
     "send tibbs from out back to me",
     "send pym from the back to the kitchen",
   )
-  expect_refusal(after(["call pym"]), line, unsure)
-  expect_refusal(after([]), "take lamp from the back", "You already have the lamp.")
-  expect_same_turn(after([]), "call pym from over in the parlour", "call pym")
+  expect_free(after("call pym"), line, unsure)
+  expect_free(after(""), "take lamp from the back", ["You already have the lamp."])
+  expect_same_turn(after(""), "call pym from over in the parlour", "call pym")
 }
 
 test "jilting Robin doesn't engage you to Robin" {
-  var game = after(
-    [
-      "wait", "shoo pym", "call pym", "wait", "wait", "shoo tibbs", "shoo pym", "wait",
-      "shoo tibbs",
-    ],
-    seed: 11,
-  )
-  expect_refusal(game, "jilt robin", no_jilting)
-  expect_refusal(after([]), "jilt robin", no_jilting)
+  var game =
+    after("wait, shoo pym, call pym, wait, wait, shoo tibbs, shoo pym, wait, shoo tibbs", seed: 11)
+  expect_free(game, "jilt robin", [no_jilting])
+  expect_free(after(""), "jilt robin", [no_jilting])
 
   _ = game.answer("explain to robin")
   expect game.evening.is_happy()
 }
 
 test "anyone else can be jilted" {
-  expect_same_turn(after(["call pym", "propose"]), "jilt pym", "explain to pym")
+  expect_same_turn(after("call pym, propose"), "jilt pym", "explain to pym")
 }
 
 test "two commands on one line don't become a third" {
@@ -325,7 +297,7 @@ test "two commands on one line don't become a third" {
     "tell pym to go? look",
     "call tibbs. go to the parlour",
   )
-  expect_refusal(after(each([], ["call pym"])), line, unsure)
+  expect_free(after(each("", "call pym")), line, unsure)
 }
 
 test "a title's stop doesn't end a command, and nor does a comma" {
@@ -338,13 +310,11 @@ test "a title's stop doesn't end a command, and nor does a comma" {
     ("tell pym to go, please!", "shoo pym"),
     ("\"Wait...\"", "wait"),
   )
-  expect_same_turn(after(["call pym"]), line, plain_line)
+  expect_same_turn(after("call pym"), line, plain_line)
 }
 
 // You have the lantern, and Robin has the lamp.
-fn with_a_lamp_each() -> Game {
-  after(["scullery", "take lantern", "parlour", "give lamp to robin"])
-}
+fn with_a_lamp_each() -> Game { after("scullery, take lantern, parlour, give lamp to robin") }
 
 test "a lamp doesn't change hands the wrong way" {
   line = each(
@@ -356,11 +326,11 @@ test "a lamp doesn't change hands the wrong way" {
     "take the lamp, robin",
     "take robin the lamp",
   )
-  expect_refusal(with_a_lamp_each(), line, unsure)
+  expect_free(with_a_lamp_each(), line, unsure)
 }
 
 test "whoever is being given back doesn't get your lamp" {
-  expect_refusal(after(["wait", "wait"]), each("give the goat back", "hand over the goat"), unsure)
+  expect_free(after("wait, wait"), each("give the goat back", "hand over the goat"), unsure)
 }
 
 test "a lamp changes hands when it's clear which way" {
@@ -380,25 +350,25 @@ test "a lamp changes hands when it's clear which way" {
 }
 
 test "a room that says where someone is isn't where they're sent" {
-  expect_refusal(after([]), "tell tibbs in the parlour to come", unsure)
-  expect_same_turn(after([]), "tell tibbs in the scullery to come", "call tibbs")
+  expect_free(after(""), "tell tibbs in the parlour to come", unsure)
+  expect_same_turn(after(""), "tell tibbs in the scullery to come", "call tibbs")
 
-  game = after(["call tibbs", "parlour"])
-  expect_refusal(game, "tell tibbs in the scullery to go away", unsure)
+  game = after("call tibbs, parlour")
+  expect_free(game, "tell tibbs in the scullery to go away", unsure)
   expect_same_turn(game, "tell tibbs in the kitchen to go away", "shoo tibbs")
 }
 
 test "any other room after in is still where they're to go" {
   line = each("get pym in the kitchen", "tell pym to come in the kitchen")
-  expect_same_turn(after(each([], ["scullery"])), line, "send pym to kitchen")
+  expect_same_turn(after(each("", "scullery")), line, "send pym to kitchen")
 }
 
 test "backing off isn't coming here, and the back is no place to take a lamp" {
   line = each("ask pym to back up", "get pym to the back", "take the lamp to the back")
-  expect_refusal(after(["drop lamp"]), line, unsure)
+  expect_free(after("drop lamp"), line, unsure)
 }
 
 test "someone can still come back, or back into a room" {
   line = each("tell pym to come back", "call pym back in", "ask pym to back into the kitchen")
-  expect_same_turn(after([]), line, "call pym")
+  expect_same_turn(after(""), line, "call pym")
 }

@@ -1,18 +1,10 @@
 // Takes turns back, as a player would.
 import random
 import ./game { Game }
-import ./habits
+import ./player { after, expect_free, hinted_line, moves, unsure }
 
 const second_thoughts = "You think better of it, and so does the milk."
 const no_regrets = "You haven't done anything to regret yet."
-const unsure = "You aren't sure what you meant by that, so you do nothing. Try HELP."
-
-// The evening after these lines, which have commas between them.
-fn after(seed: Int, lines: Str) -> Game {
-  var game = Game.new(habits.setup_for_seed(seed))
-  for line in lines.split(',') { _ = game.answer(line) }
-  game
-}
 
 // The line has to leave the game just as `earlier` is, and show its warnings and status.
 fn Game.expect_undo(edit self, take earlier: Game, line: Str = "undo") {
@@ -21,14 +13,8 @@ fn Game.expect_undo(edit self, take earlier: Game, line: Str = "undo") {
   expect printed[0] == second_thoughts and printed[1..] == earlier.answer("look")[1..]
 }
 
-fn expect_refusal(start: Game, line: Str, message: Str) {
-  var game = copy start
-  expect game.answer(line) == [message]
-  expect game == start
-}
-
 test "a hasty proposal can be taken back" {
-  var game = after(7, "call pym, propose")
+  var game = after("call pym, propose")
   expect game.answer("who")[0] == "You expect to marry Mr Pym, having been told so by Mr Pym."
   expect game.answer("undo") == [
     second_thoughts,
@@ -43,29 +29,29 @@ test "a hasty proposal can be taken back" {
 }
 
 test "undo goes back a turn at a time, as far as the start" {
-  var game = after(7, "undo, scullery, take lantern")
-  game.expect_undo(after(7, "scullery"))
-  game.expect_undo(after(7, ""), each("UNDO", "Undo, please!"))
-  expect_refusal(game, "undo", no_regrets)
+  var game = after("undo, scullery, take lantern")
+  game.expect_undo(after("scullery"))
+  game.expect_undo(after(""), each("UNDO", "Undo, please!"))
+  expect_free(game, "undo", [no_regrets])
 }
 
 test "it passes over free commands and refused lines, but not a wasted turn" {
-  var game = after(7, "stir, look, call robin, frolic, take lamp, who, help, talk to pym, hint")
-  game.expect_undo(after(7, "stir"))
-  game.expect_undo(after(7, ""))
+  var game = after("stir, look, call robin, frolic, take lamp, who, help, talk to pym, hint")
+  game.expect_undo(after("stir"))
+  game.expect_undo(after(""))
 }
 
 test "a line that says more takes nothing back" {
-  game = after(7, each("", "stir"))
-  expect_refusal(game, "undo 2", "Nobody here knows the word \"2\". Try HELP.")
-  expect_refusal(game, "undo pym robin", "One at a time, please.")
+  game = after(each("", "stir"))
+  expect_free(game, "undo 2", ["Nobody here knows the word \"2\". Try HELP."])
+  expect_free(game, "undo pym robin", ["One at a time, please."])
   for rest in ["lamp", "it", "that", "stir", "undo", "to", "from the kitchen", "from back"] {
-    expect_refusal(game, "undo {rest}", unsure)
+    expect_free(game, "undo {rest}", unsure)
   }
 }
 
 test "news and huffs go back to how they were" {
-  var game = after(7, "call pym, tell pym that tibbs is marrying the goat, call tibbs")
+  var game = after("call pym, tell pym that tibbs is marrying the goat, call tibbs")
   for reply in [
     "Mr Pym isn't speaking to you. You had better explain.",
     "Mr Pym has it from you that Mrs Tibbs is marrying the goat.",
@@ -77,7 +63,7 @@ test "news and huffs go back to how they were" {
 }
 
 test "an undo repeats the warnings, and you can heed them or not" {
-  var game = after(7, "wait, wait, wait, wait"), earlier = after(7, "wait, wait, wait")
+  var game = after("wait, wait, wait, wait"), earlier = after("wait, wait, wait")
   expect game.answer("undo")[..3] == [second_thoughts, "The goat is edging towards the pan.", ""]
   line = each("wait", "stir")
   expect game.answer(line) == earlier.answer(line)
@@ -85,42 +71,37 @@ test "an undo repeats the warnings, and you can heed them or not" {
 
 test "an evening can be won after a blunder is taken back" {
   game = after(
-    7,
     "wait, call tibbs, propose, undo, give lamp to tibbs, propose, take lamp, wait, wait, "
-      + "call robin, propose",
+      + "call robin, propose"
   )
   expect game.is_finished and game.evening.is_happy()
 }
 
 test "the milk boils after twenty turns that weren't taken back" {
-  var game = after(30, "parlour," + "wait,".repeat(18) + "undo,".repeat(3) + "wait,".repeat(3))
+  var game =
+    after("parlour," + "wait,".repeat(18) + "undo,".repeat(3) + "wait,".repeat(3), seed: 30)
   expect not game.is_finished
   expect game.answer("wait").any(line => line.contains("goes over the side"))
 }
 
 test "the pike goes back to its plan, whether the undone turn followed it or not" {
-  var game = after(7, "hint")
-  (_, some(hinted)) = game.answer("hint")[0].cut_text("suggest: ") else panic("no hint")
+  var game = after("hint")
+  hinted = hinted_line(edit game)
   _ = game.answer(each(hinted, "drop lamp"))
-  game.expect_undo(after(7, "hint"))
+  game.expect_undo(after("hint"))
 }
 
 test "HELP lists undo among the free commands" {
-  var game = after(7, "")
+  var game = after("")
   help = game.answer("help")
   heading = help.find("These are free:") else panic("nothing is free")
   expect help[heading..].any(line => line.starts_with("  undo "))
 }
 
-const typed_lines: List<Text> = [
-  "kitchen", "kitchen", "parlour", "scullery", "take lamp", "take lantern", "drop", "stir", "peer",
-  "propose", "propose", "wait", "look", "who", "frolic", "undo lamp",
-]
+// An undo has to pass over the lines that take no turn, and take back rumours too.
+const lines_to_undo: List<Text> = moves
+  + ["look", "who", "frolic", "undo lamp"]
   + ["pym", "tibbs", "goat", "robin"].flat_map(name => [
-    "give {name}",
-    "call {name}",
-    "shoo {name}",
-    "explain {name}",
     "talk to {name}",
     "tell pym that {name} is marrying him",
     "tell tibbs that {name} is marrying me",
@@ -128,20 +109,20 @@ const typed_lines: List<Text> = [
 
 // The model never undoes anything. For each line, it starts afresh and types the turns that stand.
 fn dither_at_random(seed: Int) {
-  var game = after(seed, ""), rng = random.new(seed), turns = List<Text>()
+  var game = after("", seed), rng = random.new(seed), turns = List<Text>()
   while not game.is_finished {
     if rng.below(12) == 0 {
       for _ in 0..=rng.below(4) {
         if turns.pop() is none {
-          expect_refusal(game, "undo", no_regrets)
+          expect_free(game, "undo", [no_regrets])
         } else {
-          game.expect_undo(after(seed, turns.join(",")))
+          game.expect_undo(after(turns.join(","), seed))
         }
       }
     }
 
-    line = typed_lines[rng.below(typed_lines.size)]
-    var model = after(seed, turns.join(","))
+    line = lines_to_undo[rng.below(lines_to_undo.size)]
+    var model = after(turns.join(","), seed)
     expect game.answer(line) == model.answer(line)
     if model.evening.house.heat > turns.size { turns.push(line) }
   }

@@ -1,14 +1,7 @@
-import ./evening { Action }
-import ./habits
-
-fn after(actions: [Action]) -> Evening {
-  var evening = Evening.new(habits.setup_numbered(0))
-  for action in actions { evening.play_turn(action) }
-  evening
-}
+import ./player { evening_after }
 
 test "the status shows the house, and warns of the lodger in time to stir" {
-  expect status(after([:wait, :wait])) == [
+  expect status(evening_after([:wait, :wait])) == [
     "Mr Pym is edging towards the pan.",
     "The goat is edging towards the pan.",
     "",
@@ -18,5 +11,5 @@ test "the status shows the house, and warns of the lodger in time to stir" {
     "  milk      cold; simmers in 15, boils in 18 turns",
     "  pan       a heart, from you",
   ]
-  expect after([:wait, :wait, :stir]).minds.intended(:lodger) is none
+  expect evening_after([:wait, :wait, :stir]).minds.intended(:lodger) is none
 }
