@@ -129,5 +129,5 @@ named, `fit` lists what each action can go with, and `order` has the few rules t
 of the words. A rumour has a fixed word order, and is read by a fourth part, `telling`.
 
 `accounts`, a third part of `evening`, has the terms for the claims about a turn. `game.tests` plays
-the random evenings, and `witness.tests`, `reading.tests` and `warnings.tests` check them. A new
-line in `story` needs a phrase in `reading.tests` to know it by.
+the random evenings, and `witness.tests`, `story_reader.tests` and `warnings.tests` check them. A new
+line in `story` needs a phrase in `story_reader.tests` to know it by.

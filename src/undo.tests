@@ -35,13 +35,13 @@ test "undo goes back a turn at a time, as far as the start" {
   expect_free(game, "undo", [no_regrets])
 }
 
-test "it passes over free commands and refused lines, but not a wasted turn" {
+test "undo passes over free commands and refused lines, but not a wasted turn" {
   var game = after("stir, look, call robin, frolic, take lamp, who, help, talk to pym, hint")
   game.expect_undo(after("stir"))
   game.expect_undo(after(""))
 }
 
-test "a line that says more takes nothing back" {
+test "an undo that says more takes nothing back" {
   game = after(each("", "stir"))
   expect_free(game, "undo 2", ["Nobody here knows the word \"2\". Try HELP."])
   expect_free(game, "undo pym robin", ["One at a time, please."])
@@ -50,7 +50,7 @@ test "a line that says more takes nothing back" {
   }
 }
 
-test "news and huffs go back to how they were" {
+test "an undo puts news and huffs back to how they were" {
   var game = after("call pym, tell pym that tibbs is marrying the goat, call tibbs")
   for reply in [
     "Mr Pym isn't speaking to you. You had better explain.",
@@ -132,7 +132,7 @@ test "the story goes on as if the undone turns had never been played" (seed: Int
   dither_at_random(seed)
 }
 
-test "and it does on two hundred fixed evenings" {
+test "two hundred fixed evenings go on as if the undone turns had never been played" {
   set_time_limit(120s)
   for seed in 0..200 { dither_at_random(seed) }
 }
