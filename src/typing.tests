@@ -89,18 +89,6 @@ test "what can't be done anyway still says why" {
   expect_free(after(""), line, [message])
 }
 
-test "telling someone to go away shoos them" {
-  matched = after("wait, call tibbs, give lamp to tibbs, propose")
-  game = each(after(""), after("call pym, scullery"), matched)
-  line = each("tell pym to go away", "ask pym to go away", "get pym out", "tell pym to go")
-  expect_same_turn(game, line, "shoo pym")
-}
-
-test "so does getting them out, once they've come" {
-  game = after("ask pym to go away, tell tibbs to come here")
-  expect_same_turn(game, "get tibbs out", "shoo tibbs")
-}
-
 test "telling someone to come calls them" {
   line = each("tell tibbs to come here", "tell tibbs to come in", "ask tibbs to come here")
   expect_same_turn(each(after(""), after("parlour")), line, "call tibbs")
@@ -161,26 +149,6 @@ test "the pan is a place to go" {
   expect_same_turn(game, "call tibbs to the pan", "send tibbs to kitchen")
 }
 
-test "a room after from is where someone is now" {
-  expect_free(after(""), "fetch tibbs from the parlour", unsure)
-  expect_same_turn(after(""), "call pym from parlour", "call pym")
-  expect_same_turn(after("call pym"), "shoo pym from kitchen", "shoo pym")
-  expect_same_turn(after("call pym, shoo pym from kitchen"), "wait for robin", "wait")
-}
-
-test "or where a lamp is, even in an empty room" {
-  game = after("wait, call tibbs")
-  expect_same_turn(game, "wait from the scullery for the tin lantern", "wait")
-  expect_free(game, "wait for the lantern from the parlour", unsure)
-}
-
-test "the same goes for from here, and from the pan" {
-  place = each("here", "the pan")
-  expect_same_turn(after("call pym"), "get pym away from {place}", "shoo pym")
-  expect_free(after(""), "shoo pym from {place}", unsure)
-  expect_free(after("parlour"), "run from the pan", unsure)
-}
-
 test "a free command doesn't mind what else the line says" {
   var game = after("")
   expect game.answer("look at pym from the scullery") == game.answer("look at pym")
@@ -189,12 +157,7 @@ test "a free command doesn't mind what else the line says" {
 }
 
 test "a name isn't made to fit by the words around it" {
-  line = each(
-    "hold me",
-    "tell pym to go look in the kitchen",
-    "ask for come pym to look",
-    "fetch tibbs from around the parlour",
-  )
+  line = each("hold me", "tell pym to go look in the kitchen", "ask for come pym to look")
   expect_free(after("call pym, give lamp to pym"), line, unsure)
 }
 
@@ -213,34 +176,6 @@ test "nor is it refused for them" {
 test "leaving a room doesn't end the evening" {
   line = each("exit kitchen", "exit to the parlour", "quit the kitchen", "exit from the kitchen")
   expect_free(after(""), line, unsure)
-}
-
-test "nobody comes to you for being told to go away" {
-  (room, line, name) = each(
-    ("parlour", "shoo tibbs", "Mrs Tibbs"),
-    ("parlour", "get tibbs out", "Mrs Tibbs"),
-    ("parlour", "shoo tibbs from the scullery", "Mrs Tibbs"),
-    ("parlour", "tell the goat to go away", "The goat"),
-    ("scullery", "shoo pym", "Mr Pym"),
-    ("scullery", "get pym out", "Mr Pym"),
-    ("scullery", "tell pym to go away", "Mr Pym"),
-    ("scullery", "shoo robin", "Robin"),
-  )
-  expect_free(after(room), line, ["{name} is out of your way already."])
-  expect_same_turn(after("call pym, scullery"), "shoo pym", "send pym to parlour")
-}
-
-test "a line that isn't just a shoo is still unclear, though they're out of your way" {
-  line = each(
-    "shoo tibbs from the kitchen",
-    "shoo tibbs from here",
-    "shoo tibbs from the pan",
-    "send for tibbs",
-    "send tibbs to me",
-    "send tibbs in",
-    "send tibbs to",
-  )
-  expect_free(after("parlour"), line, unsure)
 }
 
 test "a line that stops short of a name isn't finished for you" {
@@ -262,18 +197,6 @@ test "you can look at yourself as me" {
 test "a quit that says more doesn't end the evening" {
   line = each("exit from the back", "quit from over", "exit from in")
   expect_free(after("wait"), line, unsure)
-}
-
-test "from has to lead to more than a direction" {
-  line = each(
-    "wait from back",
-    "stir from out",
-    "send tibbs from out back to me",
-    "send pym from the back to the kitchen",
-  )
-  expect_free(after("call pym"), line, unsure)
-  expect_free(after(""), "take lamp from the back", ["You already have the lamp."])
-  expect_same_turn(after(""), "call pym from over in the parlour", "call pym")
 }
 
 test "jilting Robin doesn't engage you to Robin" {
@@ -347,20 +270,6 @@ test "a lamp changes hands when it's clear which way" {
     ("take lamp robin", "take lamp"),
   )
   expect_same_turn(with_a_lamp_each(), line, plain_line)
-}
-
-test "a room that says where someone is isn't where they're sent" {
-  expect_free(after(""), "tell tibbs in the parlour to come", unsure)
-  expect_same_turn(after(""), "tell tibbs in the scullery to come", "call tibbs")
-
-  game = after("call tibbs, parlour")
-  expect_free(game, "tell tibbs in the scullery to go away", unsure)
-  expect_same_turn(game, "tell tibbs in the kitchen to go away", "shoo tibbs")
-}
-
-test "any other room after in is still where they're to go" {
-  line = each("get pym in the kitchen", "tell pym to come in the kitchen")
-  expect_same_turn(after(each("", "scullery")), line, "send pym to kitchen")
 }
 
 test "backing off isn't coming here, and the back is no place to take a lamp" {

@@ -1,6 +1,6 @@
 // Looking, and the other commands that are free.
-import /src/game { Game }
-import /src/habits
+import ../game { Game }
+import ../habits
 
 test "looking at someone tells you their own habit, and costs no turn" (seed: Int) {
   setup = habits.setup_for_seed(seed)

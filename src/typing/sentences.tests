@@ -1,38 +1,17 @@
 // Makes up sentences, and checks that any turn which one takes did all that the sentence says.
 // This goes by the turn's events, and knows nothing of how a line is read.
 import random
-import ./cast { Lamp, Person, Room }
-import ./events { Deed }
-import ./game { Game }
-import ./habits
-import ./house { House }
-import ./player { after, outcome, unsure }
-
-type Noun = person(Person) | room(Room) | lamp(Lamp) | pan
-
-const nouns: List<(Text, Noun)> = [
-  ("pym", :person(:lodger)),
-  ("mrs tibbs", :person(:widow)),
-  ("the goat", :person(:goat)),
-  ("robin", :person(:sweetheart)),
-  ("the kitchen", :room(:kitchen)),
-  ("the stove", :room(:kitchen)),
-  ("parlour", :room(:parlour)),
-  ("the scullery", :room(:scullery)),
-  ("the milk pan", :pan),
-  ("the lamp", :lamp(:brass)),
-  ("the tin lantern", :lamp(:tin)),
-]
-
-const prepositions: List<Text> = ["to", "into", "at", "on", "beside", "with", "for", "from"]
+import ../cast { Lamp, Person, Room }
+import ../events { Deed }
+import ../game { Game }
+import ../house { House }
+import ../player { after, outcome, unsure }
+import ./phrasebook {
+  Noun, Phrase, draw, draw_phrase, headings, nouns, plain_lines, prepositions, runs_of, stages_of,
+  verbs,
+}
 
 const directions: List<Text> = ["away", "out", "to go away", "here", "to come here", "up", "down"]
-
-const verbs: List<Text> = [
-  "go", "run", "take", "grab", "drop", "put", "give", "pass", "stir", "blow", "peek", "look",
-  "propose", "marry", "show", "point", "call", "ask", "get", "fetch", "send", "shoo", "tell",
-  "apologise", "jilt", "wait", "who", "help", "quit", "exit",
-]
 
 // What you did with a turn, and how the house stood when you began it.
 data Turn { house: House, deed: Deed }
@@ -150,17 +129,6 @@ fn Turn.suits_verb(self, verb: Str) -> Bool {
   }
 }
 
-data Phrase { preposition: Text, words: Text, noun: Noun }
-
-fn draw<T: Copy>(edit rng: random.Rng, choices: [T]) -> T { copy choices[rng.below(choices.size)] }
-
-// Only the first phrase can do without a preposition, since two names in a row may be one name.
-fn draw_phrase(edit rng: random.Rng, is_first: Bool) -> Phrase {
-  (words, noun) = draw(edit rng, nouns)
-  if is_first and rng.below(2) == 0 { return Phrase { preposition: "", words, noun } }
-  Phrase { preposition: draw(edit rng, prepositions), words, noun }
-}
-
 // Returns true if the sentence took a turn.
 fn try_sentence(start: Game, edit rng: random.Rng) -> Bool {
   verb = draw(edit rng, verbs)
@@ -199,22 +167,6 @@ fn try_sentence(start: Game, edit rng: random.Rng) -> Bool {
     and (direction.map(words => turn.follows(words, verb)) else true)
   if not is_as_typed { panic("\"{line}\" was taken for {turn.deed}") }
   true
-}
-
-const plain_lines: List<Text> = [
-  "kitchen", "kitchen", "parlour", "scullery", "take lamp", "take lantern", "drop", "give pym",
-  "give tibbs", "call pym", "call tibbs", "call robin", "wait",
-]
-
-// The game as it stands before each line of an evening that's played at random.
-fn stages_of(seed: Int) -> List<Game> {
-  var game = Game.new(habits.setup_for_seed(seed)), rng = random.new(seed), stages = List<Game>()
-  while not game.is_finished {
-    stages.push(game)
-    _ = game.answer(draw(edit rng, plain_lines))
-  }
-
-  stages
 }
 
 // Returns how many of the sentences took a turn.
@@ -279,112 +231,6 @@ test "as a place to go, the pan is the stove" (seed: Int) {
   }
 }
 
-const dismissals: List<(Text, Text)> = [
-  ("shoo", ""),
-  ("send", ""),
-  ("push", "away"),
-  ("get", "out"),
-  ("tell", "to go"),
-  ("ask", "to go away"),
-]
-
-fn out_of_your_way(person: Person) -> Text {
-  "{if person == :goat { "The goat" } else { person.title }} is out of your way already."
-}
-
-test "whoever is sent off goes neither to you nor to the pan, if there's anywhere else" (
-  seed: Int,
-) {
-  for game in stages_of(seed) {
-    house = game.evening.house
-    for person in Person.all[1..] {
-      taken = [Room.kitchen, house.room_of(:you), house.room_of(person)]
-      free_rooms = Room.all.filter(room => not taken.has(room))
-      for (verb, ending) in dismissals {
-        (printed, next) = outcome(game, "{verb} {person.title} {ending}")
-        if free_rooms.is_empty() {
-          expect printed == [out_of_your_way(person)] and next == game
-        } else {
-          expect next.evening.events[0].deed is :asked(asked, room)
-            and asked == person
-            and free_rooms.has(room)
-        }
-      }
-    }
-  }
-}
-
-const afterthoughts: List<Text> = [
-  "", "please", "away", "out", "in", "back", "here", "to", "to me", "for me", "from me",
-  "from here", "from the pan", "from the kitchen", "from the parlour", "from the scullery",
-  "to go", "to go away", "to come here", "with the lamp", "with the lantern",
-]
-
-// You go to the other back room, while everyone else stays where the evening began.
-test "a line says that someone is out of your way just if it would shoo them from the kitchen" {
-  (person, your_room) =
-    each((Person.lodger, Room.scullery), (Person.widow, Room.parlour), (Person.goat, Room.parlour))
-  in_kitchen = after("")
-  apart = after(your_room.name)
-  expect apart.evening.house.room_of(person) == in_kitchen.evening.house.room_of(person)
-
-  for verb in verbs {
-    for start in [
-      "{verb} {person.title}",
-      "{verb} for {person.title}",
-      "{verb} out {person.title}",
-    ] {
-      for ending in afterthoughts {
-        events = outcome(in_kitchen, "{start} {ending}").1.evening.events
-        is_shoo = events.first()?.deed == :asked(person, your_room)
-        (printed, next) = outcome(apart, "{start} {ending}")
-        expect (printed == [out_of_your_way(person)] and next == apart) == is_shoo
-      }
-    }
-  }
-}
-
-const errands: List<(Person, Text, Text)> = [
-  (:lodger, "call pym", ""),
-  (:lodger, "shoo pym", ""),
-  (:lodger, "tell pym to go away", ""),
-  (:lodger, "explain to pym", ""),
-  (:lodger, "send pym", "to the scullery"),
-  (:widow, "fetch tibbs", ""),
-  (:widow, "get tibbs out", ""),
-  (:widow, "take the lantern from tibbs", ""),
-  (:goat, "bring the goat", "to the pan"),
-  (:sweetheart, "wait for robin", ""),
-  (:you, "go", "to the parlour"),
-  (:you, "run", ""),
-  (:you, "", "to the kitchen"),
-]
-
-test "saying where someone is from changes nothing if it's true, and is refused if not" (
-  seed: Int,
-) {
-  for game in stages_of(seed) {
-    for (person, start, end) in errands {
-      for room in Room.all {
-        is_true = game.evening.house.room_of(person) == room
-        expected = if is_true { outcome(game, "{start} {end}") } else { (unsure, game) }
-        expect outcome(game, "{start} from the {room} {end}") == expected
-        for detour in ["over in", "around", "back by"] {
-          expect outcome(game, "{start} {end} from {detour} the {room}") == expected
-        }
-      }
-    }
-  }
-}
-
-// Every run of up to `size` of these words.
-fn runs_of(words: [Text], size: Int) -> List<List<Text>> {
-  if size == 0 { return [[]] }
-  [[]] + runs_of(words, size - 1).flat_map(run => words.map(word => [word] + run))
-}
-
-const headings: List<Text> = ["in", "out", "away", "up", "down", "back", "over", "around"]
-
 const courtesies: List<Text> = ["the", "a", "my", "please"]
 
 test "only a plain quit ends the evening early" {
@@ -395,37 +241,6 @@ test "only a plain quit ends the evening early" {
     line = "{verb} {run.join(" ")}"
     is_plain_quit = verb is "quit" | "q" | "exit" and run.all(word => courtesies.has(word))
     expect outcome(start, line).1.is_finished == is_plain_quit
-  }
-}
-
-const sequels: List<Text> = [
-  "",
-  "please",
-  "for me",
-  "for robin",
-  "with the lamp",
-  "to me",
-  "to come",
-  "to go away",
-  "robin",
-  "to the kitchen",
-  "to the parlour",
-  "into the scullery",
-  "to the pan",
-  "from the kitchen",
-  "from the parlour",
-  "come in the scullery",
-]
-
-test "a line whose from leads only to a direction changes nothing, whatever follows" (seed: Int) {
-  var rng = random.new(seed)
-  starts = verbs + plain_lines + errands.map(errand => errand.1)
-  for game in stages_of(seed) {
-    for start in starts {
-      heading = "{draw(edit rng, ["", "the", "out"])} {draw(edit rng, headings)}"
-      line = "{start} from {heading} {draw(edit rng, sequels)}"
-      expect outcome(game, line).1 == game
-    }
   }
 }
 
@@ -528,38 +343,6 @@ test "a lamp passes between you and Robin only the way that the words say" {
   }
 
   expect handovers > 20
-}
-
-const orders: List<Text> = [
-  "to come",
-  "to come here",
-  "to please come in",
-  "to come to the stove",
-  "to go",
-  "to go away",
-  "to go in the scullery",
-  "to go to the parlour",
-  "to come look in the pan",
-]
-
-test "saying which room someone is in, before an order, is like saying where they're from" (
-  seed: Int,
-) {
-  var rng = random.new(seed)
-  for game in stages_of(seed) {
-    for person in Person.all[1..] {
-      for order in orders {
-        verb = draw(edit rng, ["tell", "ask", "get", "send", "call", "wait for", "go to"])
-        if order.contains("look") and verb is not "tell" | "ask" { continue }
-        start = "{verb} {person.title} {draw(edit rng, ["", "", "over", "for me"])}"
-        for room in Room.all {
-          is_true = game.evening.house.room_of(person) == room
-          expected = if is_true { outcome(game, "{start} {order}") } else { (unsure, game) }
-          expect outcome(game, "{start} in the {room} {order}") == expected
-        }
-      }
-    }
-  }
 }
 
 test "nobody and no lamp is moved to the back, since no room is called that" (seed: Int) {
