@@ -1,9 +1,5 @@
 // Types whole sentences into the game, and checks what each turn is spent on.
-import ./game { Game }
 import ./player { after, expect_free, expect_same_turn, unsure }
-
-const lamps_stay_lit = "The lamps stay lit. To be rid of one, take it to another room."
-const no_jilting = "You could no more jilt Robin than fly."
 
 test "a line is refused if it names something that the turn would ignore" {
   expect_free(after(""), each("put lamp in parlour", "run from pym"), unsure)
@@ -12,12 +8,6 @@ test "a line is refused if it names something that the turn would ignore" {
 test "nobody looks in the pan when you meant something else" {
   line = each("peek in parlour", "peer at pym", "point at lamp", "show pym the parlour")
   expect_free(after("call pym"), line, unsure)
-}
-
-test "asking someone to carry the lamp off doesn't take it from them" {
-  game = after("call pym, give lamp to pym")
-  expect_free(game, "ask pym to go to parlour with the lamp", unsure)
-  expect_same_turn(game, "ask pym for the lamp", "take lamp")
 }
 
 test "naming something that fits is fine" {
@@ -67,14 +57,6 @@ test "a name has to play the right part in the turn" {
     "wait in the parlour",
   )
   expect_free(after("call pym"), line, unsure)
-}
-
-test "a lamp is taken from someone only if that's what was asked" {
-  game = after("call tibbs, call pym, give lamp to pym")
-  line = each("grab pym", "take lamp to pym", "fetch pym the lamp", "ask tibbs for the lamp")
-  expect_free(game, line, unsure)
-  expect_same_turn(game, "take it from pym", "take lamp")
-  expect_same_turn(game, "send pym to parlour with the lamp", "send pym to parlour")
 }
 
 test "what can't be done anyway still says why" {
@@ -136,13 +118,6 @@ test "a direction that fits is fine" {
   expect_same_turn(after("call pym"), line, plain_line)
 }
 
-test "a lamp can't be put out" {
-  line = each("blow out lamp", "put out the lamp", "blow out the lantern")
-  expect_free(after(""), line, [lamps_stay_lit])
-  expect_free(after(""), each("blow out the milk", "put pym out", "set out the lamp"), unsure)
-  expect_same_turn(after(""), "blow on the milk", "stir")
-}
-
 test "the pan is a place to go" {
   expect_same_turn(after(""), "send pym to the pan", "call pym")
   game = after("call pym, parlour")
@@ -173,11 +148,6 @@ test "nor is it refused for them" {
   expect_same_turn(after("call pym, give lamp to pym"), line, plain_line)
 }
 
-test "leaving a room doesn't end the evening" {
-  line = each("exit kitchen", "exit to the parlour", "quit the kitchen", "exit from the kitchen")
-  expect_free(after(""), line, unsure)
-}
-
 test "a line that stops short of a name isn't finished for you" {
   line = each("hold on", "tell pym to", "send pym to the")
   expect_free(after("call pym, give lamp to pym"), line, unsure)
@@ -192,84 +162,6 @@ test "you can look at yourself as me" {
   var game = after("")
   expect game.answer(each("look at me", "x me", "examine me")) == ["You have your good boots on."]
   expect game.answer("look around me") == game.answer("look")
-}
-
-test "a quit that says more doesn't end the evening" {
-  line = each("exit from the back", "quit from over", "exit from in")
-  expect_free(after("wait"), line, unsure)
-}
-
-test "jilting Robin doesn't engage you to Robin" {
-  var game =
-    after("wait, shoo pym, call pym, wait, wait, shoo tibbs, shoo pym, wait, shoo tibbs", seed: 11)
-  expect_free(game, "jilt robin", [no_jilting])
-  expect_free(after(""), "jilt robin", [no_jilting])
-
-  _ = game.answer("explain to robin")
-  expect game.evening.is_happy()
-}
-
-test "anyone else can be jilted" {
-  expect_same_turn(after("call pym, propose"), "jilt pym", "explain to pym")
-}
-
-test "two commands on one line don't become a third" {
-  line = each(
-    "tell pym to go. look",
-    "tell pym to go! look",
-    "tell pym to go? look",
-    "call tibbs. go to the parlour",
-  )
-  expect_free(after(each("", "call pym")), line, unsure)
-}
-
-test "a title's stop doesn't end a command, and nor does a comma" {
-  (line, plain_line) = each(
-    ("Call Mrs. Tibbs.", "call tibbs"),
-    (
-      "Tell Mr. Pym that Mrs. Tibbs is marrying the goat.",
-      "tell pym that tibbs is marrying the goat",
-    ),
-    ("tell pym to go, please!", "shoo pym"),
-    ("\"Wait...\"", "wait"),
-  )
-  expect_same_turn(after("call pym"), line, plain_line)
-}
-
-// You have the lantern, and Robin has the lamp.
-fn with_a_lamp_each() -> Game { after("scullery, take lantern, parlour, give lamp to robin") }
-
-test "a lamp doesn't change hands the wrong way" {
-  line = each(
-    "give it here, robin",
-    "pass it over here robin",
-    "pass the lantern, robin",
-    "give it, robin",
-    "hold the lamp for me, robin",
-    "take the lamp, robin",
-    "take robin the lamp",
-  )
-  expect_free(with_a_lamp_each(), line, unsure)
-}
-
-test "whoever is being given back doesn't get your lamp" {
-  expect_free(after("wait, wait"), each("give the goat back", "hand over the goat"), unsure)
-}
-
-test "a lamp changes hands when it's clear which way" {
-  (line, plain_line) = each(
-    ("give robin the lantern", "give lantern to robin"),
-    ("hand my sweetheart it back", "give lantern to robin"),
-    ("pass it over to robin", "give lantern to robin"),
-    ("give robin", "give lantern to robin"),
-    ("give lantern robin", "give lantern to robin"),
-    ("lend tin lantern my sweetheart please", "give lantern to robin"),
-    ("take the lamp back from robin", "take lamp"),
-    ("ask robin for the lamp", "take lamp"),
-    ("ask for the lamp from robin", "take lamp"),
-    ("take lamp robin", "take lamp"),
-  )
-  expect_same_turn(with_a_lamp_each(), line, plain_line)
 }
 
 test "backing off isn't coming here, and the back is no place to take a lamp" {

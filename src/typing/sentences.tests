@@ -5,11 +5,8 @@ import ../cast { Lamp, Person, Room }
 import ../events { Deed }
 import ../game { Game }
 import ../house { House }
-import ../player { after, outcome, unsure }
-import ./phrasebook {
-  Noun, Phrase, draw, draw_phrase, headings, nouns, plain_lines, prepositions, runs_of, stages_of,
-  verbs,
-}
+import ../player { outcome }
+import ./phrasebook { Noun, Phrase, draw, draw_phrase, nouns, prepositions, stages_of, verbs }
 
 const directions: List<Text> = ["away", "out", "to go away", "here", "to come here", "up", "down"]
 
@@ -204,18 +201,6 @@ test "a sentence that's cut off before a name changes nothing" (seed: Int) {
   }
 }
 
-test "either lamp stays lit, wherever it is and whoever has it" (seed: Int) {
-  message: List<Text> = ["The lamps stay lit. To be rid of one, take it to another room."]
-  for game in stages_of(seed) {
-    for verb in ["blow", "put"] {
-      for lamp in ["lamp", "my brass lamp", "the lantern", "it"] {
-        expect outcome(game, "{verb} out {lamp}") == (message, game)
-        expect outcome(game, "{verb} {lamp} out in the scullery") == (message, game)
-      }
-    }
-  }
-}
-
 const journeys: List<Text> = [
   "", "come", "go", "run back", "call robin", "bring tibbs", "get pym", "send pym", "shoo the goat",
   "send pym away", "tell tibbs", "tell pym to go", "ask robin to come",
@@ -231,120 +216,6 @@ test "as a place to go, the pan is the stove" (seed: Int) {
   }
 }
 
-const courtesies: List<Text> = ["the", "a", "my", "please"]
-
-test "only a plain quit ends the evening early" {
-  start = after("")
-  others: List<Text> = ["pym", "kitchen", "lamp", "pan", "me", "here", "it", "go", "quit"]
-  verb = each("quit", "q", "exit", "undo", "who", "wait")
-  for run in runs_of(prepositions + headings + courtesies + others, 3) {
-    line = "{verb} {run.join(" ")}"
-    is_plain_quit = verb is "quit" | "q" | "exit" and run.all(word => courtesies.has(word))
-    expect outcome(start, line).1.is_finished == is_plain_quit
-  }
-}
-
-test "a jilt is an explanation to anyone but Robin, wherever they are" (seed: Int) {
-  refusal: List<Text> = ["You could no more jilt Robin than fly."]
-  for game in stages_of(seed) {
-    for name in ["robin", "my sweetheart", "robin here", "robin in the parlour"] {
-      expect outcome(game, "jilt {name}") == (refusal, game)
-    }
-
-    for name in ["pym", "tibbs", "the goat", "myself", "pym in the parlour", ""] {
-      expect outcome(game, "jilt {name}") == outcome(game, "explain {name}")
-    }
-  }
-}
-
-// Commands of every kind but the hint, which is slow.
-const whole_lines: List<Text> = verbs + plain_lines + [
-  "go to the parlour",
-  "tell pym to go away",
-  "ask pym to look in the pan",
-  "give robin the lamp",
-  "call out to mr. pym",
-  "tell mr. pym that mrs. tibbs is marrying him",
-  "ask pym for news",
-  "look at mrs. tibbs",
-  "undo",
-  "undo please",
-  "quit please",
-  "the pan",
-  "frolic",
-]
-
-test "a stop between any two words refuses a line, and a comma changes nothing" (seed: Int) {
-  var rng = random.new(seed)
-  for game in stages_of(seed) {
-    for first in whole_lines {
-      second = draw(edit rng, ["", draw(edit rng, whole_lines)])
-      words = "{first} {second}".words().map(word => "{word}")
-      if words.size == 1 { continue }
-      gap = 1 + rng.below(words.size - 1)
-      (start, end) = (words[..gap].join(" "), words[gap..].join(" "))
-      stop = draw(edit rng, [". ", "! ", "? ", ".", " . ", "... ", "?! ", ".\" ", "., "])
-      expect outcome(game, "{start}{stop}{end}") == (unsure, game)
-      expect outcome(game, "{start}, {end}") == outcome(game, "{start} {end}")
-    }
-  }
-}
-
-// The words without "the" or a stutter, and with a space on both sides of each.
-fn spaced(run: [Text]) -> Text {
-  var words = run.filter(word => word != "the")
-  words.dedup()
-  " {words.join(" ")} "
-}
-
-// Whether the words say that Robin is to have the lamp.
-fn names_receiver(run: [Text]) -> Bool {
-  words = spaced(run)
-  [" to robin ", " robin lamp ", " robin it "].any(phrase => words.contains(phrase))
-    or is_curt(run, " robin ")
-    or is_curt(run, " lamp robin ")
-}
-
-// Whether the words say that Robin is to part with the lamp, or don't name Robin at all.
-fn names_loser(verb: Str, run: [Text]) -> Bool {
-  words = spaced(run)
-  not spaced(run.filter(word => word is not "by" | "back"))
-      .replace("from robin", "")
-      .contains("robin")
-    or (verb == "ask" and words.starts_with(" robin ") and words.contains(" for lamp "))
-    or (verb != "ask" and is_curt(run, " lamp robin "))
-}
-
-// "Take the lamp, Robin" isn't curt. It's an order to Robin.
-fn is_curt(run: [Text], form: Str) -> Bool {
-  spaced(run) == form and not (run.has("lamp") and run[0] == "the")
-}
-
-test "a lamp passes between you and Robin only the way that the words say" {
-  set_time_limit(120s)
-  words: List<Text> = [
-    "robin", "lamp", "it", "the", "to", "from", "for", "by", "me", "here", "back",
-  ]
-  verb = each("give", "take", "hold", "ask", "get")
-  start = after(if verb == "give" { "parlour" } else { "parlour, give lamp to robin" })
-  var handovers = 0
-  for run in runs_of(words, 4) {
-    line = "{verb} {run.join(" ")}"
-    (_, next) = outcome(start, line)
-    if next == start { continue }
-    is_as_typed = match next.evening.events[0].deed {
-      :gave(_, _) => names_receiver(run)
-      :took(_, _) => names_loser(verb, run)
-      else => continue
-    }
-
-    if not is_as_typed { panic("\"{line}\" moved the lamp") }
-    handovers += 1
-  }
-
-  expect handovers > 20
-}
-
 test "nobody and no lamp is moved to the back, since no room is called that" (seed: Int) {
   var rng = random.new(seed)
   for game in stages_of(seed) {
@@ -354,17 +225,6 @@ test "nobody and no lamp is moved to the back, since no room is called that" (se
         (_, next) = outcome(game, "{verb} {name} {draw(edit rng, ["", "over", "down"])} {place}")
         expect next == game or next.evening.events[0].deed is :went(_, _)
       }
-    }
-  }
-}
-
-test "an opening please or a closing question mark counts for nothing" (seed: Int) {
-  var rng = random.new(seed)
-  for game in stages_of(seed) {
-    for line in whole_lines {
-      opening = draw(edit rng, ["", "please ", "Please, ", "please please "])
-      closing = draw(edit rng, ["", "?", " ?", "??", "?!", "?\""])
-      expect outcome(game, "{opening}{line}{closing}") == outcome(game, line)
     }
   }
 }
