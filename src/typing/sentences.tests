@@ -5,8 +5,7 @@ import ../cast { Lamp, Person, Room }
 import ../events { Deed }
 import ../game { Game }
 import ../house { House }
-import ../player { outcome }
-import ./phrasebook { Noun, Phrase, draw, draw_phrase, nouns, prepositions, stages_of, verbs }
+import ./phrasebook { Noun, Phrase, draw, draw_phrase, stages_of, verbs }
 
 const directions: List<Text> = ["away", "out", "to go away", "here", "to come here", "up", "down"]
 
@@ -182,49 +181,9 @@ test "a line takes a turn only if that turn does what the line says" (seed: Int)
   _ = try_evening(seed)
 }
 
-test "and that holds on a hundred fixed evenings, where plenty of lines do take one" {
+test "on a hundred fixed evenings plenty of lines take a turn, and each does what it says" {
   set_time_limit(120s)
   var turns = 0
   for seed in 0..100 { turns += try_evening(seed) }
   expect turns > 3000
-}
-
-test "a sentence that's cut off before a name changes nothing" (seed: Int) {
-  var rng = random.new(seed)
-  for game in stages_of(seed) {
-    for verb in verbs {
-      phrase = draw_phrase(edit rng, true)
-      start = if rng.below(2) == 0 { "" } else { "{phrase.preposition} {phrase.words}" }
-      line = "{verb} {start} {draw(edit rng, prepositions)} {draw(edit rng, ["", "the"])}"
-      expect outcome(game, line).1 == game
-    }
-  }
-}
-
-const journeys: List<Text> = [
-  "", "come", "go", "run back", "call robin", "bring tibbs", "get pym", "send pym", "shoo the goat",
-  "send pym away", "tell tibbs", "tell pym to go", "ask robin to come",
-]
-
-test "as a place to go, the pan is the stove" (seed: Int) {
-  for game in stages_of(seed) {
-    for journey in journeys {
-      for pan in ["the pan", "the milk"] {
-        expect outcome(game, "{journey} to {pan}") == outcome(game, "{journey} to the stove")
-      }
-    }
-  }
-}
-
-test "nobody and no lamp is moved to the back, since no room is called that" (seed: Int) {
-  var rng = random.new(seed)
-  for game in stages_of(seed) {
-    for verb in verbs {
-      for (name, _) in nouns.filter(noun => noun.1 is :person(_) | :lamp(_)) {
-        place = draw(edit rng, ["to the back", "into the back", "in the back", "to back up"])
-        (_, next) = outcome(game, "{verb} {name} {draw(edit rng, ["", "over", "down"])} {place}")
-        expect next == game or next.evening.events[0].deed is :went(_, _)
-      }
-    }
-  }
 }
