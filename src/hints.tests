@@ -1,7 +1,7 @@
 // Asks the stuffed pike for hints, and follows them.
 import ./game { Game, Sitting }
 import ./habits
-import ./player { after, hinted_line, type_lines }
+import ./player { after, expect_free, hinted_line, type_lines }
 
 fn follow_hint(edit game: Game) {
   line = hinted_line(edit game)
@@ -67,4 +67,10 @@ test "a hint admits when it has nothing" {
   var game = Game.new(habits.setup_numbered(0))
   for _ in 0..17 { _ = game.answer("stir") }
   expect game.answer("hint")[0].contains("can't see a way")
+}
+
+test "the pike gives up once you've waited for the milk to simmer" {
+  expect_free(after("wait,".repeat(17), seed: -3), "hint", [
+    "The stuffed pike can't see a way out of this one. You might still find one.",
+  ])
 }

@@ -64,7 +64,8 @@ test "any whole number is a seed, and nothing else is" with scenarios {
       expect run_command("--seed {seed}").exit_code == 0
     }
 
-    expect run_command("--seed tuesday").exit_code == 2
+    refused = run_command("--seed tuesday")
+    expect refused.exit_code == 2 and refused.stdout == "" and refused.stderr.contains("integer")
   })
 }
 

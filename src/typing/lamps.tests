@@ -127,3 +127,8 @@ test "either lamp stays lit, wherever it is and whoever has it" (seed: Int) {
     }
   }
 }
+
+test "back can follow the lamp that's given, but not come between it and the name" {
+  expect_free(after("call pym"), "give pym back the lamp", unsure)
+  expect_same_turn(after("call pym"), "give pym the lamp back", "give lamp to pym")
+}

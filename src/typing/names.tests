@@ -75,3 +75,7 @@ test "a name that fits isn't refused for the words around it" {
   )
   expect_same_turn(after("call pym, give lamp to pym"), line, plain_line)
 }
+
+test "asking someone to look for you is a proposal" {
+  expect_same_turn(after("call pym"), "ask pym to look for me", "propose")
+}

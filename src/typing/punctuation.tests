@@ -69,3 +69,7 @@ test "an opening please or a closing question mark counts for nothing" (seed: In
     }
   }
 }
+
+test "a wait with an order after a comma is only a wait" {
+  expect_same_turn(after("call pym"), "wait, pym, come here!", "wait")
+}

@@ -24,3 +24,9 @@ test "only a plain quit ends the evening early" {
     expect outcome(start, line).1.is_finished == is_plain_quit
   }
 }
+
+test "a polite quit takes the pan off the stove" {
+  (printed, game) = outcome(after("parlour"), "Quit, please.")
+  expect printed[0] == "You take the pan off the stove. There will be other evenings."
+  expect game.is_finished
+}

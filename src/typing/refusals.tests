@@ -36,3 +36,20 @@ test "a sentence that's cut off before a name changes nothing" (seed: Int) {
     }
   }
 }
+
+test "a line that lacks something, or can't be done, is told just what's wrong" {
+  (line, message) = each(
+    ("", "The milk waits for you to type something. HELP lists the commands."),
+    ("please", "Start with what to do, as in CALL ROBIN."),
+    ("call", "Say who: Robin, Pym, Tibbs or the goat."),
+    ("go", "Say where: the kitchen, the parlour or the scullery."),
+    ("take", "There's no lamp to hand for that."),
+    ("call pym robin", "One at a time, please."),
+    ("take the pan", "The pan stays on the stove. It's the only plan you have."),
+    ("drop lantern", "You haven't got the lantern."),
+    ("give lamp to myself", "You have been talking to yourself quite enough."),
+    ("propose", "It goes beautifully, but there's nobody here."),
+  )
+  expect_free(after(""), line, [message])
+  expect_free(after("scullery"), "stir", ["The pan is in the kitchen, and you aren't."])
+}
