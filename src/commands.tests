@@ -54,6 +54,32 @@ test "a line that makes no sense says why" {
   expect read_at_start("propose to robin") fails :absent(:sweetheart)
 }
 
+// Each line is wrong in two ways, and the comment gives the one that loses.
+test "a line with two faults is refused for the one that's looked for first" {
+  expect read_at_start("frolic. wait") fails :unclear(none)  // an unknown word
+  expect read_at_start("call frolic pym robin") fails :unknown_word("frolic")  // two people
+  expect read_at_start("call pym robin frolic") fails :too_many_things  // an unknown word
+  expect read_at_start("call pym robin from the kitchen") fails :too_many_things  // a wrong room
+  expect read_at_start("jilt robin from the kitchen") fails :unclear(none)  // jilting Robin
+  expect read_at_start("call from the parlour") fails :unclear(none)  // no name
+  expect read_at_start("jilt robin to") fails :cannot_jilt_robin  // being cut short
+  expect read_at_start("quit frolic") fails :unknown_word("frolic")  // saying more than quit
+}
+
+test "a name that's said again keeps its preposition, and its place in the line" {
+  expect read_at_start("give lamp to pym back pym") == :act(:give(:brass, :lodger))
+  expect read_at_start("give pym back pym the lamp") == :act(:give(:brass, :lodger))
+  expect read_at_start("call pym from the parlour, the parlour") == :act(:ask(:lodger, :kitchen))
+}
+
+test "the come of an invitation is no direction, but from can't pass it" {
+  var house = House.new()
+  house.move_person(:lodger, :kitchen)
+  expect parse("ask pym from the kitchen to come look", house) == :act(:propose)
+  expect parse("ask pym from come the kitchen to look", house) fails :unclear(some(:propose))
+  expect parse("show pym come the pan", house) fails :unclear(some(:propose))
+}
+
 test "a bare take means the lamp within reach" {
   var house = House.new()
   house.move_person(:you, :scullery)
