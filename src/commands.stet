@@ -124,7 +124,9 @@ fn words_in(line: Str) -> List<Str> {
 
 // Whether more words follow the end of a sentence. They may be a second command.
 fn runs_on(line: Str) -> Bool {
-  plain = line.replace("mr.", "mr").replace("mrs.", "mrs")
+  if line.find_in(stops) is none { return false }
+  var plain: Text = line
+  for title in Title.all { plain = plain.replace("{title.name}.", title.name) }
   stop = plain.find_in(stops) else return false
   not words_in(plain[stop + 1..]).is_empty()
 }

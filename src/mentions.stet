@@ -11,9 +11,15 @@ type Direction = come | go | inward | out | away | up | down | back | rearward |
 
 type Word = thing(Thing) | link(Link) | direction(Direction) | filler
 
+// A title can be written with a stop, and stands for its owner with or without their name.
+table Title | owner: Person {
+  mr        | :lodger
+  mrs       | :widow
+}
+
 table meaning_of(word: Str) -> Word? {
-  "pym" or "lodger" or "mr"        => :thing(:person(:lodger))
-  "tibbs" or "widow" or "mrs"      => :thing(:person(:widow))
+  "pym" or "lodger"                => :thing(:person(:lodger))
+  "tibbs" or "widow"               => :thing(:person(:widow))
   "you" or "myself"                => :thing(:person(:you))
   "goat"                           => :thing(:person(:goat))
   "robin" or "sweetheart"          => :thing(:person(:sweetheart))
@@ -45,7 +51,7 @@ table meaning_of(word: Str) -> Word? {
   "back"                           => :direction(:back)
   "over"                           => :direction(:over)
   "around"                         => :direction(:around)
-  else                             => none
+  else                             => Title.from_name(word).map(title => Word.thing(:person(title.owner)))
 }
 
 data Phrase { link: Link, thing: Thing }

@@ -13,19 +13,19 @@ fn rumour_in(words: [Str]) -> Action {
 
   var bare_words = List<Str>()
   for at, word in words {
-    is_title = words.get(at + 1) is some(name) and is_title_of(word, name)
-    if not is_title and meaning_of(word) != :filler { bare_words.push(word) }
+    is_introduction = words.get(at + 1) is some(name) and introduces(word, name)
+    if not is_introduction and meaning_of(word) != :filler { bare_words.push(word) }
   }
 
   murmur_in(bare_words) else fail Confusion.unclear(none)
 }
 
-table is_title_of(title: Str, name: Str) -> Bool {
-  "mr" or "lodger" | "pym"   => true
-  "mrs" or "widow" | "tibbs" => true
-  "sweetheart"     | "robin" => true
-  _                | _       => false
+// As in "Mr Pym" and "the widow Tibbs", where the first word only leads up to the name.
+fn introduces(word: Str, name: Str) -> Bool {
+  is_proper_name(name) and word != name and meaning_of(word) == meaning_of(name)
 }
+
+fn is_proper_name(word: Str) -> Bool { word is "pym" | "tibbs" | "robin" }
 
 fn murmur_in(words: [Str]) -> Action? {
   if words.size < 4 or words[words.size - 2] != "marrying" { return none }
@@ -48,7 +48,7 @@ fn person_called(word: Str) -> Person? {
   match word {
     "me" | "myself" => :you
     // "You" could be the listener, and "Mr Tibbs" isn't two people.
-    "you" | "mr" | "mrs" => none
+    _ if word == "you" or Title.from_name(word) is not none => none
     else => if meaning_of(word) is some(:thing(:person(person))) { person } else { none }
   }
 }
