@@ -1,6 +1,11 @@
-// Reads a typed line. A command is a verb, and then the people and things it's about, in any order.
-// The verb suggests an action, which has to fit all the rest of the line.
-part fit, mentions, order, telling
+// Reads a typed line, in five stages. The first stage that finds a fault gives the refusal.
+// 1. `parse` makes sure that there's just one command on the line.
+// 2. `command_in` finds the line's form, and reads what it names, from left to right. That settles
+//    a rumour or a free command.
+// 3. `action_for` checks what the line says of where someone is.
+// 4. `suggested_action` picks the action that the verb suggests.
+// 5. `Reading.refusal` checks that this action does all that the line says.
+part fit, forms, mentions, order, telling
 
 import ./cast { Lamp, Person, Room, pronoun_for }
 import ./evening { Action }
@@ -34,39 +39,6 @@ pub type Confusion =
   // The line says something that `guess`, the action that its verb suggests, wouldn't do.
   | unclear(guess: Action?)
 
-table Verb | words: Str {
-  go       | "go walk enter run"
-  pick_up  | "take grab pick hold borrow"
-  put_down | "drop set"
-  put      | "put"
-  give     | "give lend hand pass"
-  stir     | "stir jog"
-  blow     | "blow"
-  peer     | "peer peek"
-  propose  | "propose"
-  show     | "show"
-  point    | "point"
-  marry    | "marry"
-  call     | "call invite"
-  fetch    | "fetch bring"
-  get      | "get"
-  ask      | "ask"
-  send     | "send shoo push"
-  tell     | "tell"
-  explain  | "explain apologise apologize"
-  jilt     | "jilt"
-  wait     | "wait z"
-  look     | "look l examine x watch inventory i"
-  talk     | "talk"
-  who      | "who score"
-  hint     | "hint"
-  undo     | "undo"
-  help     | "help h"
-  quit     | "quit q exit"
-}
-
-fn verb_called(word: Str) -> Verb? { Verb.all.first_where(verb => verb.words.words().has(word)) }
-
 // The house settles what the line leaves unsaid, such as which lamp "drop" means.
 pub fn parse(line: Str, house: House) -> Command {
   // A line that's read as quitting says nothing else.
@@ -80,32 +52,7 @@ pub fn parse(line: Str, house: House) -> Command {
     fail if all_words.is_empty() { Confusion.blank } else { Confusion.no_verb }
   }
 
-  words = all_words[start..]
-  if words is ["tell", ..] and words.any(is_rumour_word) { return :act(rumour_in(words[1..])) }
-  (verb, mentions) = split_verb(words)
-  if takes_turn(verb, mentions) and not are_origins_true(verb, mentions, house) {
-    fail Confusion.unclear(none)
-  }
-
-  command = command_for(verb, mentions, house)
-  if command is :act(action) {
-    reading = Reading { words, verb, mentions, house, action }
-    is_clear = not is_cut_short(words) and not has_loose_from(words) and reading.fits()
-    if action is :ask(person, room) and room == house.room_of(person) and reading.is_shoo() {
-      // An unclear line gets no guess here, or it would be refused for a room that it never named.
-      fail if is_clear { Confusion.already_out_of_the_way(person) } else { Confusion.unclear(none) }
-    }
-
-    if not is_clear { fail Confusion.unclear(action) }
-  }
-
-  // Neither can be taken back. "Exit kitchen" doesn't ask to quit, and "undo lamp" may not mean the
-  // latest turn.
-  if command is :quit | :undo and words[1..].any(word => meaning_of(word) != :filler) {
-    fail Confusion.unclear(none)
-  }
-
-  command
+  command_in(all_words[start..], house)
 }
 
 // Whether there's just one word, after any "please" and before any "please", "the", "a" or "my".
@@ -137,43 +84,57 @@ fn is_cut_short(words: [Str]) -> Bool {
   meaning_of(last) is some(:link(link)) and link != :inside
 }
 
-fn split_verb(words: [Str]) -> (Verb, Mentions) {
-  first = words[0]
-
-  // "Ask Robin to marry me" and "tell Robin to come look in the pan" are both proposals.
-  if first is "ask" | "tell" and words.any(is_invitation) {
-    verb: Verb = if words.has("marry") { :marry } else { :show }
-    rest = words[1..].filter(word => not is_invitation(word))
-    return (verb, mentions_in(rest, skips_come_and_go: true))
+fn command_in(words: [Str], house: House) -> Command {
+  rest = words[1..]
+  match form_of(words) {
+    :rumour => :act(rumour_in(rest))
+    :invitation(verb) => {
+      mentions = mentions_in(rest.filter(word => not is_invitation(word)), skips_come_and_go: true)
+      :act(action_for(verb, words, mentions, house))
+    }
+    :request_for_news => {
+      mentions = mentions_in(rest.filter(word => word != "news"))
+      if mentions.person is none { fail Confusion.needs_person }
+      free_command(:talk, words, mentions, house)
+    }
+    :call_out => :act(action_for(:call, words, mentions_in(rest[1..]), house))
+    :action(verb) => :act(action_for(verb, words, mentions_in(rest), house))
+    :free(verb) => free_command(verb, words, mentions_in(rest), house)
+    :place => {
+      mentions = mentions_in(words)
+      if not mentions.names_only_a_place() { fail Confusion.no_verb }
+      :act(action_for(:go, words, mentions, house))
+    }
   }
-
-  if first is "ask" | "talk" and words.has("news") {
-    mentions = mentions_in(words[1..].filter(word => word != "news"))
-    if mentions.person is none { fail Confusion.needs_person }
-    return (:talk, mentions)
-  }
-
-  // In "call out to Pym", it isn't Pym who's to go out.
-  if words is ["call", "out", "to" | "for", ..] { return (:call, mentions_in(words[2..])) }
-  if verb_called(first) is some(verb) { return (verb, mentions_in(words[1..])) }
-
-  // A room's name is a command by itself.
-  mentions = mentions_in(words)
-  has_room = mentions.room is not none or not mentions.origins.is_empty()
-  is_place = if mentions.has_pan { mentions.has(:to, :pan) } else { has_room }
-  if not is_place or mentions.person is not none or mentions.lamp is not none {
-    fail Confusion.no_verb
-  }
-
-  (:go, mentions)
 }
 
-fn takes_turn(verb: Verb, mentions: Mentions) -> Bool {
+// A free command doesn't mind what else the line says, unless it can't be taken back.
+fn free_command(verb: FreeVerb, words: [Str], mentions: Mentions, house: House) -> Command {
   match verb {
-    :talk if mentions.names_another() => false
-    :look | :talk => mentions.has_pan
-    else => verb is not :who | :hint | :undo | :help | :quit
+    :talk if mentions.names_another() => :talk_to(mentions.named_person())
+    :look | :talk if mentions.has_pan => :act(action_for(:peer, words, mentions, house))
+    :look | :talk => {
+      if mentions.person is some(person) { return :look_at(person) }
+      is_about_me = mentions.has(:at, :me) or mentions.has(:bare, :me)
+      if is_about_me and not mentions.says(:around) { :look_at(:you) } else { :look }
+    }
+    :who => :who
+    :hint => :hint
+    :help => :help
+    // "Exit kitchen" doesn't ask to quit, and "undo lamp" may not mean the latest turn.
+    :undo | :quit if words[1..].any(word => meaning_of(word) != :filler) =>
+      fail Confusion.unclear(none)
+    :undo => :undo
+    :quit => :quit
   }
+}
+
+fn action_for(verb: Verb, words: [Str], mentions: Mentions, house: House) -> Action {
+  if not are_origins_true(verb, mentions, house) { fail Confusion.unclear(none) }
+  action = suggested_action(verb, mentions, house)
+  reading = Reading { words, verb, mentions, house, action }
+  if reading.refusal() is some(confusion) { fail confusion }
+  action
 }
 
 // Whether the line is right about where its subject is now.
@@ -192,65 +153,48 @@ fn are_origins_true(verb: Verb, mentions: Mentions, house: House) -> Bool {
   mentions.origins.all(origin => origin == room)
 }
 
-fn is_invitation(word: Str) -> Bool { word is "marry" | "look" | "peer" }
-
-fn command_for(verb: Verb, mentions: Mentions, house: House) -> Command {
+fn suggested_action(verb: Verb, mentions: Mentions, house: House) -> Action {
   here = house.room_of(:you)
   match verb {
-    :go => :act(:go(destination(mentions, house)))
-    :pick_up => {
-      if mentions.lamp is none and mentions.person is some(person) {
-        return :act(:pick_up(mentions.lamp_or_guess(lamp => house.is_holding(person, lamp))))
-      }
-
-      :act(
-        :pick_up(
-          mentions.lamp_or_guess(
-            lamp => house.room_of_lamp(lamp) == here and not house.is_holding(:you, lamp)
-          )
-        )
-      )
-    }
+    :go => :go(destination(mentions, house))
+    :pick_up => :pick_up(lamp_to_take(mentions, house))
     :put | :blow if mentions.says(:out) and mentions.is_about_lamp() =>
       fail Confusion.lamps_stay_lit
-    :put_down | :put =>
-      :act(:put_down(mentions.lamp_or_guess(lamp => house.is_holding(:you, lamp))))
+    :put_down | :put => :put_down(mentions.lamp_or_guess(lamp => house.is_holding(:you, lamp)))
     :give => {
       given = mentions.lamp_or_guess(lamp => house.is_holding(:you, lamp))
-      :act(:give(given, mentions.named_person()))
+      :give(given, mentions.named_person())
     }
-    :stir | :blow => :act(:stir)
-    :peer => :act(:peer)
+    :stir | :blow => :stir
+    :peer => :peer
     // A proposal goes to the whole kitchen, so don't make one that would miss the person named.
     :propose | :show | :point | :marry => {
       if mentions.person is some(person) and house.room_of(person) != here {
         fail Confusion.absent(person)
       }
 
-      :act(:propose)
+      :propose
     }
-    :call | :fetch | :get | :ask if mentions.lamp is some(lamp) => :act(:pick_up(lamp))
-    :call | :fetch | :get | :ask | :send => :act(request(verb, mentions, house))
+    :call | :fetch | :get | :ask if mentions.lamp is some(lamp) => :pick_up(lamp)
+    :call | :fetch | :get | :ask | :send => request(verb, mentions, house)
     :tell if mentions.says(:come) or mentions.says(:go) or mentions.has(:to, :pan) =>
-      :act(request(verb, mentions, house))
+      request(verb, mentions, house)
     // An explanation would only reassure Robin.
     :jilt if mentions.person == :sweetheart => fail Confusion.cannot_jilt_robin
-    :tell | :explain | :jilt if mentions.room is not none => :act(request(verb, mentions, house))
-    :tell | :explain | :jilt => :act(:explain(mentions.named_person()))
-    :wait => :act(:wait)
-    :talk if mentions.names_another() => :talk_to(mentions.named_person())
-    :look | :talk => {
-      if mentions.has_pan { return :act(:peer) }
-      if mentions.person is some(person) { return :look_at(person) }
-      is_about_me = mentions.has(:at, :me) or mentions.has(:bare, :me)
-      if is_about_me and not mentions.says(:around) { :look_at(:you) } else { :look }
-    }
-    :who => :who
-    :hint => :hint
-    :undo => :undo
-    :help => :help
-    :quit => :quit
+    :tell | :explain | :jilt if mentions.room is not none => request(verb, mentions, house)
+    :tell | :explain | :jilt => :explain(mentions.named_person())
+    :wait => :wait
   }
+}
+
+fn lamp_to_take(mentions: Mentions, house: House) -> Lamp {
+  if mentions.person is some(person) {
+    return mentions.lamp_or_guess(lamp => house.is_holding(person, lamp))
+  }
+
+  mentions.lamp_or_guess(
+    lamp => house.room_of_lamp(lamp) == house.room_of(:you) and not house.is_holding(:you, lamp)
+  )
 }
 
 fn destination(mentions: Mentions, house: House) -> Room {

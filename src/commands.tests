@@ -109,7 +109,8 @@ test "what a newcomer types means what they'd expect" {
 }
 
 test "a word is called unknown only if it is, wherever it stands" {
-  for word in Verb.all.flat_map(verb => verb.words.words().map(word => "{word}")) {
+  verbs = Verb.all.map(verb => verb.words) + FreeVerb.all.map(verb => verb.words)
+  for word in verbs.flat_map(words => words.words().map(word => "{word}")) {
     for start in ["", "please", "robin", "help", "go", "tell pym to", "ask robin to marry me"] {
       _ = read_at_start("{start} {word}") catch confusion {
         expect confusion is not :unknown_word(_)
@@ -121,7 +122,7 @@ test "a word is called unknown only if it is, wherever it stands" {
 }
 
 test "every verb for looking finds everyone, by each of their names" {
-  verb = each(Verb.look.words.words().list())
+  verb = each(FreeVerb.look.words.words().list())
   (name, person) = each(
     ("me", Person.you),
     ("myself", Person.you),

@@ -5,8 +5,20 @@ part of commands
 // A line, and the action that its verb suggests.
 data Reading { words: [Str], verb: Verb, mentions: Mentions, house: House, action: Action }
 
+// Returns why the action won't do for the line, if it won't.
+fn Reading.refusal(self) -> Confusion? {
+  if @action is :ask(person, room) and room == @house.room_of(person) and @is_shoo() {
+    // An unclear line gets no guess here, or it would be refused for a room that it never named.
+    return if @fits() { :already_out_of_the_way(person) } else { :unclear(none) }
+  }
+
+  if @fits() { none } else { :unclear(@action) }
+}
+
 fn Reading.fits(self) -> Bool {
-  @mentions.phrases.all(phrase => @fits_phrase(phrase))
+  not is_cut_short(@words)
+    and not has_loose_from(@words)
+    and @mentions.phrases.all(phrase => @fits_phrase(phrase))
     and @mentions.directions.all(direction => @fits_direction(direction))
 }
 

@@ -111,7 +111,7 @@ fn mentions_in(words: [Str], skips_come_and_go: Bool = false) -> Mentions {
 // A verb means nothing after the start of a line, but it isn't an unknown word. The same goes for
 // the words of a rumour or of a request for news, outside one.
 fn confusion_over(word: Str) -> Confusion {
-  is_known = verb_called(word) is not none or is_rumour_word(word) or word == "news"
+  is_known = form_of_verb(word) is not none or is_rumour_word(word) or word == "news"
   if is_known { :unclear(none) } else { :unknown_word(word) }
 }
 
@@ -161,6 +161,12 @@ fn Mentions.has_destination(self) -> Bool {
     or @phrases.any(
       phrase => phrase.thing is :here | :me and phrase.link is not :from | :intended_for
     )
+}
+
+// Such a line is a command without a verb.
+fn Mentions.names_only_a_place(self) -> Bool {
+  has_room = @room is not none or not @origins.is_empty()
+  @person is none and @lamp is none and if @has_pan { @has(:to, :pan) } else { has_room }
 }
 
 fn Mentions.is_about_lamp(self) -> Bool { @phrases.any(phrase => phrase.is_lamp_as_object()) }
