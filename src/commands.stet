@@ -5,7 +5,7 @@
 // 3. `action_for` checks what the line says of where someone is.
 // 4. `suggested_action` picks the action that the verb suggests.
 // 5. `Reading.refusal` checks that this action does all that the line says.
-part fit, forms, mentions, order, telling
+part fit, forms, order, sentence, telling, words
 
 import ./cast { Lamp, Person, Room, pronoun_for }
 import ./evening { Action }
@@ -62,22 +62,6 @@ spec fn is_lone_word(words: [Str]) -> Bool {
   }
 }
 
-const punctuation = ascii_set(".,!?\"'")
-const stops = ascii_set(".!?")
-
-fn words_in(line: Str) -> List<Str> {
-  line.words().map(word => word.trim_chars(punctuation)).filter(word => word != "")
-}
-
-// Whether more words follow the end of a sentence. They may be a second command.
-fn runs_on(line: Str) -> Bool {
-  if line.find_in(stops) is none { return false }
-  var plain: Text = line
-  for title in Title.all { plain = plain.replace("{title.name}.", title.name) }
-  stop = plain.find_in(stops) else return false
-  not words_in(plain[stop + 1..]).is_empty()
-}
-
 // Whether the line ends in a preposition. "In" can stand by itself, as in "call Pym in".
 fn is_cut_short(words: [Str]) -> Bool {
   last = words.last_where(word => meaning_of(word) != :filler) else return false
@@ -89,34 +73,34 @@ fn command_in(words: [Str], house: House) -> Command {
   match form_of(words) {
     :rumour => :act(rumour_in(rest))
     :invitation(verb) => {
-      mentions = mentions_in(rest.filter(word => not is_invitation(word)), skips_come_and_go: true)
-      :act(action_for(verb, words, mentions, house))
+      sentence = sentence_in(rest.filter(word => not is_invitation(word)), skips_come_and_go: true)
+      :act(action_for(verb, words, sentence, house))
     }
     :request_for_news => {
-      mentions = mentions_in(rest.filter(word => word != "news"))
-      if mentions.person is none { fail Confusion.needs_person }
-      free_command(:talk, words, mentions, house)
+      sentence = sentence_in(rest.filter(word => word != "news"))
+      if sentence.person is none { fail Confusion.needs_person }
+      free_command(:talk, words, sentence, house)
     }
-    :call_out => :act(action_for(:call, words, mentions_in(rest[1..]), house))
-    :action(verb) => :act(action_for(verb, words, mentions_in(rest), house))
-    :free(verb) => free_command(verb, words, mentions_in(rest), house)
+    :call_out => :act(action_for(:call, words, sentence_in(rest[1..]), house))
+    :action(verb) => :act(action_for(verb, words, sentence_in(rest), house))
+    :free(verb) => free_command(verb, words, sentence_in(rest), house)
     :place => {
-      mentions = mentions_in(words)
-      if not mentions.names_only_a_place() { fail Confusion.no_verb }
-      :act(action_for(:go, words, mentions, house))
+      sentence = sentence_in(words)
+      if not sentence.names_only_a_place() { fail Confusion.no_verb }
+      :act(action_for(:go, words, sentence, house))
     }
   }
 }
 
 // A free command doesn't mind what else the line says, unless it can't be taken back.
-fn free_command(verb: FreeVerb, words: [Str], mentions: Mentions, house: House) -> Command {
+fn free_command(verb: FreeVerb, words: [Str], sentence: Sentence, house: House) -> Command {
   match verb {
-    :talk if mentions.names_another() => :talk_to(mentions.named_person())
-    :look | :talk if mentions.has_pan => :act(action_for(:peer, words, mentions, house))
+    :talk if sentence.names_another() => :talk_to(sentence.named_person())
+    :look | :talk if sentence.has_pan => :act(action_for(:peer, words, sentence, house))
     :look | :talk => {
-      if mentions.person is some(person) { return :look_at(person) }
-      is_about_me = mentions.has(:at, :me) or mentions.has(:bare, :me)
-      if is_about_me and not mentions.says(:around) { :look_at(:you) } else { :look }
+      if sentence.person is some(person) { return :look_at(person) }
+      is_about_me = sentence.has(:at, :me) or sentence.has(:bare, :me)
+      if is_about_me and not sentence.says(:around) { :look_at(:you) } else { :look }
     }
     :who => :who
     :hint => :hint
@@ -129,97 +113,97 @@ fn free_command(verb: FreeVerb, words: [Str], mentions: Mentions, house: House) 
   }
 }
 
-fn action_for(verb: Verb, words: [Str], mentions: Mentions, house: House) -> Action {
-  if not are_origins_true(verb, mentions, house) { fail Confusion.unclear(none) }
-  action = suggested_action(verb, mentions, house)
-  reading = Reading { words, verb, mentions, house, action }
+fn action_for(verb: Verb, words: [Str], sentence: Sentence, house: House) -> Action {
+  if not are_origins_true(verb, sentence, house) { fail Confusion.unclear(none) }
+  action = suggested_action(verb, sentence, house)
+  reading = Reading { words, verb, sentence, house, action }
   if reading.refusal() is some(confusion) { fail confusion }
   action
 }
 
 // Whether the line is right about where its subject is now.
-fn are_origins_true(verb: Verb, mentions: Mentions, house: House) -> Bool {
-  if mentions.person is some(person)
-      and mentions.whereabouts.any(place => place != house.room_of(person)) {
+fn are_origins_true(verb: Verb, sentence: Sentence, house: House) -> Bool {
+  if sentence.person is some(person)
+      and sentence.whereabouts.any(place => place != house.room_of(person)) {
     return false
   }
 
-  room = match (verb, mentions.person, mentions.lamp) {
+  room = match (verb, sentence.person, sentence.lamp) {
     (:go, _, _) | (_, none, none) => house.room_of(:you)
     (_, some(person), _) => house.room_of(person)
     (_, none, some(lamp)) => house.room_of_lamp(lamp)
   }
 
-  mentions.origins.all(origin => origin == room)
+  sentence.origins.all(origin => origin == room)
 }
 
-fn suggested_action(verb: Verb, mentions: Mentions, house: House) -> Action {
+fn suggested_action(verb: Verb, sentence: Sentence, house: House) -> Action {
   here = house.room_of(:you)
   match verb {
-    :go => :go(destination(mentions, house))
-    :pick_up => :pick_up(lamp_to_take(mentions, house))
-    :put | :blow if mentions.says(:out) and mentions.is_about_lamp() =>
+    :go => :go(destination(sentence, house))
+    :pick_up => :pick_up(lamp_to_take(sentence, house))
+    :put | :blow if sentence.says(:out) and sentence.is_about_lamp() =>
       fail Confusion.lamps_stay_lit
-    :put_down | :put => :put_down(mentions.lamp_or_guess(lamp => house.is_holding(:you, lamp)))
+    :put_down | :put => :put_down(sentence.lamp_or_guess(lamp => house.is_holding(:you, lamp)))
     :give => {
-      given = mentions.lamp_or_guess(lamp => house.is_holding(:you, lamp))
-      :give(given, mentions.named_person())
+      given = sentence.lamp_or_guess(lamp => house.is_holding(:you, lamp))
+      :give(given, sentence.named_person())
     }
     :stir | :blow => :stir
     :peer => :peer
     // A proposal goes to the whole kitchen, so don't make one that would miss the person named.
     :propose | :show | :point | :marry => {
-      if mentions.person is some(person) and house.room_of(person) != here {
+      if sentence.person is some(person) and house.room_of(person) != here {
         fail Confusion.absent(person)
       }
 
       :propose
     }
-    :call | :fetch | :get | :ask if mentions.lamp is some(lamp) => :pick_up(lamp)
-    :call | :fetch | :get | :ask | :send => request(verb, mentions, house)
-    :tell if mentions.says(:come) or mentions.says(:go) or mentions.has(:to, :pan) =>
-      request(verb, mentions, house)
+    :call | :fetch | :get | :ask if sentence.lamp is some(lamp) => :pick_up(lamp)
+    :call | :fetch | :get | :ask | :send => request(verb, sentence, house)
+    :tell if sentence.says(:come) or sentence.says(:go) or sentence.has(:to, :pan) =>
+      request(verb, sentence, house)
     // An explanation would only reassure Robin.
-    :jilt if mentions.person == :sweetheart => fail Confusion.cannot_jilt_robin
-    :tell | :explain | :jilt if mentions.room is not none => request(verb, mentions, house)
-    :tell | :explain | :jilt => :explain(mentions.named_person())
+    :jilt if sentence.person == :sweetheart => fail Confusion.cannot_jilt_robin
+    :tell | :explain | :jilt if sentence.room is not none => request(verb, sentence, house)
+    :tell | :explain | :jilt => :explain(sentence.named_person())
     :wait => :wait
   }
 }
 
-fn lamp_to_take(mentions: Mentions, house: House) -> Lamp {
-  if mentions.person is some(person) {
-    return mentions.lamp_or_guess(lamp => house.is_holding(person, lamp))
+fn lamp_to_take(sentence: Sentence, house: House) -> Lamp {
+  if sentence.person is some(person) {
+    return sentence.lamp_or_guess(lamp => house.is_holding(person, lamp))
   }
 
-  mentions.lamp_or_guess(
+  sentence.lamp_or_guess(
     lamp => house.room_of_lamp(lamp) == house.room_of(:you) and not house.is_holding(:you, lamp)
   )
 }
 
-fn destination(mentions: Mentions, house: House) -> Room {
-  if mentions.place() is some(room) { return room }
-  if mentions.person is some(person) {
-    if mentions.has(:from, :person(person)) { fail Confusion.unclear(none) }
+fn destination(sentence: Sentence, house: House) -> Room {
+  if sentence.place() is some(room) { return room }
+  if sentence.person is some(person) {
+    if sentence.has(:from, :person(person)) { fail Confusion.unclear(none) }
     return house.room_of(person)
   }
 
-  if mentions.has_pan { :kitchen } else { fail Confusion.needs_room }
+  if sentence.has_pan { :kitchen } else { fail Confusion.needs_room }
 }
 
-fn request(verb: Verb, mentions: Mentions, house: House) -> Action {
-  person = mentions.named_person()
-  if mentions.place() is some(room) { return :ask(person, room) }
-  if is_dismissal(verb, mentions) { return :ask(person, out_of_the_way(person, house)) }
+fn request(verb: Verb, sentence: Sentence, house: House) -> Action {
+  person = sentence.named_person()
+  if sentence.place() is some(room) { return :ask(person, room) }
+  if is_dismissal(verb, sentence) { return :ask(person, out_of_the_way(person, house)) }
   :ask(person, house.room_of(:you))
 }
 
 // Whether a request that names no room is to go away, and not to come here.
-fn is_dismissal(verb: Verb, mentions: Mentions) -> Bool {
-  is_told_to_go = mentions.says(:go) and not mentions.has_destination()
+fn is_dismissal(verb: Verb, sentence: Sentence) -> Bool {
+  is_told_to_go = sentence.says(:go) and not sentence.has_destination()
   match verb {
     :send => true
-    :get => is_told_to_go or mentions.says(:out) or mentions.says(:away)
+    :get => is_told_to_go or sentence.says(:out) or sentence.says(:away)
     :ask | :tell => is_told_to_go
     else => false
   }

@@ -3,7 +3,7 @@
 part of commands
 
 // A line, and the action that its verb suggests.
-data Reading { words: [Str], verb: Verb, mentions: Mentions, house: House, action: Action }
+data Reading { words: [Str], verb: Verb, sentence: Sentence, house: House, action: Action }
 
 // Returns why the action won't do for the line, if it won't.
 fn Reading.refusal(self) -> Confusion? {
@@ -18,8 +18,8 @@ fn Reading.refusal(self) -> Confusion? {
 fn Reading.fits(self) -> Bool {
   not is_cut_short(@words)
     and not has_loose_from(@words)
-    and @mentions.phrases.all(phrase => @fits_phrase(phrase))
-    and @mentions.directions.all(direction => @fits_direction(direction))
+    and @sentence.phrases.all(phrase => @fits_phrase(phrase))
+    and @sentence.directions.all(direction => @fits_direction(direction))
 }
 
 fn Reading.fits_phrase(self, phrase: Phrase) -> Bool {
@@ -67,8 +67,8 @@ fn Reading.is_setting(self, phrase: Phrase) -> Bool {
     (_, :here) => true
     (:at | :beside, :pan) | (:beside, :person(_) | :me) => @is_here(phrase.thing)
     // "Drop lamp kitchen" is only curt, but "drop the kitchen" isn't about a lamp.
-    (:bare, :room(_)) => @is_here(phrase.thing) and (@mentions.lamp is not none or @action == :wait)
-    (:bare, :person(:you)) => @mentions.lamp is not none or @mentions.has_pan
+    (:bare, :room(_)) => @is_here(phrase.thing) and (@sentence.lamp is not none or @action == :wait)
+    (:bare, :person(:you)) => @sentence.lamp is not none or @sentence.has_pan
     else => false
   }
 }
@@ -105,11 +105,11 @@ fn Reading.fits_request(self, phrase: Phrase, person: Person, destination: Room)
 fn Reading.fits_taking(self, phrase: Phrase, lamp: Lamp) -> Bool {
   match (phrase.link, phrase.thing) {
     (:bare | :intended_for, :lamp(_) | :pronoun) => true
-    (:bare | :to | :along_with, :me) => @mentions.is_about_lamp()
+    (:bare | :to | :along_with, :me) => @sentence.is_about_lamp()
     (:bare, :person(:you)) => @is_setting(phrase)
     (:from, :person(person)) => @house.is_holding(person, lamp)
     (:bare, :person(person)) =>
-      @mentions.lamp == lamp and @house.is_holding(person, lamp) and @takes_it_off(person, lamp)
+      @sentence.lamp == lamp and @house.is_holding(person, lamp) and @takes_it_off(person, lamp)
     (:beside, :person(person)) if @house.is_holding(person, lamp) => false
     (:from, :pan) => @is_here(:pan)
     else => @is_setting(phrase)
@@ -122,7 +122,7 @@ fn Reading.takes_it_off(self, person: Person, lamp: Lamp) -> Bool {
   match @verb {
     :pick_up => is_curt(@words)
     :ask => meanings_in(@words).first() == :thing(:person(person))
-      and @mentions.has(:intended_for, :lamp(lamp))
+      and @sentence.has(:intended_for, :lamp(lamp))
     else => false
   }
 }
@@ -150,7 +150,7 @@ fn Reading.fits_peering(self, phrase: Phrase) -> Bool {
     (:along_with, :person(_)) => @is_here(phrase.thing)
     (:along_with, thing) => @is_carrying(:you, thing)
     // To peek in the kitchen isn't to look in the pan.
-    (_, :room(_)) if not @mentions.has_pan => false
+    (_, :room(_)) if not @sentence.has_pan => false
     else => @is_setting(phrase)
   }
 }
@@ -160,8 +160,8 @@ fn Reading.fits_proposal(self, phrase: Phrase) -> Bool {
     (:bare | :to | :into | :inside | :at | :on, :pan | :pronoun) | (:along_with, :pan) => true
     (:bare | :to, :me) => @verb == :marry
     // To point at Pym, or have him look in the kitchen, isn't to show him the pan.
-    (:bare | :to, :person(person)) => person != :you and (@verb != :point or @mentions.has_pan)
-    (_, :room(_)) if @verb is :point | :show and not @mentions.has_pan => false
+    (:bare | :to, :person(person)) => person != :you and (@verb != :point or @sentence.has_pan)
+    (_, :room(_)) if @verb is :point | :show and not @sentence.has_pan => false
     (:along_with, thing) => @is_carrying(:you, thing)
     (:bare, :room(_)) | (_, :person(_)) => false
     else => @is_setting(phrase)
@@ -188,7 +188,7 @@ fn Reading.fits_waiting(self, phrase: Phrase) -> Bool {
 
 // In "wait for Robin to come to the stove", it's Robin who is going somewhere.
 fn Reading.is_awaiting_arrival(self) -> Bool {
-  @mentions.person is not none and (@mentions.says(:come) or @mentions.says(:go))
+  @sentence.person is not none and (@sentence.says(:come) or @sentence.says(:go))
 }
 
 fn Reading.fits_direction(self, direction: Direction) -> Bool {
@@ -199,12 +199,12 @@ fn Reading.fits_direction(self, direction: Direction) -> Bool {
     :pick_up(_) => direction is :up | :back | :over or (direction == :away and @is_from_someone())
     :put_down(_) => direction is :down | :over or (direction == :back and @says_where_to_put())
     :give(_, _) =>
-      direction is :back | :over or (direction is :up | :out | :away and @mentions.lamp is not none)
+      direction is :back | :over or (direction is :up | :out | :away and @sentence.lamp is not none)
     :stir => direction is :up | :around | :over
     :peer => direction is :inward | :down | :over
     :propose => match direction {
-      :inward | :down | :over => @mentions.has_pan
-      :out => @verb == :point and @mentions.has_pan
+      :inward | :down | :over => @sentence.has_pan
+      :out => @verb == :point and @sentence.has_pan
       else => false
     }
     :explain(_) | :murmur(_, _) => false
@@ -213,26 +213,26 @@ fn Reading.fits_direction(self, direction: Direction) -> Bool {
 }
 
 // Whether a request sends someone off without saying where to.
-fn Reading.is_shoo(self) -> Bool { @mentions.place() is none and is_dismissal(@verb, @mentions) }
+fn Reading.is_shoo(self) -> Bool { @sentence.place() is none and is_dismissal(@verb, @sentence) }
 
 fn Reading.fits_request_direction(self, direction: Direction, destination: Room) -> Bool {
   is_shoo = @is_shoo()
   match direction {
-    :go => is_shoo or @mentions.has_destination()
-    :rearward => not is_shoo and @mentions.has_destination()
+    :go => is_shoo or @sentence.has_destination()
+    :rearward => not is_shoo and @sentence.has_destination()
     // "Out the parlour" isn't out to the parlour.
     :out | :away =>
-      is_shoo or not (@is_here(:room(destination)) or @mentions.has(:bare, :room(destination)))
+      is_shoo or not (@is_here(:room(destination)) or @sentence.has(:bare, :room(destination)))
     else => not is_shoo
   }
 }
 
 // "Go away, Pym" and "run out the parlour" name what's to be left, and not where to go.
-fn Reading.has_bare_landmark(self) -> Bool { @mentions.phrases.any(phrase => phrase.link == :bare) }
+fn Reading.has_bare_landmark(self) -> Bool { @sentence.phrases.any(phrase => phrase.link == :bare) }
 
 fn Reading.is_from_someone(self) -> Bool {
-  @mentions.person is some(person) and @mentions.has(:from, :person(person))
+  @sentence.person is some(person) and @sentence.has(:from, :person(person))
 }
 
 // "Put it back" could mean in another room.
-fn Reading.says_where_to_put(self) -> Bool { @mentions.says(:down) or @mentions.has_destination() }
+fn Reading.says_where_to_put(self) -> Bool { @sentence.says(:down) or @sentence.has_destination() }

@@ -1,4 +1,4 @@
-// The few rules that go by the order of a line's words, which `Mentions` doesn't keep.
+// The few rules that go by the order of a line's words, which `Sentence` doesn't keep.
 part of commands
 
 // What the words mean, without the verbs and fillers. "Mr Pym" and "milk pan" count once each.
