@@ -5,7 +5,7 @@
 // 3. `action_for` checks what the line says of where someone is.
 // 4. `suggested_action` picks the action that the verb suggests.
 // 5. `Reading.refusal` checks that this action does all that the line says.
-part fit, forms, order, sentence, telling, words
+part fit, forms, sentence, telling, words
 
 import ./cast { Lamp, Person, Room, pronoun_for }
 import ./evening { Action }
@@ -62,41 +62,32 @@ spec fn is_lone_word(words: [Str]) -> Bool {
   }
 }
 
-// Whether the line ends in a preposition. "In" can stand by itself, as in "call Pym in".
-fn is_cut_short(words: [Str]) -> Bool {
-  last = words.last_where(word => meaning_of(word) != :filler) else return false
-  meaning_of(last) is some(:link(link)) and link != :inside
-}
-
 fn command_in(words: [Str], house: House) -> Command {
-  rest = words[1..]
-  match form_of(words) {
-    :rumour => :act(rumour_in(rest))
-    :invitation(verb) => {
-      sentence = sentence_in(rest.filter(word => not is_invitation(word)), skips_come_and_go: true)
-      :act(action_for(verb, words, sentence, house))
-    }
+  form = form_of(words)
+  match form {
+    :rumour => :act(rumour_in(words[1..]))
+    :invitation(verb) | :action(verb) =>
+      :act(action_for(verb, sentence_in(words[1..], form), house))
     :request_for_news => {
-      sentence = sentence_in(rest.filter(word => word != "news"))
+      sentence = sentence_in(words[1..], form)
       if sentence.person is none { fail Confusion.needs_person }
-      free_command(:talk, words, sentence, house)
+      free_command(:talk, sentence, house)
     }
-    :call_out => :act(action_for(:call, words, sentence_in(rest[1..]), house))
-    :action(verb) => :act(action_for(verb, words, sentence_in(rest), house))
-    :free(verb) => free_command(verb, words, sentence_in(rest), house)
+    :call_out => :act(action_for(:call, sentence_in(words[2..], form), house))
+    :free(verb) => free_command(verb, sentence_in(words[1..], form), house)
     :place => {
-      sentence = sentence_in(words)
+      sentence = sentence_in(words, form)
       if not sentence.names_only_a_place() { fail Confusion.no_verb }
-      :act(action_for(:go, words, sentence, house))
+      :act(action_for(:go, sentence, house))
     }
   }
 }
 
 // A free command doesn't mind what else the line says, unless it can't be taken back.
-fn free_command(verb: FreeVerb, words: [Str], sentence: Sentence, house: House) -> Command {
+fn free_command(verb: FreeVerb, sentence: Sentence, house: House) -> Command {
   match verb {
     :talk if sentence.names_another() => :talk_to(sentence.named_person())
-    :look | :talk if sentence.has_pan => :act(action_for(:peer, words, sentence, house))
+    :look | :talk if sentence.has_pan => :act(action_for(:peer, sentence, house))
     :look | :talk => {
       if sentence.person is some(person) { return :look_at(person) }
       is_about_me = sentence.has(:at, :me) or sentence.has(:bare, :me)
@@ -106,35 +97,33 @@ fn free_command(verb: FreeVerb, words: [Str], sentence: Sentence, house: House) 
     :hint => :hint
     :help => :help
     // "Exit kitchen" doesn't ask to quit, and "undo lamp" may not mean the latest turn.
-    :undo | :quit if words[1..].any(word => meaning_of(word) != :filler) =>
-      fail Confusion.unclear(none)
+    :undo | :quit if not sentence.pieces.is_empty() => fail Confusion.unclear(none)
     :undo => :undo
     :quit => :quit
   }
 }
 
-fn action_for(verb: Verb, words: [Str], sentence: Sentence, house: House) -> Action {
-  if not are_origins_true(verb, sentence, house) { fail Confusion.unclear(none) }
+fn action_for(verb: Verb, sentence: Sentence, house: House) -> Action {
+  if not are_whereabouts_true(verb, sentence, house) { fail Confusion.unclear(none) }
   action = suggested_action(verb, sentence, house)
-  reading = Reading { words, verb, sentence, house, action }
+  reading = Reading { verb, sentence, house, action }
   if reading.refusal() is some(confusion) { fail confusion }
   action
 }
 
-// Whether the line is right about where its subject is now.
-fn are_origins_true(verb: Verb, sentence: Sentence, house: House) -> Bool {
-  if sentence.person is some(person)
-      and sentence.whereabouts.any(place => place != house.room_of(person)) {
-    return false
-  }
-
-  room = match (verb, sentence.person, sentence.lamp) {
+// Whether the line is right wherever it says where someone is now.
+fn are_whereabouts_true(verb: Verb, sentence: Sentence, house: House) -> Bool {
+  subjects_room = match (verb, sentence.person, sentence.lamp) {
     (:go, _, _) | (_, none, none) => house.room_of(:you)
     (_, some(person), _) => house.room_of(person)
     (_, none, some(lamp)) => house.room_of_lamp(lamp)
   }
 
-  sentence.origins.all(origin => origin == room)
+  sentence.pieces.all(piece => match piece {
+    :whereabouts(room, some(person)) => room == house.room_of(person)
+    :whereabouts(room, none) => room == subjects_room
+    else => true
+  })
 }
 
 fn suggested_action(verb: Verb, sentence: Sentence, house: House) -> Action {

@@ -3,7 +3,7 @@
 part of commands
 
 // A line, and the action that its verb suggests.
-data Reading { words: [Str], verb: Verb, sentence: Sentence, house: House, action: Action }
+data Reading { verb: Verb, sentence: Sentence, house: House, action: Action }
 
 // Returns why the action won't do for the line, if it won't.
 fn Reading.refusal(self) -> Confusion? {
@@ -16,10 +16,12 @@ fn Reading.refusal(self) -> Confusion? {
 }
 
 fn Reading.fits(self) -> Bool {
-  not is_cut_short(@words)
-    and not has_loose_from(@words)
-    and @sentence.phrases.all(phrase => @fits_phrase(phrase))
-    and @sentence.directions.all(direction => @fits_direction(direction))
+  @sentence.distinct_pieces().all(piece => match piece {
+    :phrase(phrase) => @fits_phrase(phrase)
+    :direction(direction) => @fits_direction(direction)
+    :whereabouts(_, _) => true  // These have been checked already.
+    :loose_end => false
+  })
 }
 
 fn Reading.fits_phrase(self, phrase: Phrase) -> Bool {
@@ -120,9 +122,8 @@ fn Reading.fits_taking(self, phrase: Phrase, lamp: Lamp) -> Bool {
 // Pym the lamp" and "hold the lamp for me, Pym" don't.
 fn Reading.takes_it_off(self, person: Person, lamp: Lamp) -> Bool {
   match @verb {
-    :pick_up => is_curt(@words)
-    :ask => meanings_in(@words).first() == :thing(:person(person))
-      and @sentence.has(:intended_for, :lamp(lamp))
+    :pick_up => @sentence.is_curt()
+    :ask => @sentence.opens_with(person) and @sentence.has(:intended_for, :lamp(lamp))
     else => false
   }
 }
@@ -131,7 +132,7 @@ fn Reading.fits_giving(self, phrase: Phrase) -> Bool {
   match phrase.thing {
     :lamp(_) | :pronoun => phrase.link == :bare
     // "Give it here, Robin" asks for a lamp, and "give the goat back" isn't about one.
-    :person(_) if phrase.link == :bare => is_named_before_lamp(@words) or is_curt(@words)
+    :person(_) if phrase.link == :bare => @sentence.has_name_before_lamp() or @sentence.is_curt()
     :person(_) => phrase.link == :to
     else => @is_setting(phrase)
   }
@@ -228,7 +229,7 @@ fn Reading.fits_request_direction(self, direction: Direction, destination: Room)
 }
 
 // "Go away, Pym" and "run out the parlour" name what's to be left, and not where to go.
-fn Reading.has_bare_landmark(self) -> Bool { @sentence.phrases.any(phrase => phrase.link == :bare) }
+fn Reading.has_bare_landmark(self) -> Bool { @sentence.any_phrase(phrase => phrase.link == :bare) }
 
 fn Reading.is_from_someone(self) -> Bool {
   @sentence.person is some(person) and @sentence.has(:from, :person(person))

@@ -67,4 +67,15 @@ fn form_of_verb(word: Str) -> Form? {
   :free(try FreeVerb.all.first_where(verb => verb.words.words().has(word)))
 }
 
+// Two forms have words of their own, which can stand anywhere in the line.
+fn meaning_in(form: Form, word: Str) -> Word? {
+  match form {
+    :request_for_news if word == "news" => :main_verb
+    :invitation(_) if is_invitation(word) => :main_verb
+    // To "come look" is only to look. Nobody is asked to go anywhere, so these aren't directions.
+    :invitation(_) if word is "come" | "go" => :helping_verb
+    else => meaning_of(word)
+  }
+}
+
 fn is_invitation(word: Str) -> Bool { word is "marry" | "look" | "peer" }

@@ -1,72 +1,147 @@
-// What a line says after its verb: whom and what it names, and the part that each of them plays.
+// What a line says after its verb, in order: whom and what it names, and the part that each plays.
 part of commands
 
 data Phrase { link: Link, thing: Thing }
 
 fn Phrase.is_lamp_as_object(self) -> Bool { @link == :bare and @thing is :lamp(_) | :pronoun }
 
+type Piece =
+  | phrase(Phrase)
+  | direction(Direction)
+  // Where someone is now. If it doesn't say who, it's about the subject of the line.
+  | whereabouts(Room, of: Person?)
+  // A "from" or a last preposition that leads to no name, as in "from the back" or "hold on".
+  | loose_end
+
+fn Piece.thing(self) -> Thing? {
+  match self {
+    :phrase(phrase) => phrase.thing
+    :whereabouts(room, _) => :room(room)
+    :direction(_) | :loose_end => none
+  }
+}
+
 data Sentence {
+  pieces: List<Piece> = [],
+  // What the phrases name. A sentence can't have two different people, rooms or lamps.
   person: Person? = none,
   room: Room? = none,
   lamp: Lamp? = none,
   has_pan: Bool = false,
-  // The rooms that follow "from", which are left out of `room` and `phrases`.
-  origins: List<Room> = [],
-  // Likewise those that say where `person` is, as in "tell Pym in the parlour to come".
-  whereabouts: List<Room> = [],
-  phrases: List<Phrase> = [],
-  directions: List<Direction> = [],
+  opens_with_filler: Bool,
 }
 
-fn sentence_in(words: [Str], skips_come_and_go: Bool = false) -> Sentence {
-  var sentence = Sentence {}, link = Link.bare, latest: Thing? = none
-  order_at = find_to_come_or_go(words)
-  for at, word in words {
-    match meaning_of(word) else fail confusion_over(word) {
-      :thing(thing) => {
-        // "Mr Pym" and "milk pan" are one name each.
-        is_same_name = link == :bare and latest == thing
-        is_before_order = sentence.person is not none and order_at is some(end) and at < end
-        if is_before_order and link == :inside and thing is :room(room) {
-          sentence.whereabouts.push_unique(room)
-        } else if not is_same_name {
-          sentence.add(Phrase { link, thing })
-        }
+fn sentence_in(words: [Str], form: Form) -> Sentence {
+  opens_with_filler = words is [first, ..] and meaning_of(first) == :filler
+  order_at = find_order(words) else 0
 
-        link = :bare
-        latest = thing
+  // `lead` has the prepositions and directions since the latest name.
+  var sentence = Sentence { opens_with_filler }, lead = List<Word>(), last = Word.filler
+  for at, word in words {
+    meaning = meaning_in(form, word) else fail confusion_over(word)
+    match meaning {
+      :thing(thing) => {
+        sentence.add_name(lead, thing, is_before_order: at < order_at)
+        lead.clear()
       }
-      :direction(:over | :around | :back | :out | :up | :down) if link == :from => {}
-      :direction(:come | :go) if skips_come_and_go => {}
-      :direction(:back) if link is :to | :into | :inside => {
-        link = sentence.relink(link, :bare)
-        sentence.directions.push_unique(:rearward)
-      }
-      :link(next) => link = sentence.relink(link, next)
-      :direction(direction) => {
-        link = sentence.relink(link, :bare)
-        sentence.directions.push_unique(direction)
-      }
-      :filler => {}
+      :link(_) | :direction(_) | :helping_verb => lead.push(meaning)
+      :main_verb => {}
+      :filler => continue
     }
+
+    last = meaning
   }
 
-  _ = sentence.relink(link, :bare)
+  sentence.add_ending(lead, last)
   sentence
 }
 
-// Returns the link that holds when `unused` has led to no thing, and `next` follows it.
-fn Sentence.relink(edit self, unused: Link, next: Link) -> Link {
-  // "From over in the parlour" is still from the parlour.
-  if unused == :from { return :from }
-
-  // By itself, as in "call Pym in", this is a direction.
-  if unused == :inside { @directions.push_unique(:inward) }
-  next
+// Finds an order to someone, which begins at the line's first "come" or "go" if that follows "to".
+fn find_order(words: [Str]) -> Int? {
+  at = try words.find_where(word => word is "come" | "go")
+  before = words[..at].last_where(word => meaning_of(word) is some(meaning) and meaning != :filler)
+  if before == "to" { at } else { none }
 }
 
-fn Sentence.add(edit self, phrase: Phrase) {
-  if phrase.link == :from and phrase.thing is :room(room) { return @origins.push_unique(room) }
+// Adds a name, with the words that lead up to it.
+fn Sentence.add_name(edit self, lead: [Word], thing: Thing, is_before_order: Bool) {
+  if lead.find(:link(:from)) is some(at) { return @add_from(lead, at, thing) }
+  link = @add_directions(lead)
+  match (link, thing) {
+    // As in "tell Pym in the parlour to come".
+    (:inside, :room(room)) if is_before_order and @person is not none =>
+      @add(:whereabouts(room, of: @person))
+    // "Mr Pym" and "milk pan" are one name each, so the second word says the same as the first.
+    (:bare, _) if @latest_name() is some(piece) and piece.thing() == thing => @add(piece)
+    else => @add_phrase(Phrase { link, thing })
+  }
+}
+
+// Adds the words that follow the last name.
+fn Sentence.add_ending(edit self, lead: [Word], last: Word) {
+  if lead.find(:link(:from)) is some(at) { return @add_from(lead, at, none) }
+  if @add_directions(lead) == :inside {
+    @add(:direction(:inward))
+  } else if last is :link(_) {
+    @add(:loose_end)
+  }
+}
+
+// Adds the directions among these words, and returns the preposition that they end in.
+fn Sentence.add_directions(edit self, words: [Word]) -> Link {
+  var link = Link.bare
+  for word in words {
+    if word == :helping_verb { continue }
+
+    // "In" is a direction when no name comes next, as in "call Pym in here".
+    if link == :inside { @add(:direction(:inward)) }
+    if word is :direction(direction) {
+      is_rearward = direction == :back and link is :to | :into | :inside
+      @add(:direction(if is_rearward { :rearward } else { direction }))
+    }
+
+    link = if word is :link(next) { next } else { :bare }
+  }
+
+  link
+}
+
+// "From" leads to the next name, whatever comes between. A room there is where someone is now.
+fn Sentence.add_from(edit self, lead: [Word], from_at: Int, thing: Thing?) {
+  _ = @add_directions(lead[..=from_at])
+
+  // The other directions only describe the place, as in "from over in the parlour".
+  for word in lead[from_at..] {
+    if word is :direction(direction) and direction is :away | :come | :go {
+      @add(:direction(direction))
+    }
+  }
+
+  name = thing else return @add(:loose_end)
+  if not can_from_reach(lead[from_at..], name) { @add(:loose_end) }
+  match name {
+    :room(room) => @add(:whereabouts(room, of: none))
+    else => @add_phrase(Phrase { link: :from, thing: name })
+  }
+}
+
+// `words` run from a "from", which may be stuttered, up to the name.
+fn can_from_reach(words: [Word], name: Thing) -> Bool {
+  start = words.find_where(word => word != :link(:from)) else return true
+  detour = words[start..]
+
+  // "From the back, Robin" isn't from Robin.
+  if name is :person(_) | :lamp(_) and detour.last() is some(:direction(_) | :link(:inside)) {
+    return false
+  }
+
+  detour.all(
+    word => word is :link(:inside | :at | :on | :beside)
+      or (word is :direction(direction) and direction is not :come | :go)
+  )
+}
+
+fn Sentence.add_phrase(edit self, phrase: Phrase) {
   match phrase.thing {
     :person(person) => mention(edit @person, person)
     :room(room) => mention(edit @room, room)
@@ -75,7 +150,7 @@ fn Sentence.add(edit self, phrase: Phrase) {
     :me | :here | :pronoun => {}
   }
 
-  @phrases.push_unique(phrase)
+  @add(:phrase(phrase))
 }
 
 fn mention<T: Equal + Copy>(edit slot: T?, thing: T) {
@@ -85,9 +160,56 @@ fn mention<T: Equal + Copy>(edit slot: T?, thing: T) {
   slot = thing
 }
 
-fn Sentence.has(self, link: Link, thing: Thing) -> Bool { @phrases.has(Phrase { link, thing }) }
+// What's said twice running counts once.
+fn Sentence.add(edit self, piece: Piece) {
+  if @pieces.last() != piece { @pieces.push(piece) }
+}
 
-fn Sentence.says(self, direction: Direction) -> Bool { @directions.has(direction) }
+fn Sentence.latest_name(self) -> Piece? { @pieces.last_where(piece => piece.thing() is not none) }
+
+// A line can be of any length, but there are only so many different things that it can say.
+fn Sentence.distinct_pieces(self) -> List<Piece> {
+  var distinct = List<Piece>()
+  for piece in @pieces { distinct.push_unique(piece) }
+  distinct
+}
+
+fn Sentence.any_phrase(self, is_wanted: fn(Phrase) -> Bool) -> Bool {
+  @pieces.any(piece => piece is :phrase(phrase) and is_wanted(phrase))
+}
+
+fn Sentence.has(self, link: Link, thing: Thing) -> Bool {
+  @pieces.has(:phrase(Phrase { link, thing }))
+}
+
+fn Sentence.says(self, direction: Direction) -> Bool { @pieces.has(:direction(direction)) }
+
+fn Sentence.opens_with(self, person: Person) -> Bool {
+  @pieces.first() == :phrase(Phrase { link: :bare, thing: :person(person) })
+}
+
+// As in "give Robin the lamp".
+fn Sentence.has_name_before_lamp(self) -> Bool {
+  for at in 1..@pieces.size {
+    is_lamp = @pieces[at] is :phrase(phrase) and phrase.is_lamp_as_object()
+    if is_lamp and @pieces[at - 1].thing() is some(:person(_)) { return true }
+  }
+
+  false
+}
+
+// As in "give Robin" and "take lamp Robin". "Take the lamp, Robin" isn't curt, but an order to
+// Robin.
+fn Sentence.is_curt(self) -> Bool {
+  match @pieces[..] {
+    [:phrase(Phrase { link: :bare, thing: :person(_) })] => true
+    [
+      :phrase(Phrase { link: :bare, thing: :lamp(_) }),
+      :phrase(Phrase { link: :bare, thing: :person(_) }),
+    ] => not @opens_with_filler
+    else => false
+  }
+}
 
 // The room that the line names as a place to go. The pan stands for the kitchen.
 fn Sentence.place(self) -> Room? {
@@ -98,18 +220,18 @@ fn Sentence.place(self) -> Room? {
 // Whether the line gives somewhere to go, if only "here" or "to me".
 fn Sentence.has_destination(self) -> Bool {
   @place() is not none
-    or @phrases.any(
+    or @any_phrase(
       phrase => phrase.thing is :here | :me and phrase.link is not :from | :intended_for
     )
 }
 
 // Such a line is a command without a verb.
 fn Sentence.names_only_a_place(self) -> Bool {
-  has_room = @room is not none or not @origins.is_empty()
+  has_room = @room is not none or @pieces.any(piece => piece is :whereabouts(_, _))
   @person is none and @lamp is none and if @has_pan { @has(:to, :pan) } else { has_room }
 }
 
-fn Sentence.is_about_lamp(self) -> Bool { @phrases.any(phrase => phrase.is_lamp_as_object()) }
+fn Sentence.is_about_lamp(self) -> Bool { @any_phrase(phrase => phrase.is_lamp_as_object()) }
 
 fn Sentence.names_another(self) -> Bool { @person is some(person) and person != :you }
 

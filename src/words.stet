@@ -25,7 +25,14 @@ type Link = bare | to | into | inside | at | on | beside | from | along_with | i
 // To go `back` is to return, unlike going `rearward`, as in "to the back" or "to back up".
 type Direction = come | go | inward | out | away | up | down | back | rearward | over | around
 
-type Word = thing(Thing) | link(Link) | direction(Direction) | filler
+type Word =
+  | thing(Thing)
+  | link(Link)
+  | direction(Direction)
+  | filler
+  // Only the forms in `meaning_in` have these two.
+  | main_verb
+  | helping_verb
 
 // A title can be written with a stop, and stands for its owner with or without their name.
 table Title | owner: Person {
