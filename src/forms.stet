@@ -54,17 +54,23 @@ fn form_of(words: [Str]) -> Form {
     ["ask" | "tell", ..] if words.any(is_invitation) => :invitation(:show)
     ["ask" | "talk", ..] if words.has("news") => :request_for_news
     ["call", "out", "to" | "for", ..] => :call_out
-    else => form_of_verb(words[0]) else :place
+    else => forms_by_verb.get(words[0]) else :place
   }
 }
 
-// Returns none if the word isn't a verb.
-fn form_of_verb(word: Str) -> Form? {
-  if Verb.all.first_where(verb => verb.words.words().has(word)) is some(verb) {
-    return :action(verb)
+const forms_by_verb: Map<Text, Form> = list_verbs()
+
+fn list_verbs() -> Map<Text, Form> {
+  var forms = Map<Text, Form>()
+  for verb in Verb.all {
+    for word in verb.words.words() { forms[word] = :action(verb) }
   }
 
-  :free(try FreeVerb.all.first_where(verb => verb.words.words().has(word)))
+  for verb in FreeVerb.all {
+    for word in verb.words.words() { forms[word] = :free(verb) }
+  }
+
+  forms
 }
 
 // Two forms have words of their own, which can stand anywhere in the line.

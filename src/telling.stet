@@ -7,14 +7,12 @@ fn is_rumour_word(word: Str) -> Bool {
 
 // Reads the words that follow "tell".
 fn rumour_in(words: [Str]) -> Action {
-  for word in words {
-    if meaning_of(word) is none and not is_rumour_word(word) { fail confusion_over(word) }
-  }
-
   var bare_words = List<Str>()
   for at, word in words {
+    meaning = meaning_of(word)
+    if meaning is none and not is_rumour_word(word) { fail confusion_over(word) }
     is_introduction = words.get(at + 1) is some(name) and introduces(word, name)
-    if not is_introduction and meaning_of(word) != :filler { bare_words.push(word) }
+    if not is_introduction and meaning != :filler { bare_words.push(word) }
   }
 
   murmur_in(bare_words) else fail Confusion.unclear(none)

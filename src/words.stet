@@ -12,7 +12,10 @@ fn words_in(line: Str) -> List<Str> {
 fn runs_on(line: Str) -> Bool {
   if line.find_in(stops) is none { return false }
   var plain: Text = line
-  for title in Title.all { plain = plain.replace("{title.name}.", title.name) }
+  for title in Title.all {
+    if plain.contains(title.with_stop) { plain = plain.replace(title.with_stop, title.name) }
+  }
+
   stop = plain.find_in(stops) else return false
   not words_in(plain[stop + 1..]).is_empty()
 }
@@ -35,9 +38,9 @@ type Word =
   | helping_verb
 
 // A title can be written with a stop, and stands for its owner with or without their name.
-table Title | owner: Person {
-  mr        | :lodger
-  mrs       | :widow
+table Title | with_stop: Str | owner: Person {
+  mr        | "mr."          | :lodger
+  mrs       | "mrs."         | :widow
 }
 
 table meaning_of(word: Str) -> Word? {
@@ -80,6 +83,6 @@ table meaning_of(word: Str) -> Word? {
 // A verb means nothing after the start of a line, but it isn't an unknown word. The same goes for
 // the words of a rumour or of a request for news, outside one.
 fn confusion_over(word: Str) -> Confusion {
-  is_known = form_of_verb(word) is not none or is_rumour_word(word) or word == "news"
+  is_known = forms_by_verb.has(word) or is_rumour_word(word) or word == "news"
   if is_known { :unclear(none) } else { :unknown_word(word) }
 }
