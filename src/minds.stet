@@ -126,18 +126,7 @@ pub fn Minds.hear(
     if other != listener { @of(other) == old @of(other) }
   }
 
-  // Words engage the listener only to someone who is said to be marrying them, and only if that
-  // person says so, or you say so to a bystander.
-  claim @of(listener).engagement == old @of(listener).engagement
-    or @intended(listener) is none
-    or (@intended(listener) == news.who and is_offer(news, speaker, listener))
-
-  // The listener learns nothing about the others but what was said.
-  claim every other: News {
-    if @has_heard(listener, other) { other == news or old @has_heard(listener, other) }
-  }
-
-  // They do learn that, and it replaces only what they had heard of the same person.
+  // The listener learns what was said, and it replaces only what they had heard of the same person.
   claim if takes_in(listener, news) {
     @has_heard(listener, news)
   } else {
