@@ -268,7 +268,8 @@ pub fn Minds.explain(edit self, house: House, listener: Person) {
   mind.heard[Int(Person.you)] = none
 }
 
-// As much of the minds as can affect a later turn, with a number for each.
+// As much of the minds as can affect a later turn, with a number for each. Its digits are the
+// person's engagement, and then what they've heard of each of the cast.
 pub type Outlook = [Int; 5]
 
 pub fn Minds.outlook(self) -> Outlook {
@@ -276,7 +277,7 @@ pub fn Minds.outlook(self) -> Outlook {
   for person in Person.all {
     var number = engagement_digit(@minds[Int(person)].engagement)
     for subject in Person.all {
-      number = number * hearsay_digits + hearsay_digit(person, subject, @heard_of(person, subject))
+      number = number * hearsay_base + hearsay_digit(person, subject, @heard_of(person, subject))
     }
 
     outlook[Int(person)] = number
@@ -285,19 +286,43 @@ pub fn Minds.outlook(self) -> Outlook {
   outlook
 }
 
-fn engagement_digit(engagement: Engagement?) -> Int {
-  Engagement { partner, source } = engagement else return 0
-  grounds = if source is :word_of(speaker) { 1 + Int(speaker) } else { 0 }
-  1 + Int(partner) + 5 * grounds
+const cast_size = Person.all.size
+
+// A belief is a partner and the grounds for it. Zero is left over, to mean no belief.
+fn belief_digit(partner: Person, grounds: Size) -> Int {
+  // Both can be read back, so no two beliefs share a digit.
+  claim result > 0
+  claim (result - 1) % cast_size == Int(partner) and (result - 1) / cast_size == grounds
+
+  1 + Int(partner) + cast_size * grounds
 }
 
-const hearsay_digits = 16
+// This digit comes first in its number, so it needn't be less than the base.
+fn engagement_digit(engagement: Engagement?) -> Int {
+  Engagement { partner, source } = engagement else return 0
+  belief_digit(partner, if source is :word_of(speaker) { 1 + Int(speaker) } else { 0 })
+}
 
 // A teller makes a difference only by being you, or a suitor whose own word would start a
 // courtship.
+type TellerKind = anyone_else | you | suitor
+
+// There's a digit for no hearsay, and one for each partner with each kind of teller.
+const hearsay_base = 1 + cast_size * TellerKind.all.size
+
 fn hearsay_digit(listener: Person, subject: Person, hearsay: Hearsay?) -> Int {
+  // It never spills into the digit before it.
+  claim 0 <= result < hearsay_base
+
   Hearsay { partner, teller } = hearsay else return 0
   is_from_suitor = teller == subject and partner == listener and listener != :you
-  grounds = if teller == :you { 1 } else if is_from_suitor { 2 } else { 0 }
-  1 + Int(partner) + 5 * grounds
+  kind: TellerKind = if teller == :you {
+    :you
+  } else if is_from_suitor {
+    :suitor
+  } else {
+    :anyone_else
+  }
+
+  belief_digit(partner, Int(kind))
 }
