@@ -7,6 +7,9 @@ table turns_obliging(person: Person) -> Size {
   else        => 1
 }
 
+// Whoever sees the heart, or takes your word for an engagement, has everyone to tell afresh.
+const nobody_told = [false; 5]
+
 type Role {
   routine: Routine,
   // The turn on which the routine begins.
@@ -14,7 +17,7 @@ type Role {
   // The number of turns for which they'll stay where they've been put.
   pause: Size = 0,
   // Who has been told of their engagement, since they last saw the heart or took your word for one.
-  has_told: [Bool; 5] = [false; 5],
+  has_told: [Bool; 5] = nobody_told,
   // Whether they have found you out, and had no explanation since.
   is_huffy: Bool = false,
 }

@@ -238,7 +238,7 @@ fn Evening.look_in_pan(edit self, viewer: Person) {
   sight = @minds.look_in_pan(@house, viewer)
   @record(viewer, :looked(sight))
   if viewer != :you and sight.declarer_for(viewer) is not none {
-    @role(viewer).has_told = [false; 5]
+    @role(viewer).has_told = nobody_told
   }
 }
 

@@ -68,17 +68,10 @@ fn Evening.murmur(edit self, news: News, listener: Person) {
   claim keeps_account(old self, self)
 
   @record(:you, :murmured(news, listener))
-  was_sulking = @is_robin_sulking()
-  match @minds.hear(@house, :you, listener, news) {
-    :unmoved => {}
-    :agrees => {
-      @record(listener, :believed(news.who))
-      @role(listener).has_told = [false; 5]
-    }
-    :gives_up(partner) => @record(listener, :gave_up(partner))
+  if @tell(:you, listener, news, assent: :believed(news.who)) {
+    @role(listener).has_told = nobody_told
   }
 
-  if @is_robin_sulking() and not was_sulking { @record(listener, :took_offence) }
   if listener == :widow { @gossip = news }
 }
 
@@ -116,17 +109,7 @@ fn Evening.tell_room(edit self, speaker: Person, news: News) -> Bool {
     invariant keeps_account_of_speech(old self, self, speaker, news, has_agreed)
 
     if listener == speaker or not @house.are_together(speaker, listener) { continue }
-    was_sulking = @is_robin_sulking()
-    match @minds.hear(@house, speaker, listener, news) {
-      :unmoved => {}
-      :agrees => {
-        @record(listener, :agreed(speaker))
-        has_agreed = true
-      }
-      :gives_up(partner) => @record(listener, :gave_up(partner))
-    }
-
-    if @is_robin_sulking() and not was_sulking { @record(listener, :took_offence) }
+    if @tell(speaker, listener, news, assent: :agreed(speaker)) { has_agreed = true }
     if speaker == news.who and speaker != :you { @role(speaker).has_told[Int(listener)] = true }
     if listener == :widow
         and news.partner == :you
@@ -136,4 +119,21 @@ fn Evening.tell_room(edit self, speaker: Person, news: News) -> Bool {
   }
 
   has_agreed
+}
+
+// Has one listener hear the news, and records what they make of it. Returns true if it engages
+// them, which is recorded as `assent`.
+fn Evening.tell(edit self, speaker: Person, listener: Person, news: News, assent: Deed) -> Bool {
+  proved require @house.are_together(speaker, listener)
+
+  was_sulking = @is_robin_sulking()
+  reaction = @minds.hear(@house, speaker, listener, news)
+  match reaction {
+    :unmoved => {}
+    :agrees => @record(listener, assent)
+    :gives_up(partner) => @record(listener, :gave_up(partner))
+  }
+
+  if @is_robin_sulking() and not was_sulking { @record(listener, :took_offence) }
+  reaction == :agrees
 }
