@@ -56,15 +56,15 @@ pub type Game {
   past: List<Snapshot> = [],
   pub readonly is_finished: Bool = false,
 }
-  claim is_milk_accounted_for(@evening)
-  claim every before in @past { is_milk_accounted_for(before.evening) }
+  claim is_milk_as_the_turn_left_it(@evening)
+  claim every before in @past { is_milk_as_the_turn_left_it(before.evening) }
 
   // The past goes back one turn at a time, to the start of the evening.
   claim @past.size == @evening.house.heat
   claim every turn, before in @past { before.evening.house.heat == turn }
 
 // Between turns, the milk is still unless the latest turn stirred it, or it's simmering.
-spec fn is_milk_accounted_for(evening: Evening) -> Bool {
+spec fn is_milk_as_the_turn_left_it(evening: Evening) -> Bool {
   turns_to_settle(evening.house) <= 1
     and is_still(evening.house) == (not is_stirred_in(evening.events) and evening.house.heat < 17)
 }
