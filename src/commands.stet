@@ -63,6 +63,8 @@ spec fn is_lone_word(words: [Str]) -> Bool {
 }
 
 fn command_in(words: [Str], house: House) -> Command {
+  claim if succeeds and result == :quit { are_fillers(words[1..]) }
+
   form = form_of(words)
   match form {
     :rumour => :act(rumour_in(words[1..]))

@@ -32,12 +32,23 @@ data Sentence {
 }
 
 fn sentence_in(words: [Str], form: Form) -> Sentence {
+  // After a free verb, any word but a filler leaves a piece. That's how a plain quit is known.
+  claim if succeeds and form is :free(_) and result.pieces.is_empty() { are_fillers(words) }
+
   opens_with_filler = words is [first, ..] and meaning_of(first) == :filler
   order_at = find_order(words) else 0
 
   // `lead` has the prepositions and directions since the latest name.
   var sentence = Sentence { opens_with_filler }, lead = List<Word>(), last = Word.filler
   for at, word in words {
+    invariant if form is :free(_) and sentence.pieces.is_empty() {
+      if lead.is_empty() {
+        are_fillers(words[..at])
+      } else {
+        lead.last() == last and last is :link(_) | :direction(_)
+      }
+    }
+
     meaning = meaning_in(form, word) else fail confusion_over(word)
     match meaning {
       :thing(thing) => {
@@ -54,6 +65,10 @@ fn sentence_in(words: [Str], form: Form) -> Sentence {
 
   sentence.add_ending(lead, last)
   sentence
+}
+
+spec fn are_fillers(words: [Str]) -> Bool {
+  every word in words { meaning_of(word) == :filler }
 }
 
 // Finds an order to someone, which begins at the line's first "come" or "go" if that follows "to".
