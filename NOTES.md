@@ -74,15 +74,17 @@
 - `look` describes your own room, whichever room or lamp it names, and so does a `talk` that names
   nobody else. Looking at the pan, the milk or the heart is `peer`, and takes a turn.
 - A line that says rightly where someone is now does what it would without those words. With `go`,
-  a room after "from" is where you are. "From" can pass a direction on its way to a place, as in
+  a room after "from" is where you are. A room after "in" counts only between a name and the first
+  "to come" or "to go". "From" can pass a direction on its way to a place, as in
   `from over by the stove`, but not to a person, as in `take lamp from the back, robin`. A line
   takes no turn if its "from" meets "to", "into", "for", "with", "come", "go" or the end of the line
   first, or if it ends in any preposition other than "in", such as `hold on`.
-- The curt forms work with any word for giving or taking, and any name for the person or the lamp.
-  But `take the lamp, robin` and `give it robin` are refused.
-- "Please" may be added to a curt form. It, "the", "a" and "my" are all that can follow `undo` or
-  `quit`, and only it can come before a verb. By itself it asks for a verb, and a question mark with
-  no other word before it is HELP.
+- The curt forms work with any word for giving or taking, and any name for the person or the lamp,
+  but with nothing else added except "please". So `take the lamp, robin` and `give it robin` are
+  refused.
+- Only "please" can come before a verb, and only "please", "the", "a" or "my" can follow `undo` or
+  `quit`. Anything else there gets "You aren't sure", unless it has a more exact refusal. "Please"
+  by itself asks for a verb, and a question mark with no word before it but "please" is HELP.
 - In a rumour, "him" or "her" can only be the listener, and "you" is refused, since it could be
   either of you. A rumour that says more or less is refused as such, wherever its listener is.
 - A line that doesn't fit its action, where that action couldn't be done anyway, gets the more exact

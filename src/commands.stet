@@ -3,7 +3,7 @@
 // 2. `command_in` finds the line's form, and reads what it names, from left to right. That settles
 //    a rumour or a free command.
 // 3. `action_for` checks what the line says of where someone is.
-// 4. `suggested_action` picks the action that the verb suggests.
+// 4. `suggested_action` picks the action that the verb suggests, or says why there's none.
 // 5. `Reading.refusal` checks that this action does all that the line says.
 part fit, forms, sentence, telling, words
 
